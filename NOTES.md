@@ -1,0 +1,16 @@
+# Notes
+
+## Open questions about the spec
+- **Does featuring a member count as promoting it?** We take promoting to mean raising a priority. When the featured member changes, the two trade places, and then the first page is given to the most important as usual. So a third member moves if the one who steps down would be on the wrong page for its priority.
+- **Which page is the featured tile on?** Its one place is on the first page. The other pages leave that rectangle clear, so it can stay in view while the strip is paged.
+- **Should pages be evened out to get larger tiles?** We fill each page before starting the next, so ten members with room for nine are 9 + 1 and not 5 + 5. Then a tenth member moves nobody. "No other grid" means one that shows as many members at once.
+- **Which side suits the strip?** The one that leaves the featured tile larger. "No other grid" then means one in that strip.
+
+## Rules that must always hold
+1. All ordinary tiles are exactly the same size, and no other grid would make them larger.
+2. Each member has one place on one page, and nobody else has one.
+3. While the grid stays the same, promoting a member moves only that member and the one it replaces.
+4. Nobody on a later page is more important than an ordinary tile on the first.
+5. No tile is below the minimum size, or a whole pixel out of proportion.
+6. No tile sticks out of the window or covers another.
+7. Nobody changes seats without need.
