@@ -1,0 +1,40 @@
+// Rules for the tests to share, and a plain reading of them that calls none of the package's code.
+import ./shape { Extent, Ratio, Rules }
+
+pub const wide = Ratio { width: 16, height: 9 }
+pub const square = Ratio { width: 1, height: 1 }
+pub const video = Rules { narrowest: wide, widest: wide, min_width: 160, min_height: 90 }
+
+type Few = Int where 1 <= it <= 4
+type Gap = Int where 0 <= it <= 2
+
+// Rules with numbers so small that a test can try every tile.
+pub data SmallRules { one: (Few, Few), other: (Few, Few), minimum: (Few, Few), gap: Gap }
+
+pub fn SmallRules.rules(self) -> Rules {
+  one = Ratio { width: @one.0, height: @one.1 }
+  other = Ratio { width: @other.0, height: @other.1 }
+  is_in_order = one.width * other.height <= other.width * one.height
+  (narrowest, widest) = if is_in_order { (one, other) } else { (other, one) }
+  Rules { narrowest, widest, min_width: @minimum.0, min_height: @minimum.1, gap: @gap }
+}
+
+pub type SmallSide = Int where 0 <= it <= 24
+
+pub fn is_allowed(rules: Rules, width: Int, height: Int) -> Bool {
+  if width < rules.min_width or height < rules.min_height { return false }
+  is_too_wide = (width - 1) * rules.widest.height >= height * rules.widest.width
+  is_too_tall = (height - 1) * rules.narrowest.width >= width * rules.narrowest.height
+  not is_too_wide and not is_too_tall
+}
+
+pub fn allowed_tiles(rules: Rules, room: Extent) -> List<Extent> {
+  var tiles = List<Extent>()
+  for width in 1..=room.width {
+    for height in 1..=room.height {
+      if is_allowed(rules, width, height) { tiles.push(Extent { width, height }) }
+    }
+  }
+
+  tiles
+}

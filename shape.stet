@@ -1,0 +1,63 @@
+// Sizes in whole pixels, and the rules that say which of them a tile may have.
+
+// Window systems measure in 32 bits. The limit also keeps an area within an Int.
+const max_pixels = 0x7fff_ffff
+
+pub type Pixels = Int where 0 <= it <= max_pixels
+pub type Length = Int where 1 <= it <= max_pixels
+
+pub data Extent { width: Pixels, height: Pixels }
+
+pub fn Extent.area(self) -> Int { @width * @height }
+
+pub spec fn Extent.fits_in(self, room: Extent) -> Bool {
+  @width <= room.width and @height <= room.height
+}
+
+// A proportion, such as 16 by 9.
+pub data Ratio { width: Length, height: Length }
+
+pub data Rules {
+  // The range of proportions. To allow only one, give it for both.
+  narrowest: Ratio,
+  widest: Ratio,
+  min_width: Length,
+  min_height: Length,
+  // The space between neighboring tiles. None is added at the window's edges.
+  gap: Pixels = 0,
+} where narrowest.width * widest.height <= widest.width * narrowest.height
+
+// A tile is in proportion if taking less than a pixel off one side would put it in the range.
+// Without that allowance, a tile of exactly 16 by 9 could only grow in steps of 16 pixels.
+pub spec fn Rules.allows(self, tile: Extent) -> Bool {
+  tile.width >= @min_width
+    and tile.height >= @min_height
+    and (tile.width - 1) * @widest.height < tile.height * @widest.width
+    and (tile.height - 1) * @narrowest.width < tile.width * @narrowest.height
+}
+
+// Returns the allowed tile that is both the widest and the tallest to fit in the room, if any fits.
+pub fn Rules.largest_tile(self, room: Extent) -> Extent? {
+  claim if result is some(tile) { @allows(tile) and tile.fits_in(room) }
+  claim every other: Extent {
+    if @allows(other) and other.fits_in(room) { result is some(tile) and other.fits_in(tile) }
+  }
+
+  width = min(room.width, (room.height * @widest.width).ceil_div(@widest.height))
+  height = min(room.height, (room.width * @narrowest.height).ceil_div(@narrowest.width))
+  if width < @min_width or height < @min_height { return none }
+  Extent { width, height }
+}
+
+// Returns the minimum size, with one side lengthened if that's needed to put it in proportion.
+// Returns none if that side would be longer than any window.
+pub fn Rules.smallest_tile(self) -> Extent? {
+  claim if result is some(tile) { @allows(tile) }
+  claim every other: Extent {
+    if @allows(other) { result is some(tile) and tile.fits_in(other) }
+  }
+
+  width = max(@min_width, (@min_height - 1) * @narrowest.width / @narrowest.height + 1)
+  height = max(@min_height, (@min_width - 1) * @widest.height / @widest.width + 1)
+  Extent { width: try Pixels.of(width), height: try Pixels.of(height) }
+}
