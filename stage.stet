@@ -2,6 +2,7 @@
 
 pub module
 
+import ./grid
 import ./shape
 
 pub type Pixels = shape.Pixels
@@ -9,3 +10,4 @@ pub type Length = shape.Length
 pub type Extent = shape.Extent
 pub type Ratio = shape.Ratio
 pub type Rules = shape.Rules
+pub type Grid = grid.Grid

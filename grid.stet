@@ -1,0 +1,103 @@
+// Chooses the rows and columns for a number of tiles.
+import ./shape { Extent, Length, Pixels, Rules }
+
+pub data Grid { columns: Length, rows: Length, tile: Extent }
+
+// The number of tiles that a page can hold.
+pub fn Grid.capacity(self) -> Int { @columns * @rows }
+
+pub spec fn Grid.fits_in(self, room: Extent, rules: Rules) -> Bool {
+  rules.allows(@tile)
+    and @columns * (@tile.width + rules.gap) - rules.gap <= room.width
+    and @rows * (@tile.height + rules.gap) - rules.gap <= room.height
+}
+
+// Showing more of the members at once comes first, and then showing them larger.
+pub spec fn Grid.is_as_good_as(self, other: Grid, members: Int) -> Bool {
+  shown = min(members, @columns * @rows)
+  other_shown = min(members, other.columns * other.rows)
+  shown > other_shown
+    or (shown == other_shown and @tile.width * @tile.height >= other.tile.width * other.tile.height)
+}
+
+// Returns none if not even one tile fits. Among equally good grids, it keeps the previous number of
+// columns if it can, and otherwise takes the fewest rows and then the fewest columns.
+pub fn best_grid(room: Extent, rules: Rules, members: Size, previous_columns: Int?) -> Grid? {
+  require members > 0
+
+  claim if result is some(grid) { grid.fits_in(room, rules) }
+  claim every other: Grid {
+    if other.fits_in(room, rules) { result is some(grid) and grid.is_as_good_as(other, members) }
+  }
+
+  densest = try densest_grid(room, rules)
+  shown = min(members, densest.capacity())
+
+  var best: Grid? = none
+  for columns in 1..min(shown, densest.columns) + 1 {
+    invariant if best is some(grid) { grid.fits_in(room, rules) and grid.capacity() >= shown }
+    invariant every other: Grid {
+      if other.fits_in(room, rules)
+          and other.capacity() >= shown
+          and min(other.columns, shown) < columns {
+        best is some(grid) and grid.tile.area() >= other.tile.area()
+      }
+    }
+
+    rows = shown.ceil_div(columns)
+    prove every other: Grid {
+      if other.capacity() >= shown and min(other.columns, shown) == columns { other.rows >= rows }
+    }
+
+    grid = grid_with(columns, rows, room, rules) else continue
+    if best is some(rival) and not is_preferred(grid, rival, previous_columns) { continue }
+    best = grid
+  }
+
+  prove every other: Grid {
+    if other.fits_in(room, rules) { other.capacity() <= densest.capacity() }
+  }
+
+  best
+}
+
+// Returns the grid with the most columns and the most rows that fit.
+fn densest_grid(room: Extent, rules: Rules) -> Grid? {
+  claim if result is some(grid) { grid.fits_in(room, rules) }
+  claim every other: Grid {
+    if other.fits_in(room, rules) {
+      result is some(grid) and other.columns <= grid.columns and other.rows <= grid.rows
+    }
+  }
+
+  tile = try rules.smallest_tile()
+  columns = (room.width + rules.gap) / (tile.width + rules.gap)
+  rows = (room.height + rules.gap) / (tile.height + rules.gap)
+  if columns == 0 or rows == 0 { return none }
+  Grid { columns, rows, tile }
+}
+
+fn is_preferred(grid: Grid, rival: Grid, previous_columns: Int?) -> Bool {
+  if grid.tile.area() != rival.tile.area() { return grid.tile.area() > rival.tile.area() }
+  if previous_columns == rival.columns { return false }
+  previous_columns == grid.columns or grid.rows < rival.rows
+}
+
+// Returns these columns and rows with the largest tile that fits them.
+fn grid_with(columns: Int, rows: Int, room: Extent, rules: Rules) -> Grid? {
+  require columns > 0, rows > 0
+
+  claim if result is some(grid) {
+    grid.columns == columns and grid.rows == rows and grid.fits_in(room, rules)
+  }
+
+  claim every other: Grid {
+    if other.fits_in(room, rules) and other.columns >= columns and other.rows >= rows {
+      result is some(grid) and other.tile.fits_in(grid.tile)
+    }
+  }
+
+  width = try Pixels.of((room.width + rules.gap) / columns - rules.gap)
+  height = try Pixels.of((room.height + rules.gap) / rows - rules.gap)
+  Grid { columns, rows, tile: try rules.largest_tile(Extent { width, height }) }
+}
