@@ -14,6 +14,26 @@ pub spec fn Extent.fits_in(self, room: Extent) -> Bool {
   @width <= room.width and @height <= room.height
 }
 
+// x and y are the top left corner, measured from the window's.
+pub data Rect { x: Pixels, y: Pixels, width: Pixels, height: Pixels }
+  where x + width <= max_pixels and y + height <= max_pixels
+
+pub fn Rect.extent(self) -> Extent { Extent { width: @width, height: @height } }
+
+pub spec fn Rect.is_inside(self, outer: Rect) -> Bool {
+  @x >= outer.x
+    and @y >= outer.y
+    and @x + @width <= outer.x + outer.width
+    and @y + @height <= outer.y + outer.height
+}
+
+pub spec fn Rect.is_clear_of(self, other: Rect, gap: Int) -> Bool {
+  @x + @width + gap <= other.x
+    or other.x + other.width + gap <= @x
+    or @y + @height + gap <= other.y
+    or other.y + other.height + gap <= @y
+}
+
 // A proportion, such as 16 by 9.
 pub data Ratio { width: Length, height: Length }
 

@@ -1,0 +1,64 @@
+// Places one page of tiles on a grid.
+import ./grid { Grid }
+import ./shape { Pixels, Rect }
+
+// A grid that has been given its part of the window.
+pub data Frame { grid: Grid, room: Rect, gap: Pixels }
+  where grid.columns * (grid.tile.width + gap) - gap <= room.width
+    and grid.rows * (grid.tile.height + gap) - gap <= room.height
+
+// Returns the rectangle of a seat, counted in reading order, on a page that has this many filled.
+// Each row is centered across the room. The whole grid is centered down it, so that the rows of a
+// short last page line up with those of the other pages.
+pub fn Frame.rect(self, seat: Size, filled: Size) -> Rect {
+  require seat < filled <= @grid.capacity()
+
+  claim result.extent() == @grid.tile and result.is_inside(@room)
+
+  row = seat / @grid.columns
+  column = seat % @grid.columns
+  in_row = min(@grid.columns, filled - row * @grid.columns)
+  Rect {
+    x: @room.x + centered(column, in_row, @grid.tile.width, @gap, @room.width),
+    y: @room.y + centered(row, @grid.rows, @grid.tile.height, @gap, @room.height),
+    width: @grid.tile.width,
+    height: @grid.tile.height,
+  }
+}
+
+// Returns where one of a line of tiles starts, when the line is centered in the room.
+fn centered(index: Size, count: Size, length: Pixels, gap: Pixels, room: Pixels) -> Int {
+  require index < count, count * (length + gap) - gap <= room
+
+  claim 0 <= result <= room - length
+
+  spare = room - (count * (length + gap) - gap)
+  spare / 2 + index * (length + gap)
+}
+
+pub proof fn seats_are_apart(frame: Frame, earlier: Size, later: Size, filled: Size) {
+  require earlier < later < filled <= frame.grid.capacity()
+
+  claim frame.rect(earlier, filled).is_clear_of(frame.rect(later, filled), frame.gap)
+
+  spec columns = frame.grid.columns
+  spec a = frame.rect(earlier, filled)
+  spec b = frame.rect(later, filled)
+  if earlier / columns == later / columns {
+    prove earlier % columns < later % columns
+    prove a.x + a.width + frame.gap <= b.x
+  } else {
+    prove earlier / columns < later / columns
+    prove a.y + a.height + frame.gap <= b.y
+  }
+}
+
+// Every row, short or not, leaves the same space at both ends, to within a pixel.
+pub proof fn rows_are_centered(frame: Frame, first: Size, last: Size, filled: Size) {
+  require first < filled <= frame.grid.capacity(), first % frame.grid.columns == 0
+  require last == min(first + frame.grid.columns, filled) - 1
+
+  spec left = frame.rect(first, filled).x - frame.room.x
+  spec right = frame.room.x + frame.room.width - frame.rect(last, filled).x - frame.grid.tile.width
+  claim left <= right <= left + 1
+}

@@ -1,0 +1,26 @@
+import ./shape { Extent }
+
+// Three columns and two rows of 100 by 50 need 320 by 110, which leaves 80 by 20 to spare.
+const frame = Frame {
+  grid: Grid { columns: 3, rows: 2, tile: Extent { width: 100, height: 50 } },
+  room: Rect { x: 1000, y: 2000, width: 400, height: 130 },
+  gap: 10,
+}
+
+fn corners(filled: Size) -> List<(Int, Int)> {
+  List.filled_by(filled, seat => {
+    rect = frame.rect(seat, filled)
+    (rect.x - 1000, rect.y - 2000)
+  })
+}
+
+test "a full page is centered in its room" {
+  expect corners(6) == [(40, 10), (150, 10), (260, 10), (40, 70), (150, 70), (260, 70)]
+}
+
+test "a short last row is centered" {
+  expect corners(5) == [(40, 10), (150, 10), (260, 10), (95, 70), (205, 70)]
+  expect corners(4) == [(40, 10), (150, 10), (260, 10), (150, 70)]
+}
+
+test "a short page starts on the top row" { expect corners(2) == [(95, 10), (205, 10)] }
