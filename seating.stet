@@ -22,9 +22,140 @@ pub spec fn previous_seats_differ(requests: [Request]) -> Bool {
   }
 }
 
-// Returns each member's seat. Members keep their seats if those still exist. The rest, who are new
-// or were past what is now the end, take the empty seats in order of importance.
-pub fn fill(requests: [Request]) -> List<Size> {
+// Returns each member's seat, with the most important members in the first page's seats.
+pub fn assign(requests: [Request], page_size: Size) -> List<Size> {
+  proved require previous_seats_differ(requests)
+
+  claim is_seating(result, requests.size)
+  claim every i, first in requests {
+    every j, later in requests {
+      if result[i] < page_size <= result[j] { first.priority >= later.priority }
+    }
+  }
+
+  // A member who could stay moves only onto the first page or off it.
+  claim every i, request in requests {
+    if request.previous_seat is some(seat) and seat < requests.size {
+      result[i] == seat or (result[i] < page_size) != (seat < page_size)
+    }
+  }
+
+  // If everyone could stay, every move is half of a trade with someone of another priority.
+  claim if requests.all(request => request.can_stay(requests.size)) {
+    every i, request in requests {
+      request.previous_seat == result[i] or any j, other in requests {
+        other.previous_seat == result[i]
+          and request.previous_seat == result[j]
+          and other.priority != request.priority
+      }
+    }
+  }
+
+  seats = fill(requests)
+  ranks = List.filled_by(seats.size, member => rank(requests[member], seats[member], page_size))
+  promote(seats, ranks, page_size)
+}
+
+// Who has the better right to the first page. Priority comes first. Among equals, it goes to
+// whoever is already there, and then to whoever has to move anyway, so that the fewest move.
+type Rank = (Int, Int)
+
+fn rank(request: Request, seat: Size, page_size: Size) -> Rank {
+  tenure = if request.previous_seat != seat { 1 } else if seat < page_size { 2 } else { 0 }
+  (request.priority, tenure)
+}
+
+// Trades the highest rank on the later pages for the lowest on the first, until no trade would
+// help.
+fn promote(seats: [Size], ranks: [Rank], page_size: Size) -> List<Size> {
+  proved require is_seating(seats, ranks.size)
+
+  claim is_seating(result, ranks.size)
+  claim every i in 0..ranks.size {
+    every j in 0..ranks.size {
+      if result[i] < page_size <= result[j] { ranks[i] >= ranks[j] }
+    }
+  }
+
+  claim every i in 0..ranks.size {
+    result[i] == seats[i] or any j in 0..ranks.size {
+      result[i] == seats[j]
+        and result[j] == seats[i]
+        and is_worth_trading(seats, ranks, page_size, i, j)
+    }
+  }
+
+  first = ranked(seats, ranks, 0, page_size)
+  later = ranked(seats, ranks, page_size, max(page_size, seats.size))
+  var traded = copy seats
+  var trades = 0
+  while trades < min(first.size, later.size) {
+    invariant 0 <= trades <= min(first.size, later.size)
+    invariant is_seating(traded, ranks.size)
+    invariant every at, member in first {
+      traded[member] == if at < trades { seats[later[later.size - 1 - at]] } else { seats[member] }
+    }
+
+    invariant every at, member in later {
+      traded[member]
+        == if later.size - 1 - at < trades {
+          seats[first[later.size - 1 - at]]
+        } else {
+          seats[member]
+        }
+    }
+
+    invariant every at in 0..trades { ranks[first[at]] < ranks[later[later.size - 1 - at]] }
+
+    lowest = first[trades]
+    highest = later[later.size - 1 - trades]
+    if ranks[highest] <= ranks[lowest] { break }
+    traded.swap(lowest, highest)
+    trades += 1
+  }
+
+  traded
+}
+
+spec fn is_worth_trading(seats: [Size], ranks: [Rank], page_size: Int, i: Int, j: Int) -> Bool {
+  (seats[i] < page_size <= seats[j] and ranks[i] < ranks[j])
+    or (seats[j] < page_size <= seats[i] and ranks[j] < ranks[i])
+}
+
+// Returns the members in a range of seats, from the lowest rank up. Among equals, the later seat
+// counts as the lower.
+fn ranked(seats: [Size], ranks: [Rank], from: Size, to: Size) -> List<Size> {
+  require seats.size == ranks.size
+
+  claim every member in result { member < seats.size and from <= seats[member] < to }
+  claim every member, seat in seats {
+    if from <= seat < to { result.has(member) }
+  }
+
+  claim result.all_distinct(member => member)
+  claim every i in 0..result.size {
+    every j in 0..i { ranks[result[j]] <= ranks[result[i]] }
+  }
+
+  var members = List<Size>()
+  for member, seat in seats {
+    invariant every each in members { each < member and from <= seats[each] < to }
+    invariant every each in 0..member {
+      if from <= seats[each] < to { members.has(each) }
+    }
+
+    invariant members.all_distinct(each => each)
+
+    if from <= seat < to { members.push(member) }
+  }
+
+  members.sort_by(member => (ranks[member], -seats[member]))
+  members
+}
+
+// Members keep their seats if those still exist. The rest, who are new or were past what is now the
+// end, take the empty seats in order of importance.
+fn fill(requests: [Request]) -> List<Size> {
   proved require previous_seats_differ(requests)
 
   claim is_seating(result, requests.size)
