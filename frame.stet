@@ -1,4 +1,4 @@
-// Places one page of tiles on a grid.
+// Turns seats on a grid into pages and rectangles.
 import ./grid { Grid }
 import ./shape { Pixels, Rect }
 
@@ -7,10 +7,31 @@ pub data Frame { grid: Grid, room: Rect, gap: Pixels }
   where grid.columns * (grid.tile.width + gap) - gap <= room.width
     and grid.rows * (grid.tile.height + gap) - gap <= room.height
 
+// Pages are numbered from 0.
+pub data Place { page: Size, rect: Rect }
+
+pub fn Frame.page_count(self, members: Size) -> Size {
+  claim (result - 1) * @grid.capacity() < members <= result * @grid.capacity()
+
+  members.ceil_div(@grid.capacity())
+}
+
+// Each page is filled before the next is begun.
+pub fn Frame.place(self, seat: Size, members: Size) -> Place {
+  require seat < members
+
+  claim result.page < @page_count(members) and (result.page == 0) == (seat < @grid.capacity())
+  claim result.rect.extent() == @grid.tile and result.rect.is_inside(@room)
+
+  page_size = @grid.capacity()
+  page = seat / page_size
+  Place { page, rect: @rect(seat % page_size, min(page_size, members - page * page_size)) }
+}
+
 // Returns the rectangle of a seat, counted in reading order, on a page that has this many filled.
 // Each row is centered across the room. The whole grid is centered down it, so that the rows of a
 // short last page line up with those of the other pages.
-pub fn Frame.rect(self, seat: Size, filled: Size) -> Rect {
+fn Frame.rect(self, seat: Size, filled: Size) -> Rect {
   require seat < filled <= @grid.capacity()
 
   claim result.extent() == @grid.tile and result.is_inside(@room)
@@ -36,7 +57,25 @@ fn centered(index: Size, count: Size, length: Pixels, gap: Pixels, room: Pixels)
   spare / 2 + index * (length + gap)
 }
 
-pub proof fn seats_are_apart(frame: Frame, earlier: Size, later: Size, filled: Size) {
+pub proof fn places_are_apart(frame: Frame, one: Size, other: Size, members: Size) {
+  require one < members, other < members, one != other
+
+  spec a = frame.place(one, members)
+  spec b = frame.place(other, members)
+  claim a.page != b.page or a.rect.is_clear_of(b.rect, frame.gap)
+
+  spec size = frame.grid.capacity()
+  if a.page == b.page {
+    seats_are_apart(
+      frame,
+      min(one % size, other % size),
+      max(one % size, other % size),
+      min(size, members - a.page * size),
+    )
+  }
+}
+
+proof fn seats_are_apart(frame: Frame, earlier: Size, later: Size, filled: Size) {
   require earlier < later < filled <= frame.grid.capacity()
 
   claim frame.rect(earlier, filled).is_clear_of(frame.rect(later, filled), frame.gap)
