@@ -8,16 +8,16 @@ pub data Frame { grid: Grid, room: Rect, gap: Pixels }
     and grid.rows * (grid.tile.height + gap) - gap <= room.height
 
 // Pages are numbered from 0.
-pub data Place { page: Size, rect: Rect }
+internal data Place { page: Size, rect: Rect }
 
-pub fn Frame.page_count(self, members: Size) -> Size {
+internal fn Frame.page_count(self, members: Size) -> Size {
   claim (result - 1) * @grid.capacity() < members <= result * @grid.capacity()
 
   members.ceil_div(@grid.capacity())
 }
 
 // Each page is filled before the next is begun.
-pub fn Frame.place(self, seat: Size, members: Size) -> Place {
+internal fn Frame.place(self, seat: Size, members: Size) -> Place {
   require seat < members
 
   claim result.page < @page_count(members) and (result.page == 0) == (seat < @grid.capacity())
@@ -57,7 +57,7 @@ fn centered(index: Size, count: Size, length: Pixels, gap: Pixels, room: Pixels)
   spare / 2 + index * (length + gap)
 }
 
-pub proof fn places_are_apart(frame: Frame, one: Size, other: Size, members: Size) {
+internal proof fn places_are_apart(frame: Frame, one: Size, other: Size, members: Size) {
   require one < members, other < members, one != other
 
   spec a = frame.place(one, members)

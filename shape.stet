@@ -18,6 +18,8 @@ pub spec fn Extent.fits_in(self, room: Extent) -> Bool {
 pub data Rect { x: Pixels, y: Pixels, width: Pixels, height: Pixels }
   where x + width <= max_pixels and y + height <= max_pixels
 
+pub fn Extent.at_origin(self) -> Rect { Rect { x: 0, y: 0, width: @width, height: @height } }
+
 pub fn Rect.extent(self) -> Extent { Extent { width: @width, height: @height } }
 
 pub spec fn Rect.is_inside(self, outer: Rect) -> Bool {

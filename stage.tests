@@ -1,0 +1,68 @@
+import ./helpers { video }
+
+const hd = Extent { width: 1280, height: 720 }
+
+// A page of this window holds two rows of two.
+const small = Extent { width: 320, height: 180 }
+
+// Each word is a member, such as "a", or "a5" for one whose priority is 5.
+fn crowd(words: Str) -> List<Member<Text>> {
+  words.words().map(word => Member<Text> { id: word[..1], priority: word[1..].to_int() else 0 })
+}
+
+// Returns the ids in reading order, with a bar between pages.
+fn picture(layout: Layout<Text>) -> Text {
+  List
+    .filled_by(layout.page_count, number => layout.page(number).map(tile => tile.id).join(""))
+    .join("|")
+}
+
+test "three members get two rows, with the last one centered" {
+  layout = arrange(hd, video, crowd("a b c"), Layout.new())
+  expect layout.tiles.map(tile => tile.rect) == [
+    Rect { x: 0, y: 0, width: 640, height: 360 },
+    Rect { x: 640, y: 0, width: 640, height: 360 },
+    Rect { x: 320, y: 360, width: 640, height: 360 },
+  ]
+}
+
+test "members who don't fit go on later pages, the least important last" {
+  layout = arrange(small, video, crowd("a b c1 d e f2 g h i"), Layout.new())
+  expect picture(layout) == "fcab|degh|i"
+  expect layout.page(each(-1, 3)) == []
+}
+
+test "a promoted member and the one it replaces are all that move" {
+  before = arrange(small, video, crowd("a4 b3 c2 d1 e f g h i"), Layout.new())
+  after = arrange(small, video, crowd("a4 b3 c2 d1 e f g h i9"), before)
+  expect picture(after) == "abci|efgh|d"
+}
+
+test "seats change little as members come and go" {
+  var layout = arrange(small, video, crowd("a b c d e f"), Layout.new())
+  layout = arrange(small, video, crowd("a c d e f"), layout)
+  expect picture(layout) == "afcd|e"
+  layout = arrange(small, video, crowd("g a c d e f"), layout)
+  expect picture(layout) == "afcd|eg"
+  layout = arrange(small, video, crowd("h g a d e f"), layout)
+  expect picture(layout) == "afhd|eg"
+}
+
+test "a new window keeps the reading order" {
+  before = arrange(small, video, crowd("a b c d e"), Layout.new())
+  expect picture(arrange(hd, video, crowd("e d c b a"), before)) == "abcde"
+}
+
+test "an empty stage has no pages, and needs no room" {
+  layout = arrange(each(hd, Extent { width: 0, height: 0 }), video, crowd(""), Layout.new())
+  expect layout.tiles == [] and layout.page_count == 0
+}
+
+test "a repeated id is refused" {
+  expect arrange(hd, video, crowd("a b a1"), Layout.new()) fails :duplicate_id(2)
+}
+
+test "a window that's smaller than a tile is refused" {
+  window = Extent { width: 159, height: 90 }
+  expect arrange(window, video, crowd("a"), Layout.new()) fails :window_too_small
+}
