@@ -1,11 +1,34 @@
 // Turns seats on a grid into pages and rectangles.
-import ./grid { Grid }
-import ./shape { Pixels, Rect }
+import ./grid { Grid, best_grid }
+import ./shape { Extent, Pixels, Rect, Rules }
 
 // A grid that has been given its part of the window.
 pub data Frame { grid: Grid, room: Rect, gap: Pixels }
   where grid.columns * (grid.tile.width + gap) - gap <= room.width
     and grid.rows * (grid.tile.height + gap) - gap <= room.height
+
+// The grid keeps to the rules, and no other that fits in the room is better for this many members.
+pub spec fn Frame.is_best(self, rules: Rules, members: Int) -> Bool {
+  @gap == rules.gap and @grid.fits_in(@room.extent(), rules) and every other: Grid {
+    if other.fits_in(@room.extent(), rules) { @grid.is_as_good_as(other, members) }
+  }
+}
+
+internal fn Frame.best(room: Rect, rules: Rules, members: Size, previous_columns: Int?) -> Frame? {
+  require members > 0
+
+  claim if result is some(frame) { frame.room == room and frame.is_best(rules, members) }
+  claim every tile: Extent {
+    if rules.allows(tile) and tile.fits_in(room.extent()) { result is not none }
+  } by {
+    prove if rules.allows(tile) and tile.fits_in(room.extent()) {
+      Grid { columns: 1, rows: 1, tile }.fits_in(room.extent(), rules)
+    }
+  }
+
+  grid = try best_grid(room.extent(), rules, members, previous_columns)
+  Frame { grid, room, gap: rules.gap }
+}
 
 // Pages are numbered from 0.
 internal data Place { page: Size, rect: Rect }

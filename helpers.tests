@@ -1,5 +1,5 @@
 // Rules for the tests to share, and a plain reading of them that calls none of the package's code.
-import ./shape { Extent, Ratio, Rules }
+import ./shape { Extent, Ratio, Rules, StripPercent }
 
 pub const wide = Ratio { width: 16, height: 9 }
 pub const square = Ratio { width: 1, height: 1 }
@@ -9,14 +9,27 @@ type Few = Int where 1 <= it <= 4
 type Gap = Int where 0 <= it <= 2
 
 // Rules with numbers so small that a test can try every tile.
-pub data SmallRules { one: (Few, Few), other: (Few, Few), minimum: (Few, Few), gap: Gap }
+pub data SmallRules {
+  one: (Few, Few),
+  other: (Few, Few),
+  minimum: (Few, Few),
+  gap: Gap,
+  strip_percent: StripPercent,
+}
 
 pub fn SmallRules.rules(self) -> Rules {
   one = Ratio { width: @one.0, height: @one.1 }
   other = Ratio { width: @other.0, height: @other.1 }
   is_in_order = one.width * other.height <= other.width * one.height
   (narrowest, widest) = if is_in_order { (one, other) } else { (other, one) }
-  Rules { narrowest, widest, min_width: @minimum.0, min_height: @minimum.1, gap: @gap }
+  Rules {
+    narrowest,
+    widest,
+    min_width: @minimum.0,
+    min_height: @minimum.1,
+    gap: @gap,
+    strip_percent: @strip_percent,
+  }
 }
 
 pub type SmallSide = Int where 0 <= it <= 24

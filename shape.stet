@@ -39,6 +39,9 @@ pub spec fn Rect.is_clear_of(self, other: Rect, gap: Int) -> Bool {
 // A proportion, such as 16 by 9.
 pub data Ratio { width: Length, height: Length }
 
+// Past a half, the tiles in the strip could be larger than the featured one.
+pub type StripPercent = Int where 0 <= it <= 50
+
 pub data Rules {
   // The range of proportions. To allow only one, give it for both.
   narrowest: Ratio,
@@ -47,6 +50,9 @@ pub data Rules {
   min_height: Length,
   // The space between neighboring tiles. None is added at the window's edges.
   gap: Pixels = 0,
+  // How much of the window a featured tile has to leave for the strip beside it. The strip gets
+  // more if a tile of the minimum size needs it, or if the featured tile can't use the rest.
+  strip_percent: StripPercent = 25,
 } where narrowest.width * widest.height <= widest.width * narrowest.height
 
 // A tile is in proportion if taking less than a pixel off one side would put it in the range.
@@ -63,6 +69,15 @@ pub fn Rules.largest_tile(self, room: Extent) -> Extent? {
   claim if result is some(tile) { @allows(tile) and tile.fits_in(room) }
   claim every other: Extent {
     if @allows(other) and other.fits_in(room) { result is some(tile) and other.fits_in(tile) }
+  }
+
+  // It spans the room one way, and more room the other way wouldn't help.
+  claim if result is some(tile) { tile.width == room.width or tile.height == room.height }
+  claim every other: Extent {
+    if result is some(tile) and @allows(other) {
+      (tile.width == room.width or other.height > room.height or other.fits_in(tile))
+        and (tile.height == room.height or other.width > room.width or other.fits_in(tile))
+    }
   }
 
   width = min(room.width, (room.height * @widest.width).ceil_div(@widest.height))

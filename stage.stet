@@ -4,18 +4,21 @@
 pub module
 
 import ./frame
-import ./grid { best_grid }
+import ./grid
 import ./seating { Request }
 import ./shape
+import ./strip
 
 pub type Pixels = shape.Pixels
 pub type Length = shape.Length
 pub type Extent = shape.Extent
 pub type Rect = shape.Rect
 pub type Ratio = shape.Ratio
+pub type StripPercent = shape.StripPercent
 pub type Rules = shape.Rules
 pub type Grid = grid.Grid
 pub type Frame = frame.Frame
+pub type Side = strip.Side
 
 // A higher priority is more important.
 pub data Member<Id: Key + Copy + Owned> { id: Id, priority: Int = 0 }
@@ -104,10 +107,9 @@ pub fn arrange<Id: Key + Copy + Owned>(
   if find_duplicate(members) is some(at) { fail :duplicate_id(at) }
   if members.is_empty() { return Layout.new() }
 
-  chosen =
-    best_grid(window, rules, members.size, previous.frame?.grid.columns) else fail :window_too_small
-  gallery = Frame { grid: chosen, room: window.at_origin(), gap: rules.gap }
-  seats = seating.assign(seat_requests(members, previous), chosen.capacity())
+  columns = previous.frame?.grid.columns
+  gallery = Frame.best(window.at_origin(), rules, members.size, columns) else fail :window_too_small
+  seats = seating.assign(seat_requests(members, previous), gallery.grid.capacity())
   tiles = List.filled_by(members.size, i => {
     place = gallery.place(seats[i], members.size)
     Tile { id: members[i].id, page: place.page, rect: place.rect, seat: seats[i] }

@@ -1,0 +1,114 @@
+// Divides a window between a featured tile and a strip of ordinary ones.
+import ./frame { Frame }
+import ./grid { Grid, best_grid }
+import ./shape { Extent, Pixels, Rect, Rules }
+
+// Where the strip is, as seen from the featured tile.
+pub type Side = below | right
+
+pub data Split { side: Side, featured: Rect, strip: Frame }
+
+// The two parts are apart and in the window, the strip has the best grid for its room, and the
+// featured tile is at least as wide and as tall as those in the strip.
+pub spec fn Split.is_sound(self, window: Extent, rules: Rules, members: Int) -> Bool {
+  rules.allows(@featured.extent())
+    and @featured.is_inside(window.at_origin())
+    and @strip.room.is_inside(window.at_origin())
+    and @featured.is_clear_of(@strip.room, rules.gap)
+    and @strip.is_best(rules, members)
+    and @strip.grid.tile.fits_in(@featured.extent())
+}
+
+// Takes the side that leaves the featured tile larger. A tie goes to the side with the better grid,
+// then to the previous side, and then below. Returns none if no two tiles fit in the window.
+pub fn best_split(
+  window: Extent,
+  rules: Rules,
+  members: Size,
+  previous_side: Side?,
+  previous_columns: Int?,
+) -> Split? {
+  require members > 0
+
+  claim if result is some(split) { split.is_sound(window, rules, members) }
+  claim every pair: Grid {
+    if pair.fits_in(window, rules) and pair.capacity() >= 2 { result is not none }
+  }
+
+  claim every side: Side {
+    if split_on(side, window, rules, members, previous_columns) is some(other) {
+      result is some(split) and split.featured.extent().area() >= other.featured.extent().area()
+    }
+  }
+
+  below = split_on(:below, window, rules, members, previous_columns)
+  right = split_on(:right, window, rules, members, previous_columns)
+  under = below else return right
+  beside = right else return below
+  if under.merit(members) == beside.merit(members) {
+    return if previous_side == :right { right } else { below }
+  }
+
+  if under.merit(members) > beside.merit(members) { below } else { right }
+}
+
+fn Split.merit(self, members: Size) -> (Int, Int, Int) {
+  (@featured.extent().area(), min(members, @strip.grid.capacity()), @strip.grid.tile.area())
+}
+
+// The featured tile doesn't depend on the number of members, so it stays still as they come and go.
+fn split_on(
+  side: Side,
+  window: Extent,
+  rules: Rules,
+  members: Size,
+  previous_columns: Int?,
+) -> Split? {
+  require members > 0
+
+  claim if result is some(split) { split.is_sound(window, rules, members) }
+  claim every tile: Extent {
+    if rules.allows(tile)
+        and tile.fits_in(window)
+        and 2 * side.depth(tile) + rules.gap <= side.depth(window) {
+      result is not none
+    }
+  }
+
+  smallest = try rules.smallest_tile()
+  to_share = side.depth(window) - rules.gap
+  reserved = max(side.depth(smallest), to_share * rules.strip_percent / 100)
+  allotted = side.with_depth(window, try Pixels.of(to_share - reserved))
+  tile = try rules.largest_tile(allotted)
+
+  prove side.depth(tile) < side.depth(allotted) or reserved <= side.depth(tile)
+
+  start = side.depth(tile) + rules.gap
+  (featured, room) = match side {
+    :below => (
+      Rect { x: (window.width - tile.width) / 2, y: 0, width: tile.width, height: tile.height },
+      Rect { x: 0, y: start, width: window.width, height: window.height - start },
+    )
+    :right => (
+      Rect { x: 0, y: (window.height - tile.height) / 2, width: tile.width, height: tile.height },
+      Rect { x: start, y: 0, width: window.width - start, height: window.height },
+    )
+  }
+
+  Split { side, featured, strip: try Frame.best(room, rules, members, previous_columns) }
+}
+
+// The length that a strip on this side takes a share of.
+fn Side.depth(self, extent: Extent) -> Pixels {
+  match self {
+    :below => extent.height
+    :right => extent.width
+  }
+}
+
+fn Side.with_depth(self, extent: Extent, depth: Pixels) -> Extent {
+  match self {
+    :below => Extent { ..extent, height: depth }
+    :right => Extent { ..extent, width: depth }
+  }
+}
