@@ -3,6 +3,8 @@
 
 pub module
 
+part promises
+
 import ./frame
 import ./grid
 import ./seating { Request }
@@ -23,16 +25,25 @@ pub type Side = strip.Side
 // A higher priority is more important.
 pub data Member<Id: Key + Copy + Owned> { id: Id, priority: Int = 0 }
 
-// Pages are numbered from 0. So are seats, which run in reading order and on through the pages.
-pub data Tile<Id: Key + Copy + Owned> { id: Id, page: Size, rect: Rect, seat: Size }
+pub data Tile<Id: Key + Copy + Owned> {
+  id: Id,
+  // Pages are numbered from 0. The featured tile is on page 0.
+  page: Size,
+  rect: Rect,
+  // Seats run from 0 in reading order, on through the pages. The featured tile has none.
+  seat: Size?,
+}
+
+pub fn Tile.is_featured(self) -> Bool { @seat is none }
 
 pub type Layout<Id: Key + Copy + Owned> {
   // One for each member, in the order that the members were given.
   pub readonly tiles: List<Tile<Id>>,
   pub readonly page_count: Size,
-  // The grid of the tiles, and the part of the window that it's in. It's none if there are no
-  // tiles.
+  // The grid of the ordinary tiles and its part of the window, if there are any such tiles.
   pub readonly frame: Frame?,
+  // Where that part is, if it shares the window with a featured tile.
+  pub readonly strip_side: Side?,
 }
   claim @tiles.all_distinct(tile => tile.id) and @tiles.all_distinct(tile => tile.seat)
 
@@ -40,75 +51,104 @@ pub type Problem =
   // The member at this position in the list has the id of an earlier one.
   | duplicate_id(Size)
   | window_too_small
+  | no_room_for_strip
 
 Problem is Shown {
   fn text(self) -> Text {
     match self {
       :duplicate_id(at) => "the member at position {at} has the id of an earlier one"
       :window_too_small => "the window has no room for a tile of the minimum size"
+      :no_room_for_strip => "the window has no room for a strip beside the featured tile"
     }
   }
 }
 
 // Returns the layout of an empty stage, which is the previous layout for a first call.
-pub fn Layout.new() -> Layout<Id> { Layout { tiles: [], page_count: 0, frame: none } }
-
-// Returns the tiles to draw for a page, in reading order. There are none for a page that doesn't
-// exist.
-pub fn Layout.page(self, number: Int) -> List<Tile<Id>> {
-  @tiles.filter(tile => tile.page == number).sorted_by(tile => tile.seat)
+pub fn Layout.new() -> Layout<Id> {
+  Layout { tiles: [], page_count: 0, frame: none, strip_side: none }
 }
 
-// Gives every member a tile, moving as few as it can from their seats in the previous layout.
+// Returns the tiles whose place is on a page, in reading order with any featured tile first. There
+// are none for a page that doesn't exist.
+pub fn Layout.page(self, number: Int) -> List<Tile<Id>> {
+  in_reading_order(@tiles.filter(tile => tile.page == number))
+}
+
+// Returns the tiles to draw while a page is open: its own, and the featured tile, which every page
+// leaves room for.
+pub fn Layout.visible(self, number: Int) -> List<Tile<Id>> {
+  in_reading_order(@tiles.filter(tile => tile.page == number or tile.is_featured()))
+}
+
+fn in_reading_order<Id: Key + Copy + Owned>(tiles: [Tile<Id>]) -> List<Tile<Id>> {
+  tiles.sorted_by(tile => tile.seat else -1)
+}
+
+// Gives every member a tile, moving as few as it can from their seats in the previous layout. If
+// the featured id isn't a member's, as when that member has just left, no tile is featured.
 pub fn arrange<Id: Key + Copy + Owned>(
   window: Extent,
   rules: Rules,
   members: [Member<Id>],
   previous: Layout<Id>,
+  featured: Id? = none,
 ) -> Layout<Id> fails Problem {
-  claim if succeeds {
-    result.tiles.size == members.size and every i, tile in result.tiles {
-      tile.id == members[i].id and tile.page < result.page_count
-    }
-  }
-
-  // The tiles are equal, allowed and inside the window, and no other grid is better.
-  claim if succeeds {
-    every tile in result.tiles {
-      result.frame is some(gallery)
-        and tile.rect.extent() == gallery.grid.tile
-        and rules.allows(tile.rect.extent())
-        and tile.rect.is_inside(window.at_origin())
-    }
-  }
-
-  claim if succeeds and result.frame is some(gallery) {
-    every other: Grid {
-      if other.fits_in(window, rules) { gallery.grid.is_as_good_as(other, members.size) }
-    }
-  }
-
-  claim if succeeds {
-    every i, one in result.tiles {
-      every j, other in result.tiles {
-        i == j or one.page != other.page or one.rect.is_clear_of(other.rect, rules.gap)
-      }
-    }
-  }
-
-  claim if succeeds {
-    every i, first in result.tiles {
-      every j, later in result.tiles {
-        if first.page == 0 and later.page > 0 { members[i].priority >= members[j].priority }
-      }
-    }
-  }
+  claim if succeeds { result.has_one_place_each(members, featured) }
+  claim if succeeds { result.has_the_largest_equal_tiles(window, rules) }
+  claim if succeeds { result.fits(window, rules) }
+  claim if succeeds { result.shows_the_most_important_first(members) }
+  claim fails == not can_be_arranged(window, rules, members, featured)
 
   if find_duplicate(members) is some(at) { fail :duplicate_id(at) }
   if members.is_empty() { return Layout.new() }
 
   columns = previous.frame?.grid.columns
-  gallery = Frame.best(window.at_origin(), rules, members.size, columns) else fail :window_too_small
+  whole = Frame.best(window.at_origin(), rules, members.size, columns) else fail :window_too_small
+  at = members.find_where(member => featured == member.id) else return Layout {
+    tiles: ordinary_tiles(members, whole, previous),
+    page_count: whole.page_count(members.size),
+    frame: whole,
+    strip_side: none,
+  }
+
+  var others = copy members
+  id = others.remove(at).id
+  if others.is_empty() {
+    tile = Tile { id, page: 0, rect: whole.place(0, 1).rect, seat: none }
+    return Layout { tiles: [tile], page_count: 1, frame: none, strip_side: none }
+  }
+
+  split = strip.best_split(window, rules, others.size, previous.strip_side, columns)
+    else fail :no_room_for_strip
+  var tiles = ordinary_tiles(others, split.strip, previous)
+  tiles.insert(at, Tile { id, page: 0, rect: split.featured, seat: none })
+  Layout {
+    tiles,
+    page_count: split.strip.page_count(others.size),
+    frame: split.strip,
+    strip_side: split.side,
+  }
+}
+
+fn ordinary_tiles<Id: Key + Copy + Owned>(
+  members: [Member<Id>],
+  gallery: Frame,
+  previous: Layout<Id>,
+) -> List<Tile<Id>> {
+  proved require members.all_distinct(member => member.id)
+
+  claim result.size == members.size and result.all_distinct(tile => tile.seat)
+  claim every i, tile in result {
+    tile.id == members[i].id
+      and tile.seat is not none
+      and tile.page < gallery.page_count(members.size)
+      and tile.rect.extent() == gallery.grid.tile
+      and tile.rect.is_inside(gallery.room)
+  }
+
+  claim are_apart(result, gallery.gap)
+  claim are_by_importance(result, members)
+
   seats = seating.assign(seat_requests(members, previous), gallery.grid.capacity())
   tiles = List.filled_by(members.size, i => {
     place = gallery.place(seats[i], members.size)
@@ -119,7 +159,7 @@ pub fn arrange<Id: Key + Copy + Owned>(
     every j in 0..tiles.size {
       i == j
         or tiles[i].page != tiles[j].page
-        or tiles[i].rect.is_clear_of(tiles[j].rect, rules.gap)
+        or tiles[i].rect.is_clear_of(tiles[j].rect, gallery.gap)
     }
   } by {
     if i != j {
@@ -127,7 +167,7 @@ pub fn arrange<Id: Key + Copy + Owned>(
     }
   }
 
-  Layout { tiles, page_count: gallery.page_count(members.size), frame: gallery }
+  tiles
 }
 
 fn find_duplicate<Id: Key + Copy + Owned>(members: [Member<Id>]) -> Size? {
@@ -150,5 +190,8 @@ fn seat_requests<Id: Key + Copy + Owned>(
   claim result.size == members.size and seating.previous_seats_differ(result)
 
   seats = Map.of(previous.tiles, tile => (tile.id, tile.seat))
-  members.map(member => Request { priority: member.priority, previous_seat: seats.get(member.id) })
+  members.map(member => Request {
+    priority: member.priority,
+    previous_seat: seats.get(member.id) else none,
+  })
 }

@@ -66,3 +66,55 @@ test "a window that's smaller than a tile is refused" {
   window = Extent { width: 159, height: 90 }
   expect arrange(window, video, crowd("a"), Layout.new()) fails :window_too_small
 }
+
+// A page of this window's strip holds three.
+const wide = Extent { width: 640, height: 270 }
+
+test "a featured tile has a strip of the others beside it" {
+  layout = arrange(wide, video, crowd("a b c"), Layout.new(), featured: "b")
+  expect layout.strip_side == :right
+  expect layout.tiles.map(tile => tile.rect) == [
+    Rect { x: 480, y: 45, width: 160, height: 90 },
+    Rect { x: 0, y: 0, width: 480, height: 270 },
+    Rect { x: 480, y: 135, width: 160, height: 90 },
+  ]
+}
+
+test "the featured tile is on the first page, and stays visible on the others" {
+  layout = arrange(wide, video, crowd("a b c d e f"), Layout.new(), featured: "c")
+  expect picture(layout) == "cabd|ef"
+  expect layout.visible(0).map(tile => tile.id) == ["c", "a", "b", "d"]
+  expect layout.visible(1).map(tile => tile.id) == ["c", "e", "f"]
+}
+
+test "a newly featured member trades places with the one before" {
+  members = crowd("a b c d e f")
+  before = arrange(wide, video, members, Layout.new(), featured: "a")
+  expect picture(arrange(wide, video, members, before, featured: "c")) == "cbad|ef"
+  expect picture(arrange(wide, video, members, before, featured: "e")) == "ebcd|af"
+}
+
+test "an important member who stops being featured stays on the first page" {
+  members = crowd("a9 b c d e f")
+  before = arrange(wide, video, members, Layout.new(), featured: "a")
+  expect picture(arrange(wide, video, members, before, featured: "e")) == "ebca|df"
+}
+
+test "a featured member who is alone has the whole window" {
+  layout = arrange(wide, video, crowd("a"), Layout.new(), featured: "a")
+  rect = Rect { x: 80, y: 0, width: 480, height: 270 }
+  expect layout.tiles == [Tile { id: "a", page: 0, rect, seat: none }]
+  expect layout.page_count == 1 and layout.frame is none and layout.strip_side is none
+}
+
+test "when the featured member leaves, the rest get the whole window" {
+  before = arrange(hd, video, crowd("a b c"), Layout.new(), featured: "a")
+  after = arrange(hd, video, crowd("b c"), before, featured: "a")
+  expect after.frame?.room == hd.at_origin() and not after.tiles.any(tile => tile.is_featured())
+}
+
+test "a window with room for only one tile can't have a strip" {
+  window = Extent { width: 319, height: 179 }
+  expect arrange(window, video, crowd("a b"), Layout.new(), featured: "a") fails :no_room_for_strip
+  expect picture(arrange(window, video, crowd("a b"), Layout.new())) == "a|b"
+}

@@ -1,6 +1,5 @@
 // Divides a window between a featured tile and a strip of ordinary ones.
 import ./frame { Frame }
-import ./grid { Grid, best_grid }
 import ./shape { Extent, Pixels, Rect, Rules }
 
 // Where the strip is, as seen from the featured tile.
@@ -19,6 +18,13 @@ pub spec fn Split.is_sound(self, window: Extent, rules: Rules, members: Int) -> 
     and @strip.grid.tile.fits_in(@featured.extent())
 }
 
+// Two of this tile fit in the window, side by side or one above the other.
+pub spec fn fits_twice(tile: Extent, window: Extent, rules: Rules) -> Bool {
+  rules.allows(tile)
+    and tile.fits_in(window)
+    and (2 * tile.width + rules.gap <= window.width or 2 * tile.height + rules.gap <= window.height)
+}
+
 // Takes the side that leaves the featured tile larger. A tie goes to the side with the better grid,
 // then to the previous side, and then below. Returns none if no two tiles fit in the window.
 pub fn best_split(
@@ -31,9 +37,7 @@ pub fn best_split(
   require members > 0
 
   claim if result is some(split) { split.is_sound(window, rules, members) }
-  claim every pair: Grid {
-    if pair.fits_in(window, rules) and pair.capacity() >= 2 { result is not none }
-  }
+  claim (result is not none) == any tile: Extent { fits_twice(tile, window, rules) }
 
   claim every side: Side {
     if split_on(side, window, rules, members, previous_columns) is some(other) {
@@ -43,6 +47,8 @@ pub fn best_split(
 
   below = split_on(:below, window, rules, members, previous_columns)
   right = split_on(:right, window, rules, members, previous_columns)
+  prove if below is some(split) { fits_twice(split.strip.grid.tile, window, rules) }
+  prove if right is some(split) { fits_twice(split.strip.grid.tile, window, rules) }
   under = below else return right
   beside = right else return below
   if under.merit(members) == beside.merit(members) {
