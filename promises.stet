@@ -16,7 +16,7 @@ pub spec fn Layout.has_one_place_each(self, members: [Member<Id>], featured: Id?
 pub spec fn Layout.has_the_largest_equal_tiles(self, window: Extent, rules: Rules) -> Bool {
   gallery = @frame else return @tiles.all(tile => tile.seat is none)
   has_featured = @tiles.any(tile => tile.seat is none)
-  gallery.is_best(rules, if has_featured { @tiles.size - 1 } else { @tiles.size })
+  gallery.is_best(rules, @seat_count())
     and (has_featured or gallery.room == window.at_origin())
     and every tile in @tiles {
       if tile.seat is none {
@@ -36,6 +36,34 @@ pub spec fn Layout.fits(self, window: Extent, rules: Rules) -> Bool {
 
 pub spec fn Layout.shows_the_most_important_first(self, members: [Member<Id>]) -> Bool {
   are_by_importance(@tiles, members)
+}
+
+// A tile's page and rectangle depend only on its seat and the frame, so whoever keeps a seat in
+// the same frame stays still.
+pub spec fn Layout.follows_from_its_seats(self, window: Extent, rules: Rules) -> Bool {
+  gallery = @frame else return @tiles.size <= 1
+  are_in_their_seats(@tiles, gallery, @seat_count()) and every tile in @tiles {
+    if tile.seat is none {
+      tile.page == 0
+        and @strip_side is some(side)
+        and strip.featured_rect(side, window, rules) == tile.rect
+    }
+  }
+}
+
+pub spec fn Layout.moves_few(self, members: [Member<Id>], previous: Layout<Id>) -> Bool {
+  gallery = @frame else return true
+  move_only_when_needed(@tiles, previous, gallery, @seat_count())
+    and move_only_by_trades(@tiles, members, previous, @seat_count())
+}
+
+// The number of ordinary tiles.
+pub spec fn Layout.seat_count(self) -> Int {
+  if @tiles.any(tile => tile.seat is none) { @tiles.size - 1 } else { @tiles.size }
+}
+
+pub spec fn Layout.seat_of(self, id: Id) -> Size? {
+  @tiles[try @tiles.find_where(tile => tile.id == id)].seat
 }
 
 // The ids differ, and the window has room for one tile, or for two if there's to be a strip.
@@ -77,4 +105,54 @@ spec fn are_by_importance<Id: Key + Copy + Owned>(
       }
     }
   }
+}
+
+spec fn are_in_their_seats<Id: Key + Copy + Owned>(
+  tiles: [Tile<Id>],
+  gallery: Frame,
+  seats: Int,
+) -> Bool {
+  seats <= tiles.size and tiles.size <= 1 << 56 and every tile in tiles {
+    if tile.seat is some(seat) {
+      seat < seats
+        and tile.page == gallery.place(seat, seats).page
+        and tile.rect == gallery.place(seat, seats).rect
+    }
+  }
+}
+
+// A member whose seat still exists leaves it only to go onto the first page, or off it.
+spec fn move_only_when_needed<Id: Key + Copy + Owned>(
+  tiles: [Tile<Id>],
+  previous: Layout<Id>,
+  gallery: Frame,
+  seats: Int,
+) -> Bool {
+  page_size = gallery.grid.columns * gallery.grid.rows
+  every tile in tiles {
+    if tile.seat is some(now) and previous.seat_of(tile.id) is some(before) and before < seats {
+      now == before or (now < page_size) != (before < page_size)
+    }
+  }
+}
+
+// If everyone's seat still exists, each move is half of a trade with someone of another priority.
+spec fn move_only_by_trades<Id: Key + Copy + Owned>(
+  tiles: [Tile<Id>],
+  members: [Member<Id>],
+  previous: Layout<Id>,
+  seats: Int,
+) -> Bool {
+  can_all_stay = every tile in tiles {
+    tile.seat is none or (previous.seat_of(tile.id) is some(seat) and seat < seats)
+  }
+
+  tiles.size == members.size
+    and (not can_all_stay or every i, tile in tiles {
+      tile.seat is none or tile.seat == previous.seat_of(tile.id) or any j, other in tiles {
+        tile.seat == previous.seat_of(other.id)
+          and other.seat == previous.seat_of(tile.id)
+          and members[i].priority != members[j].priority
+      }
+    })
 }

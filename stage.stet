@@ -97,6 +97,8 @@ pub fn arrange<Id: Key + Copy + Owned>(
   claim if succeeds { result.has_the_largest_equal_tiles(window, rules) }
   claim if succeeds { result.fits(window, rules) }
   claim if succeeds { result.shows_the_most_important_first(members) }
+  claim if succeeds { result.follows_from_its_seats(window, rules) }
+  claim if succeeds { result.moves_few(members, previous) }
   claim fails == not can_be_arranged(window, rules, members, featured)
 
   if find_duplicate(members) is some(at) { fail :duplicate_id(at) }
@@ -148,6 +150,9 @@ fn ordinary_tiles<Id: Key + Copy + Owned>(
 
   claim are_apart(result, gallery.gap)
   claim are_by_importance(result, members)
+  claim are_in_their_seats(result, gallery, members.size)
+  claim move_only_when_needed(result, previous, gallery, members.size)
+  claim move_only_by_trades(result, members, previous, members.size)
 
   seats = seating.assign(seat_requests(members, previous), gallery.grid.capacity())
   tiles = List.filled_by(members.size, i => {
@@ -188,6 +193,10 @@ fn seat_requests<Id: Key + Copy + Owned>(
   proved require members.all_distinct(member => member.id)
 
   claim result.size == members.size and seating.previous_seats_differ(result)
+  claim every i, request in result {
+    request.priority == members[i].priority
+      and request.previous_seat == previous.seat_of(members[i].id)
+  }
 
   seats = Map.of(previous.tiles, tile => (tile.id, tile.seat))
   members.map(member => Request {

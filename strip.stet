@@ -10,7 +10,8 @@ pub data Split { side: Side, featured: Rect, strip: Frame }
 // The two parts are apart and in the window, the strip has the best grid for its room, and the
 // featured tile is at least as wide and as tall as those in the strip.
 pub spec fn Split.is_sound(self, window: Extent, rules: Rules, members: Int) -> Bool {
-  rules.allows(@featured.extent())
+  featured_rect(@side, window, rules) == @featured
+    and rules.allows(@featured.extent())
     and @featured.is_inside(window.at_origin())
     and @strip.room.is_inside(window.at_origin())
     and @featured.is_clear_of(@strip.room, rules.gap)
@@ -40,8 +41,8 @@ pub fn best_split(
   claim (result is not none) == any tile: Extent { fits_twice(tile, window, rules) }
 
   claim every side: Side {
-    if split_on(side, window, rules, members, previous_columns) is some(other) {
-      result is some(split) and split.featured.extent().area() >= other.featured.extent().area()
+    if featured_rect(side, window, rules) is some(other) {
+      result is some(split) and split.featured.extent().area() >= other.extent().area()
     }
   }
 
@@ -62,7 +63,6 @@ fn Split.merit(self, members: Size) -> (Int, Int, Int) {
   (@featured.extent().area(), min(members, @strip.grid.capacity()), @strip.grid.tile.area())
 }
 
-// The featured tile doesn't depend on the number of members, so it stays still as they come and go.
 fn split_on(
   side: Side,
   window: Extent,
@@ -72,7 +72,27 @@ fn split_on(
 ) -> Split? {
   require members > 0
 
-  claim if result is some(split) { split.is_sound(window, rules, members) }
+  claim if result is some(split) {
+    split.side == side and split.is_sound(window, rules, members)
+  }
+
+  claim (result is not none) == (featured_rect(side, window, rules) is not none)
+
+  featured = try featured_rect(side, window, rules)
+  start = side.depth(featured.extent()) + rules.gap
+  room = match side {
+    :below => Rect { x: 0, y: start, width: window.width, height: window.height - start }
+    :right => Rect { x: start, y: 0, width: window.width - start, height: window.height }
+  }
+
+  prove rules.smallest_tile() is some(tile) and tile.fits_in(room.extent())
+  strip = Frame.best(room, rules, members, previous_columns) else panic("room was left for a tile")
+  Split { side, featured, strip }
+}
+
+// Returns the featured tile for a strip on this side, or none if there's no room for both. It
+// doesn't depend on the members, so it stays still as they come and go.
+internal fn featured_rect(side: Side, window: Extent, rules: Rules) -> Rect? {
   claim every tile: Extent {
     if rules.allows(tile)
         and tile.fits_in(window)
@@ -81,27 +101,37 @@ fn split_on(
     }
   }
 
+  claim if result is some(rect) {
+    rules.allows(rect.extent())
+      and rect.is_inside(window.at_origin())
+      and (if side is :below { rect.y } else { rect.x }) == 0
+      and rules.smallest_tile() is some(smallest)
+      and side.depth(rect.extent()) + rules.gap + side.depth(smallest) <= side.depth(window)
+  }
+
+  // No tile that fits in the rest of the window is wider or taller.
+  claim every other: Extent {
+    if result is some(rect)
+        and rules.allows(other)
+        and other.fits_in(window)
+        and side.depth(rect.extent()) + rules.gap + side.depth(other) <= side.depth(window) {
+      other.fits_in(rect.extent())
+    }
+  }
+
   smallest = try rules.smallest_tile()
   to_share = side.depth(window) - rules.gap
   reserved = max(side.depth(smallest), to_share * rules.strip_percent / 100)
   allotted = side.with_depth(window, try Pixels.of(to_share - reserved))
   tile = try rules.largest_tile(allotted)
-
   prove side.depth(tile) < side.depth(allotted) or reserved <= side.depth(tile)
 
-  start = side.depth(tile) + rules.gap
-  (featured, room) = match side {
-    :below => (
-      Rect { x: (window.width - tile.width) / 2, y: 0, width: tile.width, height: tile.height },
-      Rect { x: 0, y: start, width: window.width, height: window.height - start },
-    )
-    :right => (
-      Rect { x: 0, y: (window.height - tile.height) / 2, width: tile.width, height: tile.height },
-      Rect { x: start, y: 0, width: window.width - start, height: window.height },
-    )
+  (x, y) = match side {
+    :below => ((window.width - tile.width) / 2, 0)
+    :right => (0, (window.height - tile.height) / 2)
   }
 
-  Split { side, featured, strip: try Frame.best(room, rules, members, previous_columns) }
+  Rect { x, y, width: tile.width, height: tile.height }
 }
 
 // The length that a strip on this side takes a share of.
