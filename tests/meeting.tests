@@ -1,0 +1,167 @@
+// Runs generated meetings through the package as a user would, and checks every layout.
+import stage { Extent, Layout, Member, Problem, Rect, Rules, Tile, arrange }
+import ../helpers { SmallRules, SmallSide, allowed_tiles, is_allowed }
+
+type Id = Int where 0 <= it <= 11
+type Level = Int where 0 <= it <= 3
+
+type Event =
+  | join(Id, Level)
+  | leave(Id)
+  | set_priority(Id, Level)
+  | feature(Id?)
+  | resize(SmallSide, SmallSide)
+
+data Meeting { window: Extent, rules: Rules, members: List<Member<Int>>, featured: Int? = none }
+
+fn Meeting.apply(edit self, event: Event) {
+  match event {
+    :join(id, priority) => if not @members.any(member => member.id == id) {
+      @members.push(Member { id, priority })
+    }
+    :leave(id) => @members.retain(member => member.id != id)
+    :set_priority(id, priority) => for edit member in @members {
+      if member.id == id { member.priority = priority }
+    }
+    :feature(id) => @featured = id
+    :resize(width, height) => @window = Extent { width, height }
+  }
+}
+
+fn Meeting.arranged(self, previous: Layout<Int>) -> Layout<Int> {
+  arrange(@window, @rules, @members, previous, @featured)
+}
+
+// Returns how many tiles of this size fit in the room.
+fn Meeting.capacity(self, room: Extent, tile: Extent) -> Int {
+  gap = @rules.gap
+  ((room.width + gap) / (tile.width + gap)) * ((room.height + gap) / (tile.height + gap))
+}
+
+fn Meeting.problem(self) -> Problem? {
+  if @members.is_empty() { return none }
+  most = allowed_tiles(@rules, @window).map(tile => @capacity(@window, tile)).max()
+    else return :window_too_small
+  needs_strip = @members.size > 1 and @members.any(member => @featured == member.id)
+  if needs_strip and most < 2 { :no_room_for_strip } else { none }
+}
+
+fn Meeting.check_places(self, layout: Layout<Int>) {
+  pages = List.filled_by(layout.page_count, number => layout.page(number))
+  expect not pages.any(page => page.is_empty())
+  expect pages.flat_map(page => page.map(tile => tile.id)).sorted()
+    == @members.map(member => member.id).sorted()
+
+  // Each tile is painted with its gap, and no pixel may be painted twice.
+  for number in 0..layout.page_count {
+    var painted = Set<(Int, Int)>()
+    for tile in layout.visible(number) {
+      rect = tile.rect
+      expect is_allowed(@rules, rect.width, rect.height)
+      expect rect.x + rect.width <= @window.width and rect.y + rect.height <= @window.height
+      for x in rect.x..rect.x + rect.width + @rules.gap {
+        for y in rect.y..rect.y + rect.height + @rules.gap { expect painted.add((x, y)) }
+      }
+    }
+  }
+}
+
+fn Meeting.check_sizes(self, layout: Layout<Int>) {
+  ordinary = layout.tiles.filter(tile => not tile.is_featured())
+  size = ordinary.first()?.rect.extent() else return
+  expect ordinary.all(tile => tile.rect.extent() == size)
+
+  featured = layout.tiles.first_where(tile => tile.is_featured())?.rect
+  room = match (featured, layout.strip_side) {
+    (some(rect), some(:below)) => Extent {
+      ..@window,
+      height: @window.height - rect.height - @rules.gap,
+    }
+    (some(rect), some(:right)) => Extent {
+      ..@window,
+      width: @window.width - rect.width - @rules.gap,
+    }
+    else => @window
+  }
+
+  best = allowed_tiles(@rules, room)
+    .map(tile => (min(ordinary.size, @capacity(room, tile)), tile.width * tile.height))
+    .max()
+  expect best == (ordinary.count(tile => tile.page == 0), size.width * size.height)
+}
+
+fn Meeting.check_priorities(self, layout: Layout<Int>) {
+  var first = List<Int>(), later = List<Int>()
+  for i, tile in layout.tiles {
+    if tile.is_featured() { continue }
+    if tile.page == 0 { first.push(@members[i].priority) } else { later.push(@members[i].priority) }
+  }
+
+  if later.max() is some(highest) { expect first.all(priority => priority >= highest) }
+}
+
+// Neither asking again nor listing the members in another order moves anyone.
+fn Meeting.check_is_settled(self, layout: Layout<Int>) {
+  expect @arranged(layout) == layout
+  reordered = Meeting { ..self, members: @members.reversed() }
+  expect reordered.arranged(layout).tiles == layout.tiles.reversed()
+}
+
+// Counts the members of both layouts for whom something differs.
+fn changes(
+  before: Layout<Int>,
+  after: Layout<Int>,
+  differs: fn(Tile<Int>, Tile<Int>) -> Bool,
+) -> Int {
+  before.tiles.count(was => after.tiles.any(now => now.id == was.id and differs(was, now)))
+}
+
+fn check_moves(event: Event, before: Layout<Int>, after: Layout<Int>) {
+  if event is :set_priority(id, _) {
+    expect after.frame == before.frame and after.strip_side == before.strip_side
+    moved = changes(before, after, (was, now) => was != now)
+    expect moved == 2 * changes(before, after, (was, now) => was.id == id and was != now)
+  }
+
+  if after.frame != before.frame { return }
+  reseated = changes(before, after, (was, now) => was.seat != now.seat)
+  if event is :join(_, _) { expect reseated <= 1 }
+  if event is :leave(_) { expect reseated <= 2 }
+  if event is :feature(_) { expect reseated <= 3 }
+}
+
+test "every layout of a meeting keeps the rules, and each event moves few" (
+  small: SmallRules,
+  width: SmallSide,
+  height: SmallSide,
+  founders: [Level; 8],
+  featured: Id?,
+  events: List<Event>,
+) {
+  var meeting = Meeting {
+    window: Extent { width, height },
+    rules: small.rules(),
+    members: List.filled_by(founders.size, id => Member<Int> { id, priority: founders[id] }),
+  }
+
+  // A layout that's refused leaves the last one out of date, so the moves after it aren't counted.
+  var layout = Layout<Int>.new(), is_current = false
+  opening: List<Event> = [:feature(featured)]
+  for event in opening + events {
+    meeting.apply(event)
+    next = meeting.arranged(layout) catch problem {
+      expect meeting.problem() == problem
+      is_current = false
+      continue
+    }
+
+    expect meeting.problem() is none
+    meeting.check_places(next)
+    meeting.check_sizes(next)
+    meeting.check_priorities(next)
+    meeting.check_is_settled(next)
+    if is_current { check_moves(event, layout, next) }
+    layout = next
+    is_current = true
+  }
+}
