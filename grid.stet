@@ -49,6 +49,7 @@ pub fn best_grid(room: Extent, rules: Rules, members: Size, previous_columns: In
       if other.capacity() >= shown and min(other.columns, shown) == columns { other.rows >= rows }
     }
 
+    if rows > densest.rows { continue }
     grid = grid_with(columns, rows, room, rules) else continue
     if best is some(rival) and not is_preferred(grid, rival, previous_columns) { continue }
     best = grid
@@ -84,9 +85,7 @@ fn is_preferred(grid: Grid, rival: Grid, previous_columns: Int?) -> Bool {
 }
 
 // Returns these columns and rows with the largest tile that fits them.
-fn grid_with(columns: Int, rows: Int, room: Extent, rules: Rules) -> Grid? {
-  require columns > 0, rows > 0
-
+fn grid_with(columns: Length, rows: Length, room: Extent, rules: Rules) -> Grid? {
   claim if result is some(grid) {
     grid.columns == columns and grid.rows == rows and grid.fits_in(room, rules)
   }

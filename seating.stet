@@ -23,7 +23,7 @@ pub spec fn previous_seats_differ(requests: [Request]) -> Bool {
 }
 
 // Returns each member's seat, with the most important members in the first page's seats.
-pub fn assign(requests: [Request], page_size: Size) -> List<Size> {
+pub fn assign(requests: [Request], page_size: Int) -> List<Size> {
   proved require previous_seats_differ(requests)
 
   claim is_seating(result, requests.size)
@@ -60,14 +60,14 @@ pub fn assign(requests: [Request], page_size: Size) -> List<Size> {
 // whoever is already there, and then to whoever has to move anyway, so that the fewest move.
 type Rank = (Int, Int)
 
-fn rank(request: Request, seat: Size, page_size: Size) -> Rank {
+fn rank(request: Request, seat: Size, page_size: Int) -> Rank {
   tenure = if request.previous_seat != seat { 1 } else if seat < page_size { 2 } else { 0 }
   (request.priority, tenure)
 }
 
 // Trades the highest rank on the later pages for the lowest on the first, until no trade would
 // help.
-fn promote(seats: [Size], ranks: [Rank], page_size: Size) -> List<Size> {
+fn promote(seats: [Size], ranks: [Rank], page_size: Int) -> List<Size> {
   proved require is_seating(seats, ranks.size)
 
   claim is_seating(result, ranks.size)
@@ -124,7 +124,7 @@ spec fn is_worth_trading(seats: [Size], ranks: [Rank], page_size: Int, i: Int, j
 
 // Returns the members in a range of seats, from the lowest rank up. Among equals, the later seat
 // counts as the lower.
-fn ranked(seats: [Size], ranks: [Rank], from: Size, to: Size) -> List<Size> {
+fn ranked(seats: [Size], ranks: [Rank], from: Int, to: Int) -> List<Size> {
   require seats.size == ranks.size
 
   claim every member in result { member < seats.size and from <= seats[member] < to }

@@ -5,6 +5,9 @@ pub module
 
 part promises
 
+// A layout is worked out on every resize, so no input may crash the caller.
+must not panic
+
 import ./frame
 import ./grid
 import ./seating { Request }
@@ -71,12 +74,16 @@ pub fn Layout.new() -> Layout<Id> {
 // Returns the tiles whose place is on a page, in reading order with any featured tile first. There
 // are none for a page that doesn't exist.
 pub fn Layout.page(self, number: Int) -> List<Tile<Id>> {
+  claim is_permutation(result, @tiles.filter(tile => tile.page == number))
+
   in_reading_order(@tiles.filter(tile => tile.page == number))
 }
 
 // Returns the tiles to draw while a page is open: its own, and the featured tile, which every page
 // leaves room for.
 pub fn Layout.visible(self, number: Int) -> List<Tile<Id>> {
+  claim is_permutation(result, @tiles.filter(tile => tile.page == number or tile.seat is none))
+
   in_reading_order(@tiles.filter(tile => tile.page == number or tile.is_featured()))
 }
 
@@ -100,6 +107,7 @@ pub fn arrange<Id: Key + Copy + Owned>(
   claim if succeeds { result.follows_from_its_seats(window, rules) }
   claim if succeeds { result.moves_few(members, previous) }
   claim fails == not can_be_arranged(window, rules, members, featured)
+  claim terminates
 
   if find_duplicate(members) is some(at) { fail :duplicate_id(at) }
   if members.is_empty() { return Layout.new() }
