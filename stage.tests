@@ -118,3 +118,24 @@ test "a window with room for only one tile can't have a strip" {
   expect arrange(window, video, crowd("a b"), Layout.new(), featured: "a") fails :no_room_for_strip
   expect picture(arrange(window, video, crowd("a b"), Layout.new())) == "a|b"
 }
+
+test "the extremes of every range can be arranged" {
+  most = 0x7fff_ffff
+  rules = Rules {
+    narrowest: Ratio { width: 1, height: most },
+    widest: Ratio { width: most, height: 1 },
+    min_width: 1,
+    min_height: 1,
+    gap: each(0, most - 2),
+    strip_percent: each(0, 50),
+  }
+
+  members: List<Member<Text>> = [
+    Member { id: "a", priority: Int.min_value() },
+    Member { id: "b", priority: Int.max_value() },
+    Member { id: "c" },
+  ]
+  window = Extent { width: most, height: most }
+  expect picture(arrange(window, rules, members, Layout.new())) == "bca"
+  expect picture(arrange(window, rules, members, Layout.new(), featured: "c")) == "cba"
+}

@@ -1,0 +1,42 @@
+// Arranges a million members in the built package, and prints how long each call took.
+import stage { Extent, Layout, Member, Ratio, Rules, arrange }
+
+const crowd = 1_000_000
+const wide = Ratio { width: 16, height: 9 }
+const rules = Rules { narrowest: wide, widest: wide, min_width: 16, min_height: 9 }
+
+fn timed(label: Str, window: Extent, members: [Member<Int>], previous: Layout<Int>) -> Layout<Int> {
+  start = Clock.monotonic()
+  layout = arrange(window, rules, members, previous)
+  Console.print("{label}: {Clock.monotonic() - start}")
+  layout
+}
+
+fn moved(before: Layout<Int>, after: Layout<Int>) -> Int {
+  var count = 0
+  for i, tile in after.tiles {
+    if tile != before.tiles[i] { count += 1 }
+  }
+
+  count
+}
+
+fn main() {
+  // A page of this window holds exactly half of the crowd.
+  window = Extent { width: 16_000, height: 4500 }
+  var members = List.filled_by(crowd, id => Member<Int> { id, priority: id * 7919 % crowd })
+  first = timed("a new crowd", window, members, Layout.new())
+  if first.page_count != 2 { panic("there should be two pages") }
+
+  members[0].priority = crowd
+  promoted = timed("one promotion", window, members, first)
+  if moved(first, promoted) != 2 { panic("a promotion should move two") }
+
+  for edit member in members { member.priority = -member.priority }
+  reversed = timed("every priority reversed", window, members, promoted)
+  if moved(promoted, reversed) != crowd { panic("everyone should change pages") }
+
+  largest = Extent { width: 0x7fff_ffff, height: 0x7fff_ffff }
+  roomy = timed("the largest window", largest, members, reversed)
+  if roomy.page_count != 1 { panic("there should be one page") }
+}
