@@ -116,11 +116,22 @@ proof fn seats_are_apart(frame: Frame, earlier: Size, later: Size, filled: Size)
 }
 
 // Every row, short or not, leaves the same space at both ends, to within a pixel.
-pub proof fn rows_are_centered(frame: Frame, first: Size, last: Size, filled: Size) {
-  require first < filled <= frame.grid.capacity(), first % frame.grid.columns == 0
-  require last == min(first + frame.grid.columns, filled) - 1
+pub proof fn rows_are_centered(frame: Frame, first: Size, last: Size, members: Size) {
+  require first < members, first % frame.grid.columns == 0
+  require last == min(first + frame.grid.columns, members) - 1
 
-  spec left = frame.rect(first, filled).x - frame.room.x
-  spec right = frame.room.x + frame.room.width - frame.rect(last, filled).x - frame.grid.tile.width
-  claim left <= right <= left + 1
+  spec start = frame.place(first, members)
+  spec end = frame.place(last, members)
+  spec left = start.rect.x - frame.room.x
+  spec right = frame.room.x + frame.room.width - (end.rect.x + end.rect.width)
+  claim start.page == end.page and start.rect.y == end.rect.y and left <= right <= left + 1
+
+  spec columns = frame.grid.columns
+  spec size = frame.grid.capacity()
+  spec row = first / columns - start.page * frame.grid.rows
+  prove first % size == row * columns and 0 <= row < frame.grid.rows
+  prove row * columns + columns <= size
+  prove end.page == start.page and last % size == row * columns + (last - first)
+  prove (first % size) / columns == row and (last % size) / columns == row
+  prove (first % size) % columns == 0 and (last % size) % columns == last - first
 }
