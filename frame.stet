@@ -20,10 +20,6 @@ internal fn Frame.best(room: Rect, rules: Rules, members: Size, previous_columns
   claim if result is some(frame) { frame.room == room and frame.is_best(rules, members) }
   claim every tile: Extent {
     if rules.allows(tile) and tile.fits_in(room.extent()) { result is not none }
-  } by {
-    prove if rules.allows(tile) and tile.fits_in(room.extent()) {
-      Grid { columns: 1, rows: 1, tile }.fits_in(room.extent(), rules)
-    }
   }
 
   grid = try best_grid(room.extent(), rules, members, previous_columns)
@@ -104,14 +100,10 @@ proof fn seats_are_apart(frame: Frame, earlier: Size, later: Size, filled: Size)
   claim frame.rect(earlier, filled).is_clear_of(frame.rect(later, filled), frame.gap)
 
   spec columns = frame.grid.columns
-  spec a = frame.rect(earlier, filled)
-  spec b = frame.rect(later, filled)
   if earlier / columns == later / columns {
-    prove earlier % columns < later % columns
-    prove a.x + a.width + frame.gap <= b.x
+    prove earlier % columns < later % columns  // The later seat is further along the same row.
   } else {
-    prove earlier / columns < later / columns
-    prove a.y + a.height + frame.gap <= b.y
+    prove earlier / columns < later / columns  // It's in a lower row.
   }
 }
 
@@ -126,6 +118,7 @@ pub proof fn rows_are_centered(frame: Frame, first: Size, last: Size, members: S
   spec right = frame.room.x + frame.room.width - (end.rect.x + end.rect.width)
   claim start.page == end.page and start.rect.y == end.rect.y and left <= right <= left + 1
 
+  // A page is a whole number of rows, so both seats are in the same row of the same page.
   spec columns = frame.grid.columns
   spec size = frame.grid.capacity()
   spec row = first / columns - start.page * frame.grid.rows
@@ -133,5 +126,4 @@ pub proof fn rows_are_centered(frame: Frame, first: Size, last: Size, members: S
   prove row * columns + columns <= size
   prove end.page == start.page and last % size == row * columns + (last - first)
   prove (first % size) / columns == row and (last % size) / columns == row
-  prove (first % size) % columns == 0 and (last % size) % columns == last - first
 }

@@ -55,10 +55,6 @@ pub fn best_grid(room: Extent, rules: Rules, members: Size, previous_columns: In
     best = grid
   }
 
-  prove every other: Grid {
-    if other.fits_in(room, rules) { other.capacity() <= densest.capacity() }
-  }
-
   best
 }
 

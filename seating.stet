@@ -91,7 +91,6 @@ fn promote(seats: [Size], ranks: [Rank], page_size: Int) -> List<Size> {
   var trades = 0
   while trades < min(first.size, later.size) {
     invariant 0 <= trades <= min(first.size, later.size)
-    invariant is_seating(traded, ranks.size)
     invariant every at, member in first {
       traded[member] == if at < trades { seats[later[later.size - 1 - at]] } else { seats[member] }
     }
@@ -139,13 +138,6 @@ fn ranked(seats: [Size], ranks: [Rank], from: Int, to: Int) -> List<Size> {
 
   var members = List<Size>()
   for member, seat in seats {
-    invariant every each in members { each < member and from <= seats[each] < to }
-    invariant every each in 0..member {
-      if from <= seats[each] < to { members.has(each) }
-    }
-
-    invariant members.all_distinct(each => each)
-
     if from <= seat < to { members.push(member) }
   }
 
@@ -212,9 +204,7 @@ fn vacant_seats(is_taken: [Bool]) -> List<Size> {
 
   var vacant = List<Size>()
   for seat, taken in is_taken {
-    invariant vacant.size == is_taken[..seat].count(each => not each)
     invariant every earlier in vacant { earlier < seat and not is_taken[earlier] }
-    invariant vacant.all_distinct(earlier => earlier)
 
     if not taken { vacant.push(seat) }
   }

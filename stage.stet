@@ -5,7 +5,7 @@ pub module
 
 part promises
 
-// A layout is worked out on every resize, so no input may crash the caller.
+// A layout is worked out on every resize, so no window or crowd may crash the caller.
 must not panic
 
 import ./frame

@@ -48,8 +48,6 @@ pub fn best_split(
 
   below = split_on(:below, window, rules, members, previous_columns)
   right = split_on(:right, window, rules, members, previous_columns)
-  prove if below is some(split) { fits_twice(split.strip.grid.tile, window, rules) }
-  prove if right is some(split) { fits_twice(split.strip.grid.tile, window, rules) }
   under = below else return right
   beside = right else return below
   if under.merit(members) == beside.merit(members) {
@@ -85,7 +83,6 @@ fn split_on(
     :right => Rect { x: start, y: 0, width: window.width - start, height: window.height }
   }
 
-  prove rules.smallest_tile() is some(tile) and tile.fits_in(room.extent())
   strip = Frame.best(room, rules, members, previous_columns) else panic("room was left for a tile")
   Split { side, featured, strip }
 }
@@ -124,6 +121,8 @@ internal fn featured_rect(side: Side, window: Extent, rules: Rules) -> Rect? {
   reserved = max(side.depth(smallest), to_share * rules.strip_percent / 100)
   allotted = side.with_depth(window, try Pixels.of(to_share - reserved))
   tile = try rules.largest_tile(allotted)
+
+  // Either the window's other length limits the tile, or the strip is the shallower part.
   prove side.depth(tile) < side.depth(allotted) or reserved <= side.depth(tile)
 
   (x, y) = match side {
