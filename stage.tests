@@ -53,6 +53,16 @@ test "a new window keeps the reading order" {
   expect picture(arrange(hd, video, crowd("e d c b a"), before)) == "abcde"
 }
 
+// A column of two and a row of two have equal tiles in `hd`, but only the column suits this window.
+const upright = Extent { width: 720, height: 1280 }
+
+test "of equally good grids, the previous number of columns is kept" {
+  members = crowd("a b")
+  column = arrange(upright, video, members, Layout.new())
+  expect arrange(hd, video, members, column).frame?.grid.columns == 1
+  expect arrange(hd, video, members, Layout.new()).frame?.grid.columns == 2
+}
+
 test "an empty stage has no pages, and needs no room" {
   layout = arrange(each(hd, Extent { width: 0, height: 0 }), video, crowd(""), Layout.new())
   expect layout.tiles == [] and layout.page_count == 0
@@ -78,6 +88,29 @@ test "a featured tile has a strip of the others beside it" {
     Rect { x: 0, y: 0, width: 480, height: 270 },
     Rect { x: 480, y: 135, width: 160, height: 90 },
   ]
+}
+
+test "the featured tile is centered along the edge opposite a strip that stays on its side" {
+  // Each earlier window has its strip on this side, and `hd` suits both sides equally.
+  (earlier, side, x, y) = each((wide, Side.right, 0, 90), (upright, Side.below, 160, 0))
+  members = crowd("a b c")
+  before = arrange(earlier, video, members, Layout.new(), featured: "a")
+  after = arrange(hd, video, members, before, featured: "a")
+  expect before.strip_side == side and after.strip_side == side
+  expect after.tiles[0].rect == Rect { x, y, width: 960, height: 540 }
+}
+
+test "a first strip that suits both sides goes below" {
+  expect arrange(hd, video, crowd("a b c"), Layout.new(), featured: "a").strip_side == :below
+}
+
+test "a strip keeps the previous number of columns too" {
+  // Both windows leave the strip as much room as `hd` has, on the right and below.
+  window = each(Extent { width: 2560, height: 720 }, Extent { width: 1280, height: 1440 })
+  members = crowd("a b c")
+  column = arrange(upright, video, members, Layout.new(), featured: "a")
+  expect arrange(window, video, members, column, featured: "a").frame?.grid.columns == 1
+  expect arrange(window, video, members, Layout.new(), featured: "a").frame?.grid.columns == 2
 }
 
 test "the featured tile is on the first page, and stays visible on the others" {
