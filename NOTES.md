@@ -17,13 +17,13 @@
 
 ## Other rules
 - Showing more members on a page comes before showing them larger, so paging starts only when the minimum size forces it. Larger means by area.
-- Of equally good grids, the previous number of columns is kept. Otherwise it's the fewest rows, and then the fewest columns.
+- A grid has no empty row or column on its first page. Of equally good grids, the previous number of columns is kept. Otherwise it's the fewest rows, and then the fewest columns.
 - The whole grid is centered down its room. A short last page starts on the top row, so its rows line up with those of the other pages.
-- If both sides give the same featured tile, the strip goes where it shows more members, then where it shows them larger, then where it was, and then below.
-- The strip is at least as deep as a tile of the minimum size, and gets whatever depth the featured tile can't use. The featured tile sits against the opposite edge, centered along it, and on a given side it doesn't move as members come and go.
+- If both sides give an equally large featured tile, the strip goes where it shows more members, then where it shows them larger, then where it was, and then below.
+- The strip's share is of the window less the gap, rounded down. It's at least as deep as a tile of the minimum size, and gets whatever depth the featured tile can't use. The featured tile sits against the opposite edge, centered along it, and on a given side it doesn't move as members come and go.
 - A featured member who is alone is as large as the window allows. No members make no pages, in any window.
 - Seats keep their numbers when the grid changes, so the reading order survives a resize.
 - No seat is left empty. Empty seats go to newcomers and to those past the new end, by priority and then in the order given.
 - Priority decides who is on the first page, and not the order within it or among the later pages. Lowering a priority can lose a member its seat there, in the same kind of trade.
-- An equal priority never displaces anyone from the first page. Of the least important there, the one in the last seat gives way.
+- An equal priority never displaces anyone from the first page. Among equals, whoever has to move anyway is the first to go onto that page or off it. After that, the last seat there gives way, and the earliest seat on a later page comes forward.
 - A member who stops being featured is seated like a newcomer.

@@ -1,6 +1,7 @@
 // Runs generated meetings through the package as a user would, and checks every layout.
-import stage { Extent, Layout, Member, Problem, Rect, Rules, Tile, arrange }
+import stage { Extent, Layout, Member, Problem, Ratio, Rules, Tile, arrange }
 import ../helpers { SmallRules, SmallSide, allowed_tiles, is_allowed }
+import ./model
 
 type Id = Int where 0 <= it <= 11
 type Level = Int where 0 <= it <= 3
@@ -100,6 +101,11 @@ fn Meeting.check_priorities(self, layout: Layout<Int>) {
   if later.max() is some(highest) { expect first.all(priority => priority >= highest) }
 }
 
+fn Meeting.check_against_model(self, previous: Layout<Int>, layout: Layout<Int>) {
+  expect List.filled_by(layout.page_count, number => layout.page(number))
+    == model.expected_pages(@window, @rules, @members, previous, @featured)
+}
+
 // Neither asking again nor listing the members in another order moves anyone.
 fn Meeting.check_is_settled(self, layout: Layout<Int>) {
   expect @arranged(layout) == layout
@@ -159,9 +165,40 @@ test "every layout of a meeting keeps the rules, and each event moves few" (
     meeting.check_places(next)
     meeting.check_sizes(next)
     meeting.check_priorities(next)
+    meeting.check_against_model(layout, next)
     meeting.check_is_settled(next)
     if is_current { check_moves(event, layout, next) }
     layout = next
     is_current = true
+  }
+}
+
+// Generated meetings seldom meet a tie between grids or between sides, and this meets many.
+test "a window that's dragged through every small size always has the model's layout" {
+  (narrowest, widest) = each(((1, 1), (1, 1)), ((1, 2), (2, 1)), ((1, 3), (3, 2)))
+  (min_width, min_height, gap) = each((1, 1, 0), (2, 1, 1), (2, 3, 0))
+  var meeting = Meeting {
+    window: Extent { width: 0, height: 0 },
+    rules: Rules {
+      narrowest: Ratio { width: narrowest.0, height: narrowest.1 },
+      widest: Ratio { width: widest.0, height: widest.1 },
+      min_width,
+      min_height,
+      gap,
+    },
+    members: List.filled_by(each(1, 3, 5, 8), id => Member<Int> { id, priority: id % 3 }),
+    featured: if each(false, true) { 0 } else { none },
+  }
+
+  var layout = Layout<Int>.new()
+  for width in 1..=12 {
+    for height in 1..=12 {
+      meeting.apply(:resize(width, height))
+      if meeting.problem() is not none { continue }
+      meeting.check_against_model(Layout.new(), meeting.arranged(Layout.new()))
+      next = meeting.arranged(layout)
+      meeting.check_against_model(layout, next)
+      layout = next
+    }
   }
 }
