@@ -9,9 +9,12 @@ pub data Frame { grid: Grid, room: Rect, gap: Pixels }
 
 // The grid keeps to the rules, and no other that fits in the room is better for this many members.
 pub spec fn Frame.is_best(self, rules: Rules, members: Int) -> Bool {
-  @gap == rules.gap and @grid.fits_in(@room.extent(), rules) and every other: Grid {
-    if other.fits_in(@room.extent(), rules) { @grid.is_as_good_as(other, members) }
-  }
+  @gap == rules.gap
+    and @grid.fits_in(@room.extent(), rules)
+    and @grid.is_snug(members)
+    and every other: Grid {
+      if other.fits_in(@room.extent(), rules) { @grid.is_as_good_as(other, members) }
+    }
 }
 
 internal fn Frame.best(room: Rect, rules: Rules, members: Size, previous_columns: Int?) -> Frame? {

@@ -12,6 +12,11 @@ pub spec fn Grid.fits_in(self, room: Extent, rules: Rules) -> Bool {
     and @rows * (@tile.height + rules.gap) - rules.gap <= room.height
 }
 
+// No row or column of the first page is empty.
+pub spec fn Grid.is_snug(self, members: Int) -> Bool {
+  @columns <= members and (@rows - 1) * @columns < members
+}
+
 // Showing more of the members at once comes first, and then showing them larger.
 pub spec fn Grid.is_as_good_as(self, other: Grid, members: Int) -> Bool {
   shown = min(members, @columns * @rows)
@@ -25,7 +30,7 @@ pub spec fn Grid.is_as_good_as(self, other: Grid, members: Int) -> Bool {
 pub fn best_grid(room: Extent, rules: Rules, members: Size, previous_columns: Int?) -> Grid? {
   require members > 0
 
-  claim if result is some(grid) { grid.fits_in(room, rules) }
+  claim if result is some(grid) { grid.fits_in(room, rules) and grid.is_snug(members) }
   claim every other: Grid {
     if other.fits_in(room, rules) { result is some(grid) and grid.is_as_good_as(other, members) }
   }
@@ -36,6 +41,7 @@ pub fn best_grid(room: Extent, rules: Rules, members: Size, previous_columns: In
   var best: Grid? = none
   for columns in 1..min(shown, densest.columns) + 1 {
     invariant if best is some(grid) { grid.fits_in(room, rules) and grid.capacity() >= shown }
+    invariant if best is some(grid) { grid.is_snug(members) }
     invariant every other: Grid {
       if other.fits_in(room, rules)
           and other.capacity() >= shown

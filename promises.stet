@@ -40,13 +40,50 @@ pub spec fn Layout.shows_the_most_important_first(self, members: [Member<Id>]) -
 
 // A tile's page and rectangle depend only on its seat and the frame, so whoever keeps a seat in
 // the same frame stays still.
-pub spec fn Layout.follows_from_its_seats(self, window: Extent, rules: Rules) -> Bool {
+pub spec fn Layout.follows_from_its_seats(self) -> Bool {
   gallery = @frame else return @tiles.size <= 1
-  are_in_their_seats(@tiles, gallery, @seat_count()) and every tile in @tiles {
-    if tile.seat is none {
-      tile.page == 0
-        and @strip_side is some(side)
-        and strip.featured_rect(side, window, rules) == tile.rect
+  are_in_their_seats(@tiles, gallery, @seat_count())
+}
+
+// The featured tile is on the first page, and is as large as a strip on either side allows. The
+// strip has all that's beyond it. With nobody to put in a strip, it has the window to itself.
+pub spec fn Layout.divides_the_window(self, window: Extent, rules: Rules) -> Bool {
+  (@strip_side is not none) == (@tiles.size > 1 and @tiles.any(tile => tile.seat is none))
+    and every tile in @tiles {
+      if tile.seat is none {
+        tile.page == 0
+          and if @strip_side is some(side) and @frame is some(gallery) {
+            Split { side, featured: tile.rect, strip: gallery }.is_sound(
+              window,
+              rules,
+              @seat_count(),
+            ) and strip.has_no_larger_rival(tile.rect, window, rules)
+          } else {
+            @tiles.size == 1 and fills_the_window(tile.rect, window, rules)
+          }
+      }
+    }
+}
+
+spec fn fills_the_window(rect: Rect, window: Extent, rules: Rules) -> Bool {
+  shape.is_centered(rect.x, rect.width, window.width)
+    and shape.is_centered(rect.y, rect.height, window.height)
+    and every other: Extent {
+      if rules.allows(other) and other.fits_in(window) {
+        other.width * other.height <= rect.width * rect.height
+      }
+    }
+}
+
+proof fn a_lone_tile_fills_the_window(whole: Frame, window: Extent, rules: Rules) {
+  require whole.room == window.at_origin(), whole.is_best(rules, 1)
+
+  claim fills_the_window(whole.place(0, 1).rect, window, rules)
+
+  prove whole.grid.columns == 1 and whole.grid.rows == 1
+  prove every tile: Extent {
+    if rules.allows(tile) and tile.fits_in(window) {
+      whole.grid.is_as_good_as(Grid { columns: 1, rows: 1, tile }, 1)
     }
   }
 }

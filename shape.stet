@@ -36,6 +36,11 @@ pub spec fn Rect.is_clear_of(self, other: Rect, gap: Int) -> Bool {
     or other.y + other.height + gap <= @y
 }
 
+// The same space is left at both ends of the room, and an odd pixel goes at the far end.
+pub spec fn is_centered(start: Int, length: Int, room: Int) -> Bool {
+  start <= room - (start + length) <= start + 1
+}
+
 // A proportion, such as 16 by 9.
 pub data Ratio { width: Length, height: Length }
 

@@ -12,7 +12,7 @@ import ./frame
 import ./grid
 import ./seating { Request }
 import ./shape
-import ./strip
+import ./strip { Split }
 
 pub type Pixels = shape.Pixels
 pub type Length = shape.Length
@@ -104,7 +104,8 @@ pub fn arrange<Id: Key + Copy + Owned>(
   claim if succeeds { result.has_the_largest_equal_tiles(window, rules) }
   claim if succeeds { result.fits(window, rules) }
   claim if succeeds { result.shows_the_most_important_first(members) }
-  claim if succeeds { result.follows_from_its_seats(window, rules) }
+  claim if succeeds { result.follows_from_its_seats() }
+  claim if succeeds { result.divides_the_window(window, rules) }
   claim if succeeds { result.moves_few(members, previous) }
   claim fails == not can_be_arranged(window, rules, members, featured)
   claim terminates
@@ -124,6 +125,7 @@ pub fn arrange<Id: Key + Copy + Owned>(
   var others = copy members
   id = others.remove(at).id
   if others.is_empty() {
+    proof a_lone_tile_fills_the_window(whole, window, rules)
     tile = Tile { id, page: 0, rect: whole.place(0, 1).rect, seat: none }
     return Layout { tiles: [tile], page_count: 1, frame: none, strip_side: none }
   }

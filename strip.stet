@@ -1,22 +1,62 @@
 // Divides a window between a featured tile and a strip of ordinary ones.
 import ./frame { Frame }
-import ./shape { Extent, Pixels, Rect, Rules }
+import ./shape { Extent, Pixels, Rect, Rules, is_centered }
 
 // Where the strip is, as seen from the featured tile.
 pub type Side = below | right
 
 pub data Split { side: Side, featured: Rect, strip: Frame }
 
-// The two parts are apart and in the window, the strip has the best grid for its room, and the
-// featured tile is at least as wide and as tall as those in the strip.
+// The featured tile is in its place, the strip has all that it leaves and the best grid for that
+// room, and the featured tile is at least as wide and as tall as those in the strip.
 pub spec fn Split.is_sound(self, window: Extent, rules: Rules, members: Int) -> Bool {
-  featured_rect(@side, window, rules) == @featured
-    and rules.allows(@featured.extent())
-    and @featured.is_inside(window.at_origin())
-    and @strip.room.is_inside(window.at_origin())
-    and @featured.is_clear_of(@strip.room, rules.gap)
+  is_featured_place(@featured, @side, window, rules)
+    and is_all_beyond(@strip.room, @featured, @side, window, rules.gap)
     and @strip.is_best(rules, members)
     and @strip.grid.tile.fits_in(@featured.extent())
+}
+
+// The room starts a gap past the featured tile, and reaches the window's other three edges.
+spec fn is_all_beyond(room: Rect, featured: Rect, side: Side, window: Extent, gap: Int) -> Bool {
+  room.x + room.width == window.width and room.y + room.height == window.height and match side {
+    :below => room.x == 0 and room.y == featured.y + featured.height + gap
+    :right => room.y == 0 and room.x == featured.x + featured.width + gap
+  }
+}
+
+// It's the largest tile that leaves a strip on this side, centered along the opposite edge.
+spec fn is_featured_place(rect: Rect, side: Side, window: Extent, rules: Rules) -> Bool {
+  is_on_the_edge = match side {
+    :below => rect.y == 0 and is_centered(rect.x, rect.width, window.width)
+    :right => rect.x == 0 and is_centered(rect.y, rect.height, window.height)
+  }
+
+  is_on_the_edge and leaves_a_strip(rect.extent(), side, window, rules) and every other: Extent {
+    if leaves_a_strip(other, side, window, rules) { other.fits_in(rect.extent()) }
+  }
+}
+
+// A featured tile of this size leaves the strip its share of the window, and room for a tile.
+pub spec fn leaves_a_strip(tile: Extent, side: Side, window: Extent, rules: Rules) -> Bool {
+  to_share = (if side is :below { window.height } else { window.width }) - rules.gap
+  left = to_share - (if side is :below { tile.height } else { tile.width })
+  rules.allows(tile)
+    and tile.fits_in(window)
+    and left >= to_share * rules.strip_percent / 100
+    and any other: Extent {
+      rules.allows(other) and (if side is :below { other.height } else { other.width }) <= left
+    }
+}
+
+// Neither side for the strip would leave a larger featured tile.
+pub spec fn has_no_larger_rival(featured: Rect, window: Extent, rules: Rules) -> Bool {
+  every side: Side {
+    every other: Extent {
+      if leaves_a_strip(other, side, window, rules) {
+        other.width * other.height <= featured.width * featured.height
+      }
+    }
+  }
 }
 
 // Two of this tile fit in the window, side by side or one above the other.
@@ -40,11 +80,7 @@ pub fn best_split(
   claim if result is some(split) { split.is_sound(window, rules, members) }
   claim (result is not none) == any tile: Extent { fits_twice(tile, window, rules) }
 
-  claim every side: Side {
-    if featured_rect(side, window, rules) is some(other) {
-      result is some(split) and split.featured.extent().area() >= other.extent().area()
-    }
-  }
+  claim if result is some(split) { has_no_larger_rival(split.featured, window, rules) }
 
   below = split_on(:below, window, rules, members, previous_columns)
   right = split_on(:right, window, rules, members, previous_columns)
@@ -75,6 +111,12 @@ fn split_on(
   }
 
   claim (result is not none) == (featured_rect(side, window, rules) is not none)
+  claim every tile: Extent {
+    if leaves_a_strip(tile, side, window, rules) {
+      result is some(split)
+        and tile.width * tile.height <= split.featured.width * split.featured.height
+    }
+  }
 
   featured = try featured_rect(side, window, rules)
   start = side.depth(featured.extent()) + rules.gap
@@ -89,13 +131,18 @@ fn split_on(
 
 // Returns the featured tile for a strip on this side, or none if there's no room for both. It
 // doesn't depend on the members, so it stays still as they come and go.
-internal fn featured_rect(side: Side, window: Extent, rules: Rules) -> Rect? {
+fn featured_rect(side: Side, window: Extent, rules: Rules) -> Rect? {
   claim every tile: Extent {
     if rules.allows(tile)
         and tile.fits_in(window)
         and 2 * side.depth(tile) + rules.gap <= side.depth(window) {
       result is not none
     }
+  }
+
+  claim if result is some(rect) { is_featured_place(rect, side, window, rules) }
+  claim every tile: Extent {
+    if leaves_a_strip(tile, side, window, rules) { result is not none }
   }
 
   claim if result is some(rect) {
