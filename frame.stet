@@ -17,10 +17,15 @@ pub spec fn Frame.is_best(self, rules: Rules, members: Int) -> Bool {
     }
 }
 
+pub spec fn Frame.wins_every_tie(self, rules: Rules, members: Int, previous_columns: Int?) -> Bool {
+  @grid.wins_every_tie(@room.extent(), rules, members, previous_columns)
+}
+
 internal fn Frame.best(room: Rect, rules: Rules, members: Size, previous_columns: Int?) -> Frame? {
   require members > 0
 
   claim if result is some(frame) { frame.room == room and frame.is_best(rules, members) }
+  claim if result is some(frame) { frame.wins_every_tie(rules, members, previous_columns) }
   claim every tile: Extent {
     if rules.allows(tile) and tile.fits_in(room.extent()) { result is not none }
   }

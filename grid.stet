@@ -25,8 +25,33 @@ pub spec fn Grid.is_as_good_as(self, other: Grid, members: Int) -> Bool {
     or (shown == other_shown and @tile.width * @tile.height >= other.tile.width * other.tile.height)
 }
 
-// Returns none if not even one tile fits. Among equally good grids, it keeps the previous number of
-// columns if it can, and otherwise takes the fewest rows and then the fewest columns.
+// It's preferred to every other grid that's as good.
+pub spec fn Grid.wins_every_tie(
+  self,
+  room: Extent,
+  rules: Rules,
+  members: Int,
+  previous_columns: Int?,
+) -> Bool {
+  every other: Grid {
+    if other.fits_in(room, rules)
+        and other.is_snug(members)
+        and other.is_as_good_as(self, members) {
+      @wins_a_tie_with(other, previous_columns)
+    }
+  }
+}
+
+// The previous number of columns wins, and otherwise the fewest rows and then the fewest columns.
+// Grids with the same columns never tie, so this leaves just one choice.
+spec fn Grid.wins_a_tie_with(self, other: Grid, previous_columns: Int?) -> Bool {
+  if @columns == other.columns { return self == other }
+  if previous_columns == @columns { return true }
+  previous_columns != other.columns
+    and (@rows < other.rows or (@rows == other.rows and @columns < other.columns))
+}
+
+// Returns none if not even one tile fits.
 pub fn best_grid(room: Extent, rules: Rules, members: Size, previous_columns: Int?) -> Grid? {
   require members > 0
 
@@ -35,13 +60,15 @@ pub fn best_grid(room: Extent, rules: Rules, members: Size, previous_columns: In
     if other.fits_in(room, rules) { result is some(grid) and grid.is_as_good_as(other, members) }
   }
 
+  claim if result is some(grid) { grid.wins_every_tie(room, rules, members, previous_columns) }
+
   densest = try densest_grid(room, rules)
   shown = min(members, densest.capacity())
 
   var best: Grid? = none
   for columns in 1..min(shown, densest.columns) + 1 {
     invariant if best is some(grid) { grid.fits_in(room, rules) and grid.capacity() >= shown }
-    invariant if best is some(grid) { grid.is_snug(members) }
+    invariant if best is some(grid) { grid.is_snug(members) and grid.columns < columns }
     invariant every other: Grid {
       if other.fits_in(room, rules)
           and other.capacity() >= shown
@@ -50,13 +77,34 @@ pub fn best_grid(room: Extent, rules: Rules, members: Size, previous_columns: In
       }
     }
 
+    invariant every other: Grid {
+      if other.fits_in(room, rules)
+          and other.is_snug(members)
+          and other.capacity() >= shown
+          and other.columns < columns {
+        best is some(grid)
+          and (grid.tile.area() > other.tile.area()
+            or grid.wins_a_tie_with(other, previous_columns))
+      }
+    }
+
     rows = shown.ceil_div(columns)
     prove every other: Grid {
       if other.capacity() >= shown and min(other.columns, shown) == columns { other.rows >= rows }
     }
 
+    prove every other: Grid {
+      if other.fits_in(room, rules) and other.is_snug(members) and other.columns == columns {
+        other.rows <= rows
+      }
+    }
+
     if rows > densest.rows { continue }
     grid = grid_with(columns, rows, room, rules) else continue
+    prove every tile: Extent {
+      if tile.fits_in(grid.tile) { tile == grid.tile or tile.area() < grid.tile.area() }
+    }
+
     if best is some(rival) and not is_preferred(grid, rival, previous_columns) { continue }
     best = grid
   }

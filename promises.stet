@@ -88,6 +88,23 @@ proof fn a_lone_tile_fills_the_window(whole: Frame, window: Extent, rules: Rules
   }
 }
 
+// Of equally good sides and grids, it has the previous layout's.
+pub spec fn Layout.breaks_ties_by(
+  self,
+  previous: Layout<Id>,
+  window: Extent,
+  rules: Rules,
+) -> Bool {
+  gallery = @frame else return true
+  gallery.wins_every_tie(rules, @seat_count(), previous.frame?.grid.columns)
+    and every tile in @tiles {
+      if tile.seat is none and @strip_side is some(side) {
+        split = Split { side, featured: tile.rect, strip: gallery }
+        split.is_on_the_best_side(window, rules, @seat_count(), previous.strip_side)
+      }
+    }
+}
+
 pub spec fn Layout.moves_few(self, members: [Member<Id>], previous: Layout<Id>) -> Bool {
   gallery = @frame else return true
   move_only_when_needed(@tiles, previous, gallery, @seat_count())

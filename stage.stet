@@ -106,6 +106,7 @@ pub fn arrange<Id: Key + Copy + Owned>(
   claim if succeeds { result.shows_the_most_important_first(members) }
   claim if succeeds { result.follows_from_its_seats() }
   claim if succeeds { result.divides_the_window(window, rules) }
+  claim if succeeds { result.breaks_ties_by(previous, window, rules) }
   claim if succeeds { result.moves_few(members, previous) }
   claim fails == not can_be_arranged(window, rules, members, featured)
   claim terminates

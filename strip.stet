@@ -59,6 +59,47 @@ pub spec fn has_no_larger_rival(featured: Rect, window: Extent, rules: Rules) ->
   }
 }
 
+// No sound split is better. If one on the other side is as good, this is on the previous side, or
+// below if there was none.
+pub spec fn Split.is_on_the_best_side(
+  self,
+  window: Extent,
+  rules: Rules,
+  members: Int,
+  previous_side: Side?,
+) -> Bool {
+  every other: Split {
+    if other.is_sound(window, rules, members) {
+      @is_as_good_as(other, members)
+        and (other.side == @side
+          or not other.is_as_good_as(self, members)
+          or @side == (previous_side else Side.below))
+    }
+  }
+}
+
+// A larger featured tile comes first, and then a better grid in the strip.
+spec fn Split.is_as_good_as(self, other: Split, members: Int) -> Bool {
+  area = @featured.width * @featured.height
+  other_area = other.featured.width * other.featured.height
+  area > other_area or (area == other_area and @strip.grid.is_as_good_as(other.strip.grid, members))
+}
+
+// The side fixes how the window is divided, and so how good the strip's grid is.
+proof fn the_side_fixes_the_split(
+  one: Split,
+  other: Split,
+  window: Extent,
+  rules: Rules,
+  members: Int,
+) {
+  require one.is_sound(window, rules, members), other.is_sound(window, rules, members)
+  require one.side == other.side
+
+  claim one.featured == other.featured and one.strip.room == other.strip.room
+  claim one.is_as_good_as(other, members) and other.is_as_good_as(one, members)
+}
+
 // Two of this tile fit in the window, side by side or one above the other.
 pub spec fn fits_twice(tile: Extent, window: Extent, rules: Rules) -> Bool {
   rules.allows(tile)
@@ -81,9 +122,25 @@ pub fn best_split(
   claim (result is not none) == any tile: Extent { fits_twice(tile, window, rules) }
 
   claim if result is some(split) { has_no_larger_rival(split.featured, window, rules) }
+  claim if result is some(split) {
+    split.is_on_the_best_side(window, rules, members, previous_side)
+      and split.strip.wins_every_tie(rules, members, previous_columns)
+  }
 
   below = split_on(:below, window, rules, members, previous_columns)
   right = split_on(:right, window, rules, members, previous_columns)
+  prove every other: Split {
+    if other.is_sound(window, rules, members) {
+      (if other.side is :below { below } else { right }) is some(split)
+        and split.is_as_good_as(other, members)
+        and other.is_as_good_as(split, members)
+    }
+  } by {
+    if (if other.side is :below { below } else { right }) is some(split) {
+      the_side_fixes_the_split(split, other, window, rules, members)
+    }
+  }
+
   under = below else return right
   beside = right else return below
   if under.merit(members) == beside.merit(members) {
@@ -107,7 +164,9 @@ fn split_on(
   require members > 0
 
   claim if result is some(split) {
-    split.side == side and split.is_sound(window, rules, members)
+    split.side == side
+      and split.is_sound(window, rules, members)
+      and split.strip.wins_every_tie(rules, members, previous_columns)
   }
 
   claim (result is not none) == (featured_rect(side, window, rules) is not none)
