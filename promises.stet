@@ -66,12 +66,11 @@ pub spec fn Layout.divides_the_window(self, window: Extent, rules: Rules) -> Boo
 }
 
 spec fn fills_the_window(rect: Rect, window: Extent, rules: Rules) -> Bool {
-  shape.is_centered(rect.x, rect.width, window.width)
+  rules.allows(rect.extent())
+    and shape.is_centered(rect.x, rect.width, window.width)
     and shape.is_centered(rect.y, rect.height, window.height)
     and every other: Extent {
-      if rules.allows(other) and other.fits_in(window) {
-        other.width * other.height <= rect.width * rect.height
-      }
+      if rules.allows(other) and other.fits_in(window) { other.fits_in(rect.extent()) }
     }
 }
 
@@ -81,10 +80,10 @@ proof fn a_lone_tile_fills_the_window(whole: Frame, window: Extent, rules: Rules
   claim fills_the_window(whole.place(0, 1).rect, window, rules)
 
   prove whole.grid.columns == 1 and whole.grid.rows == 1
-  prove every tile: Extent {
-    if rules.allows(tile) and tile.fits_in(window) {
-      whole.grid.is_as_good_as(Grid { columns: 1, rows: 1, tile }, 1)
-    }
+
+  if rules.largest_tile(window) is some(tile) {
+    prove whole.grid.is_as_good_as(Grid { columns: 1, rows: 1, tile }, 1)
+    prove whole.grid.tile == tile
   }
 }
 

@@ -1,39 +1,107 @@
 // Laws about more than one call. This file is only here for its proofs, and users can't import it.
-import ./stage { Extent, Layout, Member, Rules, Tile, arrange }
+import ./stage { Extent, Frame, Layout, Member, Rules, Tile, arrange, can_be_arranged }
+import ./strip { Split }
 
-// Arranges a crowd, raises one member's priority, and arranges the crowd again.
-pub fn promote(
+// Arranges a crowd, raises or lowers one member's priority, and arranges the crowd again.
+fn change_priority<Id: Key + Copy + Owned>(
+  window: Extent,
+  rules: Rules,
+  members: [Member<Id>],
+  earlier: Layout<Id>,
+  featured: Id?,
+  changed: Size,
+  priority: Int,
+) -> (Layout<Id>, Layout<Id>) {
+  require changed < members.size
+
+  claim fails == not can_be_arranged(window, rules, members, featured)
+  claim if succeeds {
+    result.0.frame == result.1.frame and result.0.strip_side == result.1.strip_side
+  }
+
+  // Any other member who moves has traded places with that one.
+  claim if succeeds {
+    every i in 0..members.size {
+      i == changed
+        or result.1.tiles[i] == result.0.tiles[i]
+        or (is_in_the_place_of(result.1.tiles[i], result.0.tiles[changed])
+          and is_in_the_place_of(result.1.tiles[changed], result.0.tiles[i]))
+    }
+  }
+
+  // A promotion never costs a member its place on the first page.
+  claim if succeeds
+      and priority >= members[changed].priority
+      and result.0.tiles[changed].page == 0 {
+    result.1.tiles == result.0.tiles
+  }
+
+  // Asking again moves nobody.
+  claim if succeeds and priority == members[changed].priority { result.1.tiles == result.0.tiles }
+
+  before = arrange(window, rules, members, earlier, featured)
+  var updated = copy members
+  updated[changed].priority = priority
+  prove every i, member in members { updated[i].id == member.id }
+  after = arrange(window, rules, updated, before, featured)
+  prove every tile in before.tiles { before.seat_of(tile.id) == tile.seat }
+  prove every i, tile in before.tiles { (tile.seat is none) == (after.tiles[i].seat is none) }
+  prove after.seat_count() == before.seat_count()
+  proof the_frame_stays(before, after, earlier, window, rules)
+  (before, after)
+}
+
+spec fn is_in_the_place_of<Id: Key + Copy + Owned>(tile: Tile<Id>, other: Tile<Id>) -> Bool {
+  tile.seat == other.seat and tile.page == other.page and tile.rect == other.rect
+}
+
+// With the same window and as many tiles, the previous side and grid are among the best, and so
+// win.
+proof fn the_frame_stays<Id: Key + Copy + Owned>(
+  before: Layout<Id>,
+  after: Layout<Id>,
+  earlier: Layout<Id>,
+  window: Extent,
+  rules: Rules,
+) {
+  require before.tiles.size == after.tiles.size, before.seat_count() == after.seat_count()
+  require every i, tile in before.tiles { (tile.seat is none) == (after.tiles[i].seat is none) }
+  require before.has_the_largest_equal_tiles(window, rules),
+    before.divides_the_window(window, rules)
+  require after.has_the_largest_equal_tiles(window, rules), after.divides_the_window(window, rules)
+  require before.breaks_ties_by(earlier, window, rules), after.breaks_ties_by(before, window, rules)
+
+  claim before.frame == after.frame and before.strip_side == after.strip_side
+  claim every i, tile in before.tiles {
+    if tile.seat is none { after.tiles[i].rect == tile.rect }
+  }
+}
+
+// A generic function is proved for the types that it's called with.
+pub fn change_priority_by_name(
   window: Extent,
   rules: Rules,
   members: [Member<Text>],
   earlier: Layout<Text>,
   featured: Text?,
-  promoted: Size,
+  changed: Size,
   priority: Int,
 ) -> (Layout<Text>, Layout<Text>) {
-  require promoted < members.size, priority >= members[promoted].priority
+  require changed < members.size
 
-  // While the grid stays the same, any other member who moves has traded places with that one.
-  claim if succeeds
-      and result.0.frame == result.1.frame
-      and result.0.strip_side == result.1.strip_side {
-    every i in 0..members.size {
-      i == promoted
-        or result.1.tiles[i] == result.0.tiles[i]
-        or (is_in_the_place_of(result.1.tiles[i], result.0.tiles[promoted])
-          and is_in_the_place_of(result.1.tiles[promoted], result.0.tiles[i]))
-    }
-  }
-
-  before = arrange(window, rules, members, earlier, featured)
-  var raised = copy members
-  raised[promoted].priority = priority
-  after = arrange(window, rules, raised, before, featured)
-  prove every tile in before.tiles { before.seat_of(tile.id) == tile.seat }
-  prove after.seat_count() == before.seat_count()
-  (before, after)
+  change_priority(window, rules, members, earlier, featured, changed, priority)
 }
 
-spec fn is_in_the_place_of(tile: Tile<Text>, other: Tile<Text>) -> Bool {
-  tile.seat == other.seat and tile.page == other.page and tile.rect == other.rect
+pub fn change_priority_by_number(
+  window: Extent,
+  rules: Rules,
+  members: [Member<Int>],
+  earlier: Layout<Int>,
+  featured: Int?,
+  changed: Size,
+  priority: Int,
+) -> (Layout<Int>, Layout<Int>) {
+  require changed < members.size
+
+  change_priority(window, rules, members, earlier, featured, changed, priority)
 }
