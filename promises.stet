@@ -108,6 +108,7 @@ pub spec fn Layout.moves_few(self, members: [Member<Id>], previous: Layout<Id>) 
   gallery = @frame else return true
   move_only_when_needed(@tiles, previous, gallery, @seat_count())
     and move_only_by_trades(@tiles, members, previous, @seat_count())
+    and equals_never_displace(@tiles, members, previous, gallery, @seat_count())
 }
 
 // The number of ordinary tiles.
@@ -208,4 +209,28 @@ spec fn move_only_by_trades<Id: Key + Copy + Owned>(
           and members[i].priority != members[j].priority
       }
     })
+}
+
+// Whoever comes and goes, a member gives up its seat to cross the edge of the first page only if
+// every equal on the side that it left is still in its own seat.
+spec fn equals_never_displace<Id: Key + Copy + Owned>(
+  tiles: [Tile<Id>],
+  members: [Member<Id>],
+  previous: Layout<Id>,
+  gallery: Frame,
+  seats: Int,
+) -> Bool {
+  page_size = gallery.grid.columns * gallery.grid.rows
+  tiles.size == members.size and every i, first in tiles {
+    every j, later in tiles {
+      if is_in(first.seat, 0, page_size)
+          and is_in(later.seat, page_size, seats)
+          and members[i].priority == members[j].priority {
+        first_was = previous.seat_of(first.id)
+        later_was = previous.seat_of(later.id)
+        (first.seat == first_was or not is_in(later_was, 0, page_size))
+          and (later.seat == later_was or not is_in(first_was, page_size, seats))
+      }
+    }
+  }
 }

@@ -7,6 +7,8 @@ pub spec fn Request.can_stay(self, members: Int) -> Bool {
   @previous_seat is some(seat) and seat < members
 }
 
+pub spec fn is_in(seat: Size?, from: Int, to: Int) -> Bool { seat is some(at) and from <= at < to }
+
 // Each member has a seat of its own, and the seats are 0 up to the number of members.
 pub spec fn is_seating(seats: [Size], members: Int) -> Bool {
   seats.size == members and (every seat in seats { seat < members }) and every i, seat in seats {
@@ -47,6 +49,18 @@ pub fn assign(requests: [Request], page_size: Int) -> List<Size> {
         other.previous_seat == result[i]
           and request.previous_seat == result[j]
           and other.priority != request.priority
+      }
+    }
+  }
+
+  // If two equals are on either side of the first page's edge, and one of them gave up a seat on
+  // the other's side, then the other hasn't moved. So exchanging them would save no move.
+  claim every i, first in requests {
+    every j, later in requests {
+      if result[i] < page_size <= result[j] and first.priority == later.priority {
+        (first.previous_seat == result[i] or not is_in(later.previous_seat, 0, page_size))
+          and (later.previous_seat == result[j]
+            or not is_in(first.previous_seat, page_size, requests.size))
       }
     }
   }

@@ -10,7 +10,7 @@ must not panic
 
 import ./frame
 import ./grid
-import ./seating { Request }
+import ./seating { Request, is_in }
 import ./shape
 import ./strip { Split }
 
@@ -164,6 +164,7 @@ fn ordinary_tiles<Id: Key + Copy + Owned>(
   claim are_in_their_seats(result, gallery, members.size)
   claim move_only_when_needed(result, previous, gallery, members.size)
   claim move_only_by_trades(result, members, previous, members.size)
+  claim equals_never_displace(result, members, previous, gallery, members.size)
 
   seats = seating.assign(seat_requests(members, previous), gallery.grid.capacity())
   tiles = List.filled_by(members.size, i => {
