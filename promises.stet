@@ -41,7 +41,7 @@ pub spec fn Layout.shows_the_most_important_first(self, members: [Member<Id>]) -
 // A tile's page and rectangle depend only on its seat and the frame, so whoever keeps a seat in
 // the same frame stays still.
 pub spec fn Layout.follows_from_its_seats(self) -> Bool {
-  gallery = @frame else return @tiles.size <= 1
+  gallery = @frame else return @tiles.size <= 1 and @tiles.all(tile => tile.seat is none)
   are_in_their_seats(@tiles, gallery, @seat_count())
 }
 
@@ -74,19 +74,6 @@ spec fn fills_the_window(rect: Rect, window: Extent, rules: Rules) -> Bool {
     }
 }
 
-proof fn a_lone_tile_fills_the_window(whole: Frame, window: Extent, rules: Rules) {
-  require whole.room == window.at_origin(), whole.is_best(rules, 1)
-
-  claim fills_the_window(whole.place(0, 1).rect, window, rules)
-
-  prove whole.grid.columns == 1 and whole.grid.rows == 1
-
-  if rules.largest_tile(window) is some(tile) {
-    prove whole.grid.is_as_good_as(Grid { columns: 1, rows: 1, tile }, 1)
-    prove whole.grid.tile == tile
-  }
-}
-
 // Of equally good sides and grids, it has the previous layout's.
 pub spec fn Layout.breaks_ties_by(
   self,
@@ -109,6 +96,34 @@ pub spec fn Layout.moves_few(self, members: [Member<Id>], previous: Layout<Id>) 
   move_only_when_needed(@tiles, previous, gallery, @seat_count())
     and move_only_by_trades(@tiles, members, previous, @seat_count())
     and equals_never_displace(@tiles, members, previous, gallery, @seat_count())
+}
+
+// No other way to seat the members on this grid would take fewer of them out of their seats.
+pub spec fn Layout.moves_the_fewest(
+  self,
+  members: [Member<Id>],
+  previous: Layout<Id>,
+  featured: Id?,
+) -> Bool {
+  every rival: Layout<Id> {
+    if rival.frame == @frame and rival.is_a_way_to_seat(members, featured) {
+      @moves_from(previous) <= rival.moves_from(previous)
+    }
+  }
+}
+
+spec fn Layout.is_a_way_to_seat(self, members: [Member<Id>], featured: Id?) -> Bool {
+  @has_one_place_each(members, featured)
+    and @follows_from_its_seats()
+    and @shows_the_most_important_first(members)
+}
+
+spec fn Layout.moves_from(self, previous: Layout<Id>) -> Int {
+  @tiles.count(tile => has_moved(tile, previous))
+}
+
+spec fn has_moved<Id: Key + Copy + Owned>(tile: Tile<Id>, previous: Layout<Id>) -> Bool {
+  previous.seat_of(tile.id) is some(seat) and tile.seat != seat
 }
 
 // The number of ordinary tiles.

@@ -3,7 +3,7 @@
 
 pub module
 
-part promises
+part promises, proofs/layouts
 
 // A layout is worked out on every resize, so no window or crowd may crash the caller.
 must not panic
@@ -108,6 +108,10 @@ pub fn arrange<Id: Key + Copy + Owned>(
   claim if succeeds { result.divides_the_window(window, rules) }
   claim if succeeds { result.breaks_ties_by(previous, window, rules) }
   claim if succeeds { result.moves_few(members, previous) }
+  claim if succeeds { result.moves_the_fewest(members, previous, featured) } by {
+    no_seating_moves_fewer(result, members, previous, featured)
+  }
+
   claim fails == not can_be_arranged(window, rules, members, featured)
   claim terminates
 

@@ -1,0 +1,150 @@
+// The lemmas behind the claims of `arrange`.
+part of stage
+
+proof fn a_lone_tile_fills_the_window(whole: Frame, window: Extent, rules: Rules) {
+  require whole.room == window.at_origin(), whole.is_best(rules, 1)
+
+  claim fills_the_window(whole.place(0, 1).rect, window, rules)
+
+  prove whole.grid.columns == 1 and whole.grid.rows == 1
+
+  if rules.largest_tile(window) is some(tile) {
+    prove whole.grid.is_as_good_as(Grid { columns: 1, rows: 1, tile }, 1)
+    prove whole.grid.tile == tile
+  }
+}
+
+proof fn no_seating_moves_fewer<Id: Key + Copy + Owned>(
+  layout: Layout<Id>,
+  members: [Member<Id>],
+  previous: Layout<Id>,
+  featured: Id?,
+) {
+  require layout.is_a_way_to_seat(members, featured), layout.moves_few(members, previous)
+
+  claim layout.moves_the_fewest(members, previous, featured)
+
+  prove every rival: Layout<Id> {
+    if rival.frame == layout.frame and rival.is_a_way_to_seat(members, featured) {
+      layout.moves_from(previous) <= rival.moves_from(previous)
+    }
+  } by {
+    no_rival_moves_fewer(layout, rival, members, previous, featured)
+  }
+}
+
+// Both layouts have as many members on the first page. So a toll can be charged for being there
+// without changing which costs less in all, and one can be chosen so that no single member costs
+// more in ours.
+proof fn no_rival_moves_fewer<Id: Key + Copy + Owned>(
+  ours: Layout<Id>,
+  rival: Layout<Id>,
+  members: [Member<Id>],
+  previous: Layout<Id>,
+  featured: Id?,
+) {
+  require ours.is_a_way_to_seat(members, featured), rival.is_a_way_to_seat(members, featured)
+  require rival.frame == ours.frame, ours.moves_few(members, previous)
+
+  claim ours.moves_from(previous) <= rival.moves_from(previous)
+
+  prove every i, tile in ours.tiles {
+    tile.id == rival.tiles[i].id and (tile.seat is none) == (rival.tiles[i].seat is none)
+  }
+
+  prove ours.seat_count() == rival.seat_count()
+
+  if ours.frame is some(gallery) {
+    spec page_size = gallery.grid.columns * gallery.grid.rows
+    spec seats = ours.seat_count()
+    the_first_page_is_full(ours, page_size)
+    the_first_page_is_full(rival, page_size)
+
+    // The two layouts can only disagree about members of one priority.
+    prove every i in 0..members.size {
+      every j in 0..members.size {
+        if is_first(ours.tiles[i], page_size)
+            and not is_first(rival.tiles[i], page_size)
+            and not is_first(ours.tiles[j], page_size)
+            and is_first(rival.tiles[j], page_size) {
+          members[i].priority == members[j].priority
+        }
+      }
+    }
+
+    spec only_we_promote = any i, tile in ours.tiles {
+      is_first(tile, page_size)
+        and not is_first(rival.tiles[i], page_size)
+        and is_in(previous.seat_of(tile.id), page_size, seats)
+    }
+
+    spec only_we_demote = any i, tile in ours.tiles {
+      not is_first(tile, page_size)
+        and is_first(rival.tiles[i], page_size)
+        and is_in(previous.seat_of(tile.id), 0, page_size)
+    }
+
+    if only_we_promote {
+      costs_add_up(ours.tiles, rival.tiles, previous, page_size, -1)
+    } else if only_we_demote {
+      costs_add_up(ours.tiles, rival.tiles, previous, page_size, 1)
+    } else {
+      costs_add_up(ours.tiles, rival.tiles, previous, page_size, 0)
+    }
+  } else {
+    costs_add_up(ours.tiles, rival.tiles, previous, 1, 0)
+  }
+}
+
+// The featured tile counts as being in seat -1.
+spec fn position<Id: Key + Copy + Owned>(tile: Tile<Id>) -> Int { tile.seat else -1 }
+
+spec fn is_first<Id: Key + Copy + Owned>(tile: Tile<Id>, page_size: Int) -> Bool {
+  position(tile) < page_size
+}
+
+spec fn cost<Id: Key + Copy + Owned>(
+  tile: Tile<Id>,
+  previous: Layout<Id>,
+  page_size: Int,
+  toll: Int,
+) -> Int {
+  Int(has_moved(tile, previous)) + if is_first(tile, page_size) { toll } else { 0 }
+}
+
+proof fn costs_add_up<Id: Key + Copy + Owned>(
+  ours: [Tile<Id>],
+  theirs: [Tile<Id>],
+  previous: Layout<Id>,
+  page_size: Int,
+  toll: Int,
+) {
+  require ours.size == theirs.size
+  require every i, tile in ours {
+    cost(tile, previous, page_size, toll) <= cost(theirs[i], previous, page_size, toll)
+  }
+
+  claim ours.count(tile => has_moved(tile, previous))
+      + toll * ours.count(tile => is_first(tile, page_size))
+    <= theirs.count(tile => has_moved(tile, previous))
+      + toll * theirs.count(tile => is_first(tile, page_size))
+
+  if ours.size > 0 {
+    costs_add_up(ours[..ours.size - 1], theirs[..theirs.size - 1], previous, page_size, toll)
+  }
+}
+
+// Neither side of the first page's edge can hold more members than it has seats.
+proof fn the_first_page_is_full<Id: Key + Copy + Owned>(layout: Layout<Id>, page_size: Int) {
+  require page_size > 0, every tile in layout.tiles { position(tile) < layout.seat_count() }
+
+  spec seats = layout.seat_count()
+  spec edge = min(page_size, seats)
+  claim layout.tiles.count(tile => is_first(tile, page_size)) == layout.tiles.size - seats + edge
+
+  spec first = layout.tiles.filter(tile => is_first(tile, page_size))
+  spec later = layout.tiles.filter(tile => not is_first(tile, page_size))
+  prove layout.tiles.all_distinct(tile => position(tile))
+  pigeonhole_in_range(first, tile => position(tile), seats - layout.tiles.size, edge)
+  pigeonhole_in_range(later, tile => position(tile), edge, seats)
+}
