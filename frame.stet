@@ -48,6 +48,7 @@ internal fn Frame.place(self, seat: Size, members: Size) -> Place {
   require seat < members
 
   claim result.page < @page_count(members) and (result.page == 0) == (seat < @grid.capacity())
+  claim result.page == seat / @grid.capacity()
   claim result.rect.extent() == @grid.tile and result.rect.is_inside(@room)
 
   page_size = @grid.capacity()
@@ -84,16 +85,24 @@ fn centered(index: Size, count: Size, length: Pixels, gap: Pixels, room: Pixels)
   spare / 2 + index * (length + gap)
 }
 
-internal proof fn places_are_apart(frame: Frame, one: Size, other: Size, members: Size) {
+internal proof fn places_are_apart_and_in_order(
+  frame: Frame,
+  one: Size,
+  other: Size,
+  members: Size,
+) {
   require one < members, other < members, one != other
 
   spec a = frame.place(one, members)
   spec b = frame.place(other, members)
   claim a.page != b.page or a.rect.is_clear_of(b.rect, frame.gap)
+  claim if one < other {
+    a.page < b.page or (a.page == b.page and a.rect.is_read_before(b.rect))
+  }
 
   spec size = frame.grid.capacity()
   if a.page == b.page {
-    seats_are_apart(
+    seats_are_apart_and_in_order(
       frame,
       min(one % size, other % size),
       max(one % size, other % size),
@@ -102,10 +111,11 @@ internal proof fn places_are_apart(frame: Frame, one: Size, other: Size, members
   }
 }
 
-proof fn seats_are_apart(frame: Frame, earlier: Size, later: Size, filled: Size) {
+proof fn seats_are_apart_and_in_order(frame: Frame, earlier: Size, later: Size, filled: Size) {
   require earlier < later < filled <= frame.grid.capacity()
 
   claim frame.rect(earlier, filled).is_clear_of(frame.rect(later, filled), frame.gap)
+  claim frame.rect(earlier, filled).is_read_before(frame.rect(later, filled))
 
   spec columns = frame.grid.columns
   if earlier / columns == later / columns {

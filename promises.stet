@@ -45,6 +45,18 @@ pub spec fn Layout.follows_from_its_seats(self) -> Bool {
   are_in_their_seats(@tiles, gallery, @seat_count())
 }
 
+// Every seat is taken, each page is full before the next begins, and no page is empty.
+pub spec fn Layout.fills_its_pages(self) -> Bool {
+  gallery = @frame else return @page_count == @tiles.size
+  page_size = gallery.grid.columns * gallery.grid.rows
+  (every seat in 0..@seat_count() {
+    any tile in @tiles { tile.seat == seat and tile.page == seat / page_size }
+  })
+    and every number in 0..@page_count {
+      any tile in @tiles { tile.seat is not none and tile.page == number }
+    }
+}
+
 // The featured tile is on the first page, and is as large as a strip on either side allows. The
 // strip has all that's beyond it. With nobody to put in a strip, it has the window to itself.
 pub spec fn Layout.divides_the_window(self, window: Extent, rules: Rules) -> Bool {
@@ -189,6 +201,26 @@ spec fn are_in_their_seats<Id: Key + Copy + Owned>(
     }
   }
 }
+
+// A later seat is further along the same row, in a lower row, or on a later page.
+pub spec fn are_seated_in_reading_order<Id: Key + Copy + Owned>(tiles: [Tile<Id>]) -> Bool {
+  every one in tiles {
+    every other in tiles {
+      if 0 <= position(one) < position(other) {
+        one.page < other.page or (one.page == other.page and one.rect.is_read_before(other.rect))
+      }
+    }
+  }
+}
+
+pub spec fn are_in_seat_order<Id: Key + Copy + Owned>(tiles: [Tile<Id>]) -> Bool {
+  every i, tile in tiles {
+    every j in 0..i { position(tiles[j]) <= position(tile) }
+  }
+}
+
+// The featured tile comes before every seat.
+spec fn position<Id: Key + Copy + Owned>(tile: Tile<Id>) -> Int { tile.seat else -1 }
 
 // A member whose seat still exists leaves it only to go onto the first page, or off it.
 spec fn move_only_when_needed<Id: Key + Copy + Owned>(

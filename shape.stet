@@ -36,6 +36,10 @@ pub spec fn Rect.is_clear_of(self, other: Rect, gap: Int) -> Bool {
     or other.y + other.height + gap <= @y
 }
 
+pub spec fn Rect.is_read_before(self, other: Rect) -> Bool {
+  @y + @height <= other.y or (@y == other.y and @x + @width <= other.x)
+}
+
 // The same space is left at both ends of the room, and an odd pixel goes at the far end.
 pub spec fn is_centered(start: Int, length: Int, room: Int) -> Bool {
   start <= room - (start + length) <= start + 1

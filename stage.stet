@@ -75,6 +75,7 @@ pub fn Layout.new() -> Layout<Id> {
 // are none for a page that doesn't exist.
 pub fn Layout.page(self, number: Int) -> List<Tile<Id>> {
   claim is_permutation(result, @tiles.filter(tile => tile.page == number))
+  claim are_in_seat_order(result)
 
   in_reading_order(@tiles.filter(tile => tile.page == number))
 }
@@ -83,6 +84,7 @@ pub fn Layout.page(self, number: Int) -> List<Tile<Id>> {
 // leaves room for.
 pub fn Layout.visible(self, number: Int) -> List<Tile<Id>> {
   claim is_permutation(result, @tiles.filter(tile => tile.page == number or tile.seat is none))
+  claim are_in_seat_order(result)
 
   in_reading_order(@tiles.filter(tile => tile.page == number or tile.is_featured()))
 }
@@ -105,6 +107,8 @@ pub fn arrange<Id: Key + Copy + Owned>(
   claim if succeeds { result.fits(window, rules) }
   claim if succeeds { result.shows_the_most_important_first(members) }
   claim if succeeds { result.follows_from_its_seats() }
+  claim if succeeds { result.fills_its_pages() } by { no_page_is_empty(result) }
+  claim if succeeds { are_seated_in_reading_order(result.tiles) }
   claim if succeeds { result.divides_the_window(window, rules) }
   claim if succeeds { result.breaks_ties_by(previous, window, rules) }
   claim if succeeds { result.moves_few(members, previous) }
@@ -166,6 +170,10 @@ fn ordinary_tiles<Id: Key + Copy + Owned>(
   claim are_apart(result, gallery.gap)
   claim are_by_importance(result, members)
   claim are_in_their_seats(result, gallery, members.size)
+  claim are_seated_in_reading_order(result) by {
+    seats_are_in_reading_order(result, gallery, members.size)
+  }
+
   claim move_only_when_needed(result, previous, gallery, members.size)
   claim move_only_by_trades(result, members, previous, members.size)
   claim equals_never_displace(result, members, previous, gallery, members.size)
@@ -184,7 +192,7 @@ fn ordinary_tiles<Id: Key + Copy + Owned>(
     }
   } by {
     if i != j {
-      frame.places_are_apart(gallery, seats[i], seats[j], members.size)
+      frame.places_are_apart_and_in_order(gallery, seats[i], seats[j], members.size)
     }
   }
 

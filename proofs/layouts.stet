@@ -14,6 +14,50 @@ proof fn a_lone_tile_fills_the_window(whole: Frame, window: Extent, rules: Rules
   }
 }
 
+proof fn seats_are_in_reading_order<Id: Key + Copy + Owned>(
+  tiles: [Tile<Id>],
+  gallery: Frame,
+  seats: Size,
+) {
+  require are_in_their_seats(tiles, gallery, seats)
+
+  claim are_seated_in_reading_order(tiles)
+
+  prove every one in tiles {
+    every other in tiles {
+      if 0 <= position(one) < position(other) {
+        one.page < other.page or (one.page == other.page and one.rect.is_read_before(other.rect))
+      }
+    }
+  } by {
+    frame.places_are_apart_and_in_order(gallery, position(one), position(other), seats)
+  }
+}
+
+proof fn no_page_is_empty<Id: Key + Copy + Owned>(layout: Layout<Id>) {
+  require layout.follows_from_its_seats()
+  require if layout.frame is some(gallery) {
+    (layout.page_count - 1) * gallery.grid.capacity() < layout.seat_count()
+  } else {
+    layout.page_count == layout.tiles.size
+  }
+
+  claim layout.fills_its_pages()
+
+  if layout.frame is some(gallery) {
+    spec seats = layout.seat_count()
+    spec page_size = gallery.grid.columns * gallery.grid.rows
+    prove layout.tiles.all_distinct(tile => position(tile))
+    pigeonhole_in_range(layout.tiles, tile => position(tile), seats - layout.tiles.size, seats)
+    prove every number in 0..layout.page_count {
+      any tile in layout.tiles { tile.seat is not none and tile.page == number }
+    } by {
+      prove 0 <= number * page_size < seats and number * page_size / page_size == number
+      prove any tile in layout.tiles { position(tile) == number * page_size }
+    }
+  }
+}
+
 proof fn no_seating_moves_fewer<Id: Key + Copy + Owned>(
   layout: Layout<Id>,
   members: [Member<Id>],
@@ -95,9 +139,6 @@ proof fn no_rival_moves_fewer<Id: Key + Copy + Owned>(
     costs_add_up(ours.tiles, rival.tiles, previous, 1, 0)
   }
 }
-
-// The featured tile counts as being in seat -1.
-spec fn position<Id: Key + Copy + Owned>(tile: Tile<Id>) -> Int { tile.seat else -1 }
 
 spec fn is_first<Id: Key + Copy + Owned>(tile: Tile<Id>, page_size: Int) -> Bool {
   position(tile) < page_size
