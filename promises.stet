@@ -163,6 +163,12 @@ pub spec fn can_be_arranged<Id: Key + Copy + Owned>(
   any tile: Extent { rules.allows(tile) and tile.fits_in(window) }
 }
 
+pub spec fn is_first_repeat<Id: Key + Copy + Owned>(members: [Member<Id>], at: Int) -> Bool {
+  0 <= at < members.size
+    and members[..at].all_distinct(member => member.id)
+    and members[..at].any(member => member.id == members[at].id)
+}
+
 // Tiles that can be seen together are at least the gap apart.
 spec fn are_apart<Id: Key + Copy + Owned>(tiles: [Tile<Id>], gap: Int) -> Bool {
   every i, one in tiles {

@@ -117,6 +117,10 @@ pub fn arrange<Id: Key + Copy + Owned>(
   }
 
   claim fails == not can_be_arranged(window, rules, members, featured)
+  claim if fails :duplicate_id(at) { is_first_repeat(members, at) }
+  claim (fails :window_too_small)
+    == (members.all_distinct(member => member.id)
+      and not can_be_arranged(window, rules, members, none))
   claim terminates
 
   if find_duplicate(members) is some(at) { fail :duplicate_id(at) }
@@ -201,9 +205,14 @@ fn ordinary_tiles<Id: Key + Copy + Owned>(
 
 fn find_duplicate<Id: Key + Copy + Owned>(members: [Member<Id>]) -> Size? {
   claim (result is none) == members.all_distinct(member => member.id)
+  claim if result is some(at) { is_first_repeat(members, at) }
 
   var seen = Set<Id>()
   for at, member in members {
+    invariant every id: Id {
+      seen.has(id) == any i in 0..at { members[i].id == id }
+    }
+
     if not seen.add(member.id) { return at }
   }
 

@@ -72,6 +72,18 @@ test "a repeated id is refused" {
   expect arrange(hd, video, crowd("a b a1"), Layout.new()) fails :duplicate_id(2)
 }
 
+test "a repeated id is reported before a lack of room" {
+  window = Extent { width: 0, height: 0 }
+  expect arrange(window, video, crowd("a b b a"), Layout.new()) fails :duplicate_id(2)
+}
+
+test "each problem has its message" {
+  expect "{Problem.duplicate_id(2)}" == "the member at position 2 has the id of an earlier one"
+  expect "{Problem.window_too_small}" == "the window has no room for a tile of the minimum size"
+  expect "{Problem.no_room_for_strip}"
+    == "the window has no room for a strip beside the featured tile"
+}
+
 test "a window that's smaller than a tile is refused" {
   window = Extent { width: 159, height: 90 }
   expect arrange(window, video, crowd("a"), Layout.new()) fails :window_too_small
