@@ -77,7 +77,8 @@ proof fn the_frame_stays<Id: Key + Copy + Owned>(
   }
 }
 
-// A generic function is proved for the types that it's called with.
+// A generic function is proved only for the types that it's called with, so the rest of this file
+// makes each call with Text ids and with Int ids.
 pub fn change_priority_by_name(
   window: Extent,
   rules: Rules,
@@ -104,4 +105,15 @@ pub fn change_priority_by_number(
   require changed < members.size
 
   change_priority(window, rules, members, earlier, featured, changed, priority)
+}
+
+pub fn open_page_by_name(
+  layout: Layout<Text>,
+  number: Int,
+) -> (List<Tile<Text>>, List<Tile<Text>>) {
+  (layout.page(number), layout.visible(number))
+}
+
+pub fn open_page_by_number(layout: Layout<Int>, number: Int) -> (List<Tile<Int>>, List<Tile<Int>>) {
+  (layout.page(number), layout.visible(number))
 }

@@ -18,9 +18,18 @@ pub spec fn Extent.fits_in(self, room: Extent) -> Bool {
 pub data Rect { x: Pixels, y: Pixels, width: Pixels, height: Pixels }
   where x + width <= max_pixels and y + height <= max_pixels
 
-pub fn Extent.at_origin(self) -> Rect { Rect { x: 0, y: 0, width: @width, height: @height } }
+// The code and the claims both call these two, so a slip in one could hide in both.
+pub fn Extent.at_origin(self) -> Rect {
+  claim result.x == 0 and result.y == 0 and result.width == @width and result.height == @height
 
-pub fn Rect.extent(self) -> Extent { Extent { width: @width, height: @height } }
+  Rect { x: 0, y: 0, width: @width, height: @height }
+}
+
+pub fn Rect.extent(self) -> Extent {
+  claim result.width == @width and result.height == @height
+
+  Extent { width: @width, height: @height }
+}
 
 pub spec fn Rect.is_inside(self, outer: Rect) -> Bool {
   @x >= outer.x
