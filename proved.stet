@@ -75,6 +75,15 @@ proof fn the_frame_stays<Id: Key + Copy + Owned>(
   claim every i, tile in before.tiles {
     if tile.seat is none { after.tiles[i].rect == tile.rect }
   }
+
+  // The side settles the grid's room, and the columns then settle the grid.
+  prove before.strip_side == after.strip_side
+
+  if before.frame is some(was) and after.frame is some(now) {
+    prove was.room == now.room
+    prove was.grid.is_as_good_as(now.grid, before.seat_count())
+    prove was.grid == now.grid
+  }
 }
 
 // A generic function is proved only for the types that it's called with, so the rest of this file
