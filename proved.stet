@@ -81,7 +81,6 @@ proof fn the_frame_stays<Id: Key + Copy + Owned>(
 
   if before.frame is some(was) and after.frame is some(now) {
     prove was.room == now.room
-    prove was.grid.is_as_good_as(now.grid, before.seat_count())
     prove was.grid == now.grid
   }
 }

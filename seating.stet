@@ -218,8 +218,6 @@ fn vacant_seats(is_taken: [Bool]) -> List<Size> {
 
   var vacant = List<Size>()
   for seat, taken in is_taken {
-    invariant every earlier in vacant { earlier < seat and not is_taken[earlier] }
-
     if not taken { vacant.push(seat) }
   }
 

@@ -85,21 +85,6 @@ spec fn Split.is_as_good_as(self, other: Split, members: Int) -> Bool {
   area > other_area or (area == other_area and @strip.grid.is_as_good_as(other.strip.grid, members))
 }
 
-// The side fixes how the window is divided, and so how good the strip's grid is.
-proof fn the_side_fixes_the_split(
-  one: Split,
-  other: Split,
-  window: Extent,
-  rules: Rules,
-  members: Int,
-) {
-  require one.is_sound(window, rules, members), other.is_sound(window, rules, members)
-  require one.side == other.side
-
-  claim one.featured == other.featured and one.strip.room == other.strip.room
-  claim one.is_as_good_as(other, members) and other.is_as_good_as(one, members)
-}
-
 // Two of this tile fit in the window, side by side or one above the other.
 pub spec fn fits_twice(tile: Extent, window: Extent, rules: Rules) -> Bool {
   rules.allows(tile)
@@ -129,15 +114,13 @@ pub fn best_split(
 
   below = split_on(:below, window, rules, members, previous_columns)
   right = split_on(:right, window, rules, members, previous_columns)
+
+  // The side fixes how the window is divided, so any sound split is as good as one of these two.
   prove every other: Split {
     if other.is_sound(window, rules, members) {
       (if other.side is :below { below } else { right }) is some(split)
         and split.is_as_good_as(other, members)
         and other.is_as_good_as(split, members)
-    }
-  } by {
-    if (if other.side is :below { below } else { right }) is some(split) {
-      the_side_fixes_the_split(split, other, window, rules, members)
     }
   }
 

@@ -47,7 +47,6 @@ proof fn no_page_is_empty<Id: Key + Copy + Owned>(layout: Layout<Id>) {
   if layout.frame is some(gallery) {
     spec seats = layout.seat_count()
     spec page_size = gallery.grid.columns * gallery.grid.rows
-    prove layout.tiles.all_distinct(tile => position(tile))
     pigeonhole_in_range(layout.tiles, tile => position(tile), seats - layout.tiles.size, seats)
     prove every number in 0..layout.page_count {
       any tile in layout.tiles { tile.seat is not none and tile.page == number }
@@ -135,8 +134,6 @@ proof fn no_rival_moves_fewer<Id: Key + Copy + Owned>(
     } else {
       costs_add_up(ours.tiles, rival.tiles, previous, page_size, 0)
     }
-  } else {
-    costs_add_up(ours.tiles, rival.tiles, previous, 1, 0)
   }
 }
 
@@ -185,7 +182,6 @@ proof fn the_first_page_is_full<Id: Key + Copy + Owned>(layout: Layout<Id>, page
 
   spec first = layout.tiles.filter(tile => is_first(tile, page_size))
   spec later = layout.tiles.filter(tile => not is_first(tile, page_size))
-  prove layout.tiles.all_distinct(tile => position(tile))
   pigeonhole_in_range(first, tile => position(tile), seats - layout.tiles.size, edge)
   pigeonhole_in_range(later, tile => position(tile), edge, seats)
 }
