@@ -19,14 +19,8 @@ fn change_priority<Id: Key + Copy + Owned>(
     result.0.frame == result.1.frame and result.0.strip_side == result.1.strip_side
   }
 
-  // Any other member who moves has traded places with that one.
   claim if succeeds {
-    every i in 0..members.size {
-      i == changed
-        or result.1.tiles[i] == result.0.tiles[i]
-        or (is_in_the_place_of(result.1.tiles[i], result.0.tiles[changed])
-          and is_in_the_place_of(result.1.tiles[changed], result.0.tiles[i]))
-    }
+    are_still_but_for_a_trade(result.0.tiles, result.1.tiles, changed)
   }
 
   // A promotion never costs a member its place on the first page.
@@ -44,11 +38,25 @@ fn change_priority<Id: Key + Copy + Owned>(
   updated[changed].priority = priority
   prove every i, member in members { updated[i].id == member.id }
   after = arrange(window, rules, updated, before, featured)
-  prove every tile in before.tiles { before.seat_of(tile.id) == tile.seat }
   prove every i, tile in before.tiles { (tile.seat is none) == (after.tiles[i].seat is none) }
   prove after.seat_count() == before.seat_count()
   proof the_frame_stays(before, after, earlier, window, rules)
+  proof only_two_trade(before, after, members, updated, changed)
   (before, after)
+}
+
+// Any other member who moves has traded places with the changed one.
+spec fn are_still_but_for_a_trade<Id: Key + Copy + Owned>(
+  before: [Tile<Id>],
+  after: [Tile<Id>],
+  changed: Int,
+) -> Bool {
+  0 <= changed < before.size and after.size == before.size and every i in 0..before.size {
+    i == changed
+      or after[i] == before[i]
+      or (is_in_the_place_of(after[i], before[changed])
+        and is_in_the_place_of(after[changed], before[i]))
+  }
 }
 
 spec fn is_in_the_place_of<Id: Key + Copy + Owned>(tile: Tile<Id>, other: Tile<Id>) -> Bool {
@@ -82,6 +90,50 @@ proof fn the_frame_stays<Id: Key + Copy + Owned>(
   if before.frame is some(was) and after.frame is some(now) {
     prove was.room == now.room
     prove was.grid == now.grid
+  }
+}
+
+// Every move is a trade across the first page's edge between members of different priorities. The
+// others were already on the right sides of that edge, so each trade has the changed member in it.
+proof fn only_two_trade<Id: Key + Copy + Owned>(
+  before: Layout<Id>,
+  after: Layout<Id>,
+  members: [Member<Id>],
+  updated: [Member<Id>],
+  changed: Size,
+) {
+  require changed < members.size, before.frame == after.frame
+  require before.shows_the_most_important_first(members), before.follows_from_its_seats()
+  require after.shows_the_most_important_first(updated), after.follows_from_its_seats()
+  require updated.size == members.size, after.seat_count() == before.seat_count()
+  require after.moves_few(updated, before)
+  require every i, tile in before.tiles {
+    after.tiles[i].id == tile.id
+      and (i == changed or updated[i].priority == members[i].priority)
+      and if tile.seat is none { after.tiles[i] == tile } else { after.tiles[i].seat is not none }
+  }
+
+  spec rise = updated[changed].priority - members[changed].priority
+  claim are_still_but_for_a_trade(before.tiles, after.tiles, changed)
+  claim if rise == 0 or (rise > 0 and before.tiles[changed].page == 0) {
+    after.tiles == before.tiles
+  }
+
+  prove every tile in before.tiles { before.seat_of(tile.id) == tile.seat }
+  prove every i, tile in before.tiles {
+    if after.tiles[i].seat == tile.seat {
+      after.tiles[i] == tile
+    } else {
+      (after.tiles[i].page == 0) != (tile.page == 0)
+    }
+  }
+
+  prove every i, tile in before.tiles {
+    after.tiles[i] == tile or any j, other in before.tiles {
+      is_in_the_place_of(after.tiles[i], other)
+        and is_in_the_place_of(after.tiles[j], tile)
+        and updated[i].priority != updated[j].priority
+    }
   }
 }
 
