@@ -9,11 +9,12 @@
 ## Rules that must always hold
 1. All ordinary tiles are exactly the same size, and no other grid would make them larger.
 2. Each member has one place on one page, and nobody else has one.
-3. While the grid stays the same, promoting a member moves only that member and the one it replaces.
+3. While the grid stays the same, promoting a member moves only that member and the one it replaces. A change of priority never changes the grid or the strip's side.
 4. Nobody on a later page is more important than an ordinary tile on the first.
 5. No tile is below the minimum size, or a whole pixel out of proportion.
 6. No tile sticks out of the window or covers another.
-7. Nobody changes seats without need.
+7. Nobody changes seats without need: no other seating that keeps rule 4 moves fewer members.
+8. No page is empty.
 
 ## Other rules
 - Showing more members on a page comes before showing them larger, so paging starts only when the minimum size forces it. Larger means by area.

@@ -62,7 +62,7 @@ demo/main.stet draws a longer meeting: `stet run demo/main.stet > meeting.svg`.
 
 | You get | |
 |-|-|
-| `visible(n)` | The tiles to draw while page `n` is open, including the featured one. Pages start at 0. |
+| `visible(n)` | The tiles to draw while page `n` is open: the featured one, and then the rest in reading order. Pages start at 0. |
 | `page(n)` | Just the tiles whose place is on page `n`. The featured tile's is on page 0. |
 | `page_count` | It can shrink, so check the page that you have open against it. |
 | `tiles` | Every member's `id`, `page`, `rect` and `seat`, in the order that you gave the members. |
@@ -73,21 +73,33 @@ demo/main.stet draws a longer meeting: `stet run demo/main.stet > meeting.svg`.
 Rectangles are whole pixels, so a tile may be out of proportion by less than a pixel: 200 by 113 counts as 16 by 9. `arrange` takes O(n log n) time, which is about half a second for a million members. `visible` and `page` look through all the tiles. NOTES.md has the finer rules, such as how ties are broken.
 
 ## What's proved
-The proofs are checked for ids that are Ints or Texts, and rely on what Stet's standard library claims. promises.stet has their terms.
-- Each member has one tile, on a page that exists, and there are no other tiles.
-- Ordinary tiles are all the same size. No other grid in their part of the window shows more members at once, or shows as many in tiles of a larger area. With nobody featured, that part is the whole window.
+The proofs are checked for ids that are Ints or Texts, and rely on what Stet's standard library claims. promises.stet has their terms, and proved.stet has those about two calls in a row.
+
+Sizes and places:
+- Each member has one tile, on a page that exists, and there are no other tiles. No seat or page is empty, and each page is full before the next begins.
+- Ordinary tiles are all the same size. No other grid in their part of the window shows more members at once, or shows as many in tiles of a larger area. That part is the whole window, or all of it that's a gap beyond the featured tile.
+- The featured tile is the largest that leaves the strip its share and room for a tile, on either side. It's centered along the edge opposite the strip. Alone, it's centered and as large as the window allows.
+- Ties between grids and between sides are broken as NOTES.md says, so the previous columns and side are kept while they're as good as any.
 - Every tile is in proportion, at least the minimum size, inside the window, and at least the gap away from any that's visible with it. No ordinary tile is wider or taller than the featured one.
-- Every row is centered, to within a pixel.
+- Every row is centered across its part of the window, to within a pixel.
+- Seats run in reading order. `page` and `visible` return just the tiles that they should, in that order, with any featured tile first.
+
+Who sits where:
 - Nobody on a later page has a higher priority than an ordinary tile on the first.
-- A member whose seat still exists leaves it only to go onto the first page or off it, or to be featured.
-- While the grid and the strip's side stay the same, raising a member's priority changes nobody else's tile, except for one who trades places with it (proved.stet, for Text ids).
-- `arrange` always ends, and never panics. It fails exactly when ids repeat or there's no room.
+- No other seating on that grid that keeps this rule takes fewer members out of their previous seats, whoever has come or gone. A member whose seat still exists leaves it only to go onto the first page or off it, or to be featured. This counts seats and not pixels: a tile that keeps its seat still shifts when the grid changes, or when its row is centered anew.
+- Raising or lowering one member's priority keeps the grid and the side. It changes nobody else's tile, except for one who trades places with that member. Promoting a member who's on the first page moves nobody, and nor does asking again.
+
+Failures:
+- `arrange` always ends, and never panics. It fails exactly when ids repeat or there's no room, and with the problem that's described above. `:duplicate_id` comes before the others, and names the first repeat.
 
 ## What's only tested
-- No other seating that has the most important on the first page moves fewer members. This is compared with every seating of up to six.
-- A change of priority leaves the grid and the side as they were. Asking again, or listing the members in another order, moves nobody.
-- How the window is divided between the featured tile and the strip, and which side the layout ends up with.
-- How ties are broken, which failure is reported, and that no page is empty.
+Generated meetings, and a window that's dragged through every size up to 12 by 12, are compared tile for tile with a slow model of NOTES.md (tests/model.tests). They have at most 12 members, and windows of at most 24 by 24. Those and the examples are all that check:
+- Which of several seatings with equally few moves is chosen: which empty seat a newcomer takes, which of two equals gives way, and who trades with whom when several do.
+- That neighbors are no more than the gap apart, that the grid is centered down its room, and that a short last page starts on the top row.
+- That listing the members in another order moves nobody.
+- That on an unchanged grid a join reseats at most one other member, a departure two, and a new featured member three in all.
+
+The problems' messages and the demo have examples. test/large_crowd.stet arranges a million members and prints the time, which nothing limits.
 
 ## What's checked at run time
 Building a `Rules`, `Ratio` or `Extent` from a number that's out of range panics, as does a `narrowest` that's wider than `widest`. Check a number from outside with `Pixels.of(n)` or `Length.of(n)`.
