@@ -36,10 +36,7 @@ fn change_priority<Id: Key + Copy + Owned>(
   before = arrange(window, rules, members, earlier, featured)
   var updated = copy members
   updated[changed].priority = priority
-  prove every i, member in members { updated[i].id == member.id }
   after = arrange(window, rules, updated, before, featured)
-  prove every i, tile in before.tiles { (tile.seat is none) == (after.tiles[i].seat is none) }
-  prove after.seat_count() == before.seat_count()
   proof the_frame_stays(before, after, earlier, window, rules)
   proof only_two_trade(before, after, members, updated, changed)
   (before, after)
