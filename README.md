@@ -78,7 +78,7 @@ The proofs are checked for ids that are Ints or Texts, and rely on what Stet's s
 Sizes and places:
 - Each member has one tile, on a page that exists, and there are no other tiles. No seat or page is empty, and each page is full before the next begins.
 - Ordinary tiles are all the same size. No other grid in their part of the window shows more members at once, or shows as many in tiles of a larger area. That part is the whole window, or all of it that's a gap beyond the featured tile.
-- The featured tile is the largest that leaves the strip its share and room for a tile, on either side. It's centered along the edge opposite the strip. Alone, it's centered and as large as the window allows.
+- The featured tile is the largest that leaves the strip its share and room for a tile, and a strip on the other side wouldn't leave a larger one. It's centered along the edge opposite the strip. Alone, it's centered and as large as the window allows.
 - Ties between grids and between sides are broken as NOTES.md says, so the previous columns and side are kept while they're as good as any.
 - Every tile is in proportion, at least the minimum size, inside the window, and at least the gap away from any that's visible with it. No ordinary tile is wider or taller than the featured one.
 - Every row is centered across its part of the window, to within a pixel.
