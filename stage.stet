@@ -117,6 +117,7 @@ pub fn arrange<Id: Key + Copy + Owned>(
   }
 
   claim fails == not can_be_arranged(window, rules, members, featured)
+  claim (fails :duplicate_id(_)) == not members.all_distinct(member => member.id)
   claim if fails :duplicate_id(at) { is_first_repeat(members, at) }
   claim (fails :window_too_small)
     == (members.all_distinct(member => member.id)

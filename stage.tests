@@ -73,8 +73,10 @@ test "a repeated id is refused" {
 }
 
 test "a repeated id is reported before a lack of room" {
-  window = Extent { width: 0, height: 0 }
-  expect arrange(window, video, crowd("a b b a"), Layout.new()) fails :duplicate_id(2)
+  // The first window has no room for a tile, and the second has none for a strip.
+  window = each(Extent { width: 0, height: 0 }, Extent { width: 160, height: 90 })
+  featured: Text? = each(none, "a", "b")
+  expect arrange(window, video, crowd("a b b a"), Layout.new(), featured) fails :duplicate_id(2)
 }
 
 test "each problem has its message" {
