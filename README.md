@@ -81,7 +81,7 @@ Sizes and places:
 - The featured tile is the largest that leaves the strip its share and room for a tile, and a strip on the other side wouldn't leave a larger one. It's centered along the edge opposite the strip. Alone, it's centered and as large as the window allows.
 - Ties between grids and between sides are broken as NOTES.md says, so the previous columns and side are kept while they're as good as any.
 - Every tile is in proportion, at least the minimum size, inside the window, and at least the gap away from any that's visible with it. No ordinary tile is wider or taller than the featured one.
-- Every row is centered across its part of the window, to within a pixel.
+- Neighbors in the grid are exactly the gap apart. Every row is centered across its part of the window, and the first page is centered down it, to within a pixel. Later pages start on the same top row.
 - Seats run in reading order. `page` and `visible` return just the tiles that they should, in that order, with any featured tile first.
 
 Who sits where:
@@ -95,7 +95,6 @@ Failures:
 ## What's only tested
 Generated meetings, and a window that's dragged through every size up to 12 by 12, are compared tile for tile with a slow model of NOTES.md (tests/model.tests). They have at most 12 members, and windows of at most 24 by 24. Those and the examples are all that check:
 - Which of several seatings with equally few moves is chosen: which empty seat a newcomer takes, which of two equals gives way, and who trades with whom when several do.
-- That neighbors are no more than the gap apart, that the grid is centered down its room, and that a short last page starts on the top row.
 - That listing the members in another order moves nobody.
 - That on an unchanged grid a join reseats at most one other member, a departure two, and a new featured member three in all.
 

@@ -1,6 +1,6 @@
 // Turns seats on a grid into pages and rectangles.
 import ./grid { Grid, best_grid }
-import ./shape { Extent, Pixels, Rect, Rules }
+import ./shape { Extent, Pixels, Rect, Rules, is_centered }
 
 // A grid that has been given its part of the window.
 pub data Frame { grid: Grid, room: Rect, gap: Pixels }
@@ -144,4 +144,35 @@ pub proof fn rows_are_centered(frame: Frame, first: Size, last: Size, members: S
   prove row * columns + columns <= size
   prove end.page == start.page and last % size == row * columns + (last - first)
   prove (first % size) / columns == row and (last % size) / columns == row
+}
+
+// Neighbors are exactly the gap apart. Every page's rows start where those of a full grid do when
+// it's centered down the room.
+pub proof fn tiles_are_evenly_spaced(frame: Frame, seat: Size, members: Size) {
+  require seat < members
+
+  spec columns = frame.grid.columns
+  spec rows = frame.grid.rows
+  spec tile = frame.grid.tile
+  spec top = frame.place(0, members).rect.y
+  spec here = frame.place(seat, members)
+  claim is_centered(
+    top - frame.room.y,
+    rows * (tile.height + frame.gap) - frame.gap,
+    frame.room.height,
+  )
+  claim here.rect.y == top + seat % (columns * rows) / columns * (tile.height + frame.gap)
+  claim if seat % columns > 0 {
+    frame.place(seat - 1, members).rect.x + tile.width + frame.gap == here.rect.x
+  }
+
+  // A page is a whole number of rows, so the seat before is in the same row of the same page.
+  spec size = frame.grid.capacity()
+  spec row = seat / columns - here.page * rows
+  prove seat % size == row * columns + seat % columns
+  prove (seat % size) / columns == row and (seat % size) % columns == seat % columns
+  if seat % columns > 0 {
+    prove (seat - 1) / size == here.page and (seat - 1) % size == seat % size - 1
+    prove (seat % size - 1) / columns == row and (seat % size - 1) % columns == seat % columns - 1
+  }
 }
