@@ -169,7 +169,6 @@ pub proof fn tiles_are_evenly_spaced(frame: Frame, seat: Size, members: Size) {
   // A page is a whole number of rows, so the seat before is in the same row of the same page.
   spec size = frame.grid.capacity()
   spec row = seat / columns - here.page * rows
-  prove seat % size == row * columns + seat % columns
   prove (seat % size) / columns == row and (seat % size) % columns == seat % columns
   if seat % columns > 0 {
     prove (seat - 1) / size == here.page and (seat - 1) % size == seat % size - 1
