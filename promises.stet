@@ -86,6 +86,23 @@ spec fn fills_the_window(rect: Rect, window: Extent, rules: Rules) -> Bool {
     }
 }
 
+// A strip must stay on the previous side while that has room and the other wouldn't give the
+// featured tile over 5% more area. Otherwise it must move.
+pub spec fn Layout.keeps_its_side_until_it_must_move(
+  self,
+  previous: Layout<Id>,
+  window: Extent,
+  rules: Rules,
+) -> Bool {
+  every tile in @tiles {
+    if tile.seat is none and @strip_side is some(side) and @frame is some(gallery) {
+      split = Split { side, featured: tile.rect, strip: gallery }
+      split.moves_only_for_a_real_gain(window, rules, previous.strip_side)
+        and strip.has_no_much_larger_rival(tile.rect, window, rules)
+    }
+  }
+}
+
 // Of equally good sides and grids, it has the previous layout's.
 pub spec fn Layout.breaks_ties_by(
   self,

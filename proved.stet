@@ -134,6 +134,40 @@ proof fn only_two_trade<Id: Key + Copy + Owned>(
   }
 }
 
+// Arranges a crowd, and then any other in the same window. That covers every join, departure,
+// change of priority and new featured member, alone or together.
+fn change_crowd<Id: Key + Copy + Owned>(
+  window: Extent,
+  rules: Rules,
+  members: [Member<Id>],
+  earlier: Layout<Id>,
+  featured: Id?,
+  next_members: [Member<Id>],
+  next_featured: Id?,
+) -> (Layout<Id>, Layout<Id>) {
+  claim succeeds
+    == (can_be_arranged(window, rules, members, featured)
+      and can_be_arranged(window, rules, next_members, next_featured))
+  claim if succeeds { the_featured_tile_is_still(result.0, result.1) }
+
+  before = arrange(window, rules, members, earlier, featured)
+  (before, arrange(window, rules, next_members, before, next_featured))
+}
+
+// If both layouts have a strip, it's on the same side, and the featured tile has the same
+// rectangle.
+spec fn the_featured_tile_is_still<Id: Key + Copy + Owned>(
+  before: Layout<Id>,
+  after: Layout<Id>,
+) -> Bool {
+  if before.strip_side is none or after.strip_side is none { return true }
+  before.strip_side == after.strip_side and every was in before.tiles {
+    every now in after.tiles {
+      if was.seat is none and now.seat is none { now.rect == was.rect }
+    }
+  }
+}
+
 // A generic function is proved only for the types that it's called with, so the rest of this file
 // makes each call with Text ids and with Int ids.
 pub fn change_priority_by_name(
@@ -162,6 +196,30 @@ pub fn change_priority_by_number(
   require changed < members.size
 
   change_priority(window, rules, members, earlier, featured, changed, priority)
+}
+
+pub fn change_crowd_by_name(
+  window: Extent,
+  rules: Rules,
+  members: [Member<Text>],
+  earlier: Layout<Text>,
+  featured: Text?,
+  next_members: [Member<Text>],
+  next_featured: Text?,
+) -> (Layout<Text>, Layout<Text>) {
+  change_crowd(window, rules, members, earlier, featured, next_members, next_featured)
+}
+
+pub fn change_crowd_by_number(
+  window: Extent,
+  rules: Rules,
+  members: [Member<Int>],
+  earlier: Layout<Int>,
+  featured: Int?,
+  next_members: [Member<Int>],
+  next_featured: Int?,
+) -> (Layout<Int>, Layout<Int>) {
+  change_crowd(window, rules, members, earlier, featured, next_members, next_featured)
 }
 
 pub fn open_page_by_name(

@@ -110,6 +110,10 @@ pub fn arrange<Id: Key + Copy + Owned>(
   claim if succeeds { result.fills_its_pages() } by { no_page_is_empty(result) }
   claim if succeeds { are_seated_in_reading_order(result.tiles) }
   claim if succeeds { result.divides_the_window(window, rules) }
+  claim if succeeds {
+    result.keeps_its_side_until_it_must_move(previous, window, rules)
+  }
+
   claim if succeeds { result.breaks_ties_by(previous, window, rules) }
   claim if succeeds { result.moves_few(members, previous) }
   claim if succeeds { result.moves_the_fewest(members, previous, featured) } by {

@@ -59,6 +59,33 @@ pub spec fn has_no_larger_rival(featured: Rect, window: Extent, rules: Rules) ->
   }
 }
 
+// If the strip has left the previous side, then that side has no room for it, or the featured tile
+// has over 5% more area than it could have had with the strip there.
+pub spec fn Split.moves_only_for_a_real_gain(
+  self,
+  window: Extent,
+  rules: Rules,
+  previous_side: Side?,
+) -> Bool {
+  was = previous_side else return true
+  @side == was or every other: Extent {
+    if leaves_a_strip(other, was, window, rules) { is_much_larger(@featured.extent(), other) }
+  }
+}
+
+// Neither side for the strip would give the featured tile over 5% more area.
+pub spec fn has_no_much_larger_rival(featured: Rect, window: Extent, rules: Rules) -> Bool {
+  every side: Side {
+    every other: Extent {
+      if leaves_a_strip(other, side, window, rules) { not is_much_larger(other, featured.extent()) }
+    }
+  }
+}
+
+spec fn is_much_larger(one: Extent, other: Extent) -> Bool {
+  100 * one.width * one.height > 105 * other.width * other.height
+}
+
 // No sound split is better. If one on the other side is as good, this is on the previous side, or
 // below if there was none.
 pub spec fn Split.is_on_the_best_side(
@@ -106,6 +133,11 @@ pub fn best_split(
   claim if result is some(split) { split.is_sound(window, rules, members) }
   claim (result is not none) == any tile: Extent { fits_twice(tile, window, rules) }
 
+  claim if result is some(split) {
+    split.moves_only_for_a_real_gain(window, rules, previous_side)
+  }
+
+  claim if result is some(split) { has_no_much_larger_rival(split.featured, window, rules) }
   claim if result is some(split) { has_no_larger_rival(split.featured, window, rules) }
   claim if result is some(split) {
     split.is_on_the_best_side(window, rules, members, previous_side)

@@ -51,6 +51,8 @@ fn Plan.pages(self, count: Int, gap: Int) -> List<List<Rect>> {
 
 data Division { side: Side, featured: Rect, plan: Plan }
 
+fn Division.area(self) -> Int { @featured.width * @featured.height }
+
 fn divide(side: Side, window: Extent, rules: Rules, count: Int, columns: Int?) -> Division? {
   tiles = allowed_tiles(rules, window)
   shared = (if side is :below { window.height } else { window.width }) - rules.gap
@@ -80,10 +82,13 @@ fn best_division(
   previous_side: Side?,
   previous_columns: Int?,
 ) -> Division? {
-  Side.all.filter_map(side => divide(side, window, rules, count, previous_columns)).max_by(one => {
-    area = one.featured.width * one.featured.height
-    (area, one.plan.merit(count), previous_side == one.side, one.side == :below)
-  })
+  divisions = Side.all.filter_map(side => divide(side, window, rules, count, previous_columns))
+  if divisions.first_where(one => previous_side == one.side) is some(kept)
+      and divisions.all(one => 100 * one.area() <= 105 * kept.area()) {
+    return kept
+  }
+
+  divisions.max_by(one => (one.area(), one.plan.merit(count), one.side == :below))
 }
 
 data Sitter { id: Int, priority: Int, previous_seat: Size? }
