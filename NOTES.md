@@ -1,15 +1,13 @@
 # Notes
 
 ## Open questions about the spec
-- **Should the strip change sides for one pixel?** It does when both sides leave an equally large featured tile, as they can with no gap in a window of the tiles' proportions. Take 1280 by 720, tiles of 16 by 9 and one member featured. When a seventh member joins, the strip jumps to the right, because its tiles round to 214 by 120 there and 213 by 120 below. The featured tile moves too, and an eighth member sends it all back. We put larger tiles first, as the spec does. The alternative is to keep the previous side whenever the featured tile would be as large. Then no join or departure would move a strip, but it could show fewer or smaller tiles than the other side would.
 - **Does featuring a member count as promoting it?** We take promoting to mean raising a priority. When the featured member changes, the two trade places, and then the first page is given to the most important as usual. So a third member moves if the one who steps down would be on the wrong page for its priority. That's the usual case if the latest speaker is both featured and given the highest priority, and speaks from a later page. Moving only two would send the speaker before to that page, against rule 4.
 - **Should a member who stops being featured get its old seat back?** We seat it like a newcomer. So among equals, featuring the first member and then nobody leaves that member at the end of the last page, and the last member in the first seat. The alternative is to remember the seat, and move others to give it back.
 - **Which page is the featured tile on?** Its one place is on the first page. The other pages leave that rectangle clear, so it can stay in view while the strip is paged.
 - **Should pages be evened out to get larger tiles?** We fill each page before starting the next, so ten members with room for nine are 9 + 1 and not 5 + 5. Then a tenth member moves nobody. "No other grid" means one that shows as many members at once.
-- **Which side suits the strip?** The one that leaves the featured tile larger. "No other grid" then means one in that strip. Any gain counts: with the README's rules, widening a window from 1165 by 760 to 1166 moves the strip for a featured tile that's 0.2% larger, and it then shows 7 members in place of 12. The alternative is to weigh the strip's tiles too.
 
 ## Rules that must always hold
-1. All ordinary tiles are exactly the same size, and no other grid would make them larger.
+1. All ordinary tiles are exactly the same size, and no other grid would make them larger. Beside a featured tile, that means no other grid in that strip.
 2. Each member has one place on one page, and nobody else has one.
 3. While the grid stays the same, promoting a member moves only that member and the one it replaces. A change of priority never changes the grid or the strip's side.
 4. Nobody on a later page is more important than an ordinary tile on the first.
@@ -17,12 +15,15 @@
 6. No tile sticks out of the window or covers another.
 7. Nobody changes seats without need: no other seating that keeps rule 4 moves fewer members.
 8. No page is empty.
+9. While the window and the rules stay the same and there's still a strip, nothing moves the strip to the other side or changes the featured tile's rectangle: no join, departure, change of priority or new featured member.
+10. The other side would never give the featured tile more than 5% more area.
 
 ## Other rules
 - Showing more members on a page comes before showing them larger, so paging starts only when the minimum size forces it. Larger means by area.
 - A grid has no empty row or column on its first page. Of equally good grids, the previous number of columns is kept. Otherwise it's the fewest rows, and then the fewest columns.
 - The whole grid is centered down its room. A short last page starts on the top row, so its rows line up with those of the other pages.
-- If both sides give an equally large featured tile, the strip goes where it shows more members, then where it shows them larger, then where it was, and then below.
+- If the previous layout had a strip, it stays on that side. It moves only if that side has no room for it, or if the other would give the featured tile more than 5% more area. Both areas are for the window and rules of this call, and are compared exactly, so a gain of just 5% isn't enough. The strip's tiles play no part in this, nor does who is featured.
+- If the previous layout had no strip, the strip goes where it leaves the featured tile larger. If both sides leave it as large, it goes where it shows more members, then where it shows them larger, and then below.
 - The strip's share is of the window less the gap, rounded down. It's at least as deep as a tile of the minimum size, and gets whatever depth the featured tile can't use. The featured tile sits against the opposite edge, centered along it, and on a given side it doesn't move as members come and go.
 - A featured member who is alone is as large as the window allows. No members make no pages, in any window.
 - Seats keep their numbers when the grid changes, so the reading order survives a resize, except for the trades that keep rule 4 on a page of the new size. Resizing back doesn't undo those.

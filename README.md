@@ -70,6 +70,8 @@ demo/main.stet draws a longer meeting: `stet run demo/main.stet > meeting.svg`.
 
 `arrange` fails with `:duplicate_id(position)`, `:window_too_small` if not one tile fits, or `:no_room_for_strip` if a member is featured and two tiles don't fit. After the last, you can ask again with nobody featured.
 
+A strip stays on its side until it has no room there, or the other side would give the featured tile more than 5% more area. The 5% is fixed. A layout without a strip, as when nobody is featured, has no side to pass on, so the next strip chooses afresh.
+
 Rectangles are whole pixels, so a tile may be out of proportion by less than a pixel: 200 by 113 counts as 16 by 9. `arrange` takes O(n log n) time, which is about half a second for a million members. `visible` and `page` look through all the tiles, so to go through every page of a huge crowd, use `tiles`. NOTES.md has the finer rules, such as how ties are broken.
 
 ## What's proved
@@ -78,8 +80,10 @@ The proofs are checked for ids that are Ints or Texts, and rely on what Stet's s
 Sizes and places:
 - Each member has one tile, on a page that exists, and there are no other tiles. No seat or page is empty, and each page is full before the next begins.
 - Ordinary tiles are all the same size. No other grid in their part of the window shows more members at once, or shows as many in tiles of a larger area. That part is the whole window, or all of it that's a gap beyond the featured tile.
-- The featured tile is the largest that leaves the strip its share and room for a tile, and a strip on the other side wouldn't leave a larger one. It's centered along the edge opposite the strip. Alone, it's centered and as large as the window allows.
-- Ties between grids and between sides are broken as NOTES.md says, so the previous columns and side are kept while they're as good as any. One pixel of rounding is enough to make another better, so a single join can move the strip and the featured tile to other edges.
+- The featured tile is the largest that leaves the strip, on its side, its share and room for a tile. It's centered along the edge opposite the strip. Alone, it's centered and as large as the window allows.
+- The other side would never give the featured tile more than 5% more area. A strip leaves its previous side exactly when that has no room for it, or the other would give more than 5% more. If there was no strip before, the other side wouldn't give a larger featured tile at all.
+- From one layout with a strip to the next, in the same window and with the same rules, the strip keeps its side and the featured tile keeps its rectangle, whoever joins, leaves, changes priority or is featured.
+- Ties between grids, and between sides for a new strip, are broken as NOTES.md says, so the previous columns are kept while they're as good as any.
 - Every tile is in proportion, at least the minimum size, inside the window, and at least the gap away from any that's visible with it. No ordinary tile is wider or taller than the featured one.
 - Neighbors in the grid are exactly the gap apart. Every row is centered across its part of the window, and the first page is centered down it, to within a pixel. Later pages start on the same top row.
 - Seats run in reading order. `page` and `visible` return just the tiles that they should, in that order, with any featured tile first.

@@ -57,19 +57,16 @@ pub spec fn Layout.fills_its_pages(self) -> Bool {
     }
 }
 
-// The featured tile is on the first page, and is as large as a strip on either side allows. The
-// strip has all that's beyond it. With nobody to put in a strip, it has the window to itself.
+// The featured tile is on the first page, and is as large as the strip's side allows. The strip
+// has all that's beyond it. With nobody to put in a strip, it has the window to itself.
 pub spec fn Layout.divides_the_window(self, window: Extent, rules: Rules) -> Bool {
   (@strip_side is not none) == (@tiles.size > 1 and @tiles.any(tile => tile.seat is none))
     and every tile in @tiles {
       if tile.seat is none {
         tile.page == 0
           and if @strip_side is some(side) and @frame is some(gallery) {
-            Split { side, featured: tile.rect, strip: gallery }.is_sound(
-              window,
-              rules,
-              @seat_count(),
-            ) and strip.has_no_larger_rival(tile.rect, window, rules)
+            split = Split { side, featured: tile.rect, strip: gallery }
+            split.is_sound(window, rules, @seat_count())
           } else {
             @tiles.size == 1 and fills_the_window(tile.rect, window, rules)
           }
@@ -103,21 +100,22 @@ pub spec fn Layout.keeps_its_side_until_it_must_move(
   }
 }
 
-// Of equally good sides and grids, it has the previous layout's.
-pub spec fn Layout.breaks_ties_by(
-  self,
-  previous: Layout<Id>,
-  window: Extent,
-  rules: Rules,
-) -> Bool {
+// The other side wouldn't leave a larger featured tile, or one as large beside a better grid. If
+// the sides are as good as each other, the strip is below.
+pub spec fn Layout.has_the_best_side(self, window: Extent, rules: Rules) -> Bool {
+  every tile in @tiles {
+    if tile.seat is none and @strip_side is some(side) and @frame is some(gallery) {
+      split = Split { side, featured: tile.rect, strip: gallery }
+      strip.has_no_larger_rival(tile.rect, window, rules)
+        and split.is_on_the_best_side(window, rules, @seat_count())
+    }
+  }
+}
+
+// Of equally good grids, it has the previous layout's.
+pub spec fn Layout.breaks_ties_by(self, previous: Layout<Id>, rules: Rules) -> Bool {
   gallery = @frame else return true
   gallery.wins_every_tie(rules, @seat_count(), previous.frame?.grid.columns)
-    and every tile in @tiles {
-      if tile.seat is none and @strip_side is some(side) {
-        split = Split { side, featured: tile.rect, strip: gallery }
-        split.is_on_the_best_side(window, rules, @seat_count(), previous.strip_side)
-      }
-    }
 }
 
 pub spec fn Layout.moves_few(self, members: [Member<Id>], previous: Layout<Id>) -> Bool {

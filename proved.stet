@@ -60,8 +60,8 @@ spec fn is_in_the_place_of<Id: Key + Copy + Owned>(tile: Tile<Id>, other: Tile<I
   tile.seat == other.seat and tile.page == other.page and tile.rect == other.rect
 }
 
-// With the same window and as many tiles, the previous side and grid are among the best, and so
-// win.
+// With the same window the side stays, and with as many tiles the previous grid is among the best,
+// and so wins.
 proof fn the_frame_stays<Id: Key + Copy + Owned>(
   before: Layout<Id>,
   after: Layout<Id>,
@@ -74,7 +74,9 @@ proof fn the_frame_stays<Id: Key + Copy + Owned>(
   require before.has_the_largest_equal_tiles(window, rules),
     before.divides_the_window(window, rules)
   require after.has_the_largest_equal_tiles(window, rules), after.divides_the_window(window, rules)
-  require before.breaks_ties_by(earlier, window, rules), after.breaks_ties_by(before, window, rules)
+  require before.breaks_ties_by(earlier, rules), after.breaks_ties_by(before, rules)
+  require before.keeps_its_side_until_it_must_move(earlier, window, rules)
+  require after.keeps_its_side_until_it_must_move(before, window, rules)
 
   claim before.frame == after.frame and before.strip_side == after.strip_side
   claim every i, tile in before.tiles {

@@ -114,7 +114,8 @@ pub fn arrange<Id: Key + Copy + Owned>(
     result.keeps_its_side_until_it_must_move(previous, window, rules)
   }
 
-  claim if succeeds { result.breaks_ties_by(previous, window, rules) }
+  claim if succeeds and previous.strip_side is none { result.has_the_best_side(window, rules) }
+  claim if succeeds { result.breaks_ties_by(previous, rules) }
   claim if succeeds { result.moves_few(members, previous) }
   claim if succeeds { result.moves_the_fewest(members, previous, featured) } by {
     no_seating_moves_fewer(result, members, previous, featured)

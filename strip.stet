@@ -86,21 +86,12 @@ spec fn is_much_larger(one: Extent, other: Extent) -> Bool {
   100 * one.width * one.height > 105 * other.width * other.height
 }
 
-// No sound split is better. If one on the other side is as good, this is on the previous side, or
-// below if there was none.
-pub spec fn Split.is_on_the_best_side(
-  self,
-  window: Extent,
-  rules: Rules,
-  members: Int,
-  previous_side: Side?,
-) -> Bool {
+// No sound split is better. If one on the other side is as good, this is below.
+pub spec fn Split.is_on_the_best_side(self, window: Extent, rules: Rules, members: Int) -> Bool {
   every other: Split {
     if other.is_sound(window, rules, members) {
       @is_as_good_as(other, members)
-        and (other.side == @side
-          or not other.is_as_good_as(self, members)
-          or @side == (previous_side else Side.below))
+        and (other.side == @side or not other.is_as_good_as(self, members) or @side == :below)
     }
   }
 }
@@ -119,8 +110,9 @@ pub spec fn fits_twice(tile: Extent, window: Extent, rules: Rules) -> Bool {
     and (2 * tile.width + rules.gap <= window.width or 2 * tile.height + rules.gap <= window.height)
 }
 
-// Takes the side that leaves the featured tile larger. A tie goes to the side with the better grid,
-// then to the previous side, and then below. Returns none if no two tiles fit in the window.
+// Keeps the previous side, unless it has no room or the other is worth moving to. A new strip takes
+// the side that leaves the featured tile larger, and a tie goes to the side with the better grid,
+// and then below. Returns none if no two tiles fit in the window.
 pub fn best_split(
   window: Extent,
   rules: Rules,
@@ -138,11 +130,12 @@ pub fn best_split(
   }
 
   claim if result is some(split) { has_no_much_larger_rival(split.featured, window, rules) }
-  claim if result is some(split) { has_no_larger_rival(split.featured, window, rules) }
-  claim if result is some(split) {
-    split.is_on_the_best_side(window, rules, members, previous_side)
-      and split.strip.wins_every_tie(rules, members, previous_columns)
+  claim if result is some(split) and previous_side is none {
+    has_no_larger_rival(split.featured, window, rules)
+      and split.is_on_the_best_side(window, rules, members)
   }
+
+  claim if result is some(split) { split.strip.wins_every_tie(rules, members, previous_columns) }
 
   below = split_on(:below, window, rules, members, previous_columns)
   right = split_on(:right, window, rules, members, previous_columns)
@@ -158,11 +151,18 @@ pub fn best_split(
 
   under = below else return right
   beside = right else return below
-  if under.merit(members) == beside.merit(members) {
-    return if previous_side == :right { right } else { below }
+  match previous_side {
+    some(:below) => if is_worth_moving(under.featured, beside.featured) { right } else { below }
+    some(:right) => if is_worth_moving(beside.featured, under.featured) { below } else { right }
+    none => if under.merit(members) >= beside.merit(members) { below } else { right }
   }
+}
 
-  if under.merit(members) > beside.merit(members) { below } else { right }
+// Everyone is watching the featured tile, so it only moves to gain over a twentieth of its area.
+// Dividing is exact for this test, and multiplying the areas could overflow.
+fn is_worth_moving(from: Rect, to: Rect) -> Bool {
+  area = from.extent().area()
+  to.extent().area() - area > area / 20
 }
 
 fn Split.merit(self, members: Size) -> (Int, Int, Int) {
