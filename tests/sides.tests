@@ -1,6 +1,6 @@
 // Follows the strip's side from one layout to the next, at the sizes of real windows.
-import stage { Extent, Layout, Member, Pixels, Ratio, Rect, Rules, arrange }
-import ../helpers { video }
+import stage { Extent, Layout, Member, Pixels, Ratio, Rect, Rules, Side, arrange }
+import ../helpers { square, video }
 
 const readme_rules = Rules { ..video, narrowest: Ratio { width: 4, height: 3 }, gap: 8 }
 
@@ -14,6 +14,10 @@ fn Meeting.show(edit self, width: Pixels, height: Pixels) {
 
 fn Meeting.featured_rect(self) -> Rect? {
   @layout.tiles.first_where(tile => tile.is_featured())?.rect
+}
+
+fn Meeting.expect_split(self, side: Side, featured: Rect) {
+  expect @layout.strip_side == side and @featured_rect() == featured
 }
 
 // Returns the width and height of each tile in the strip.
@@ -31,8 +35,7 @@ test "a seventh and an eighth member leave the strip below" {
   var meeting = Meeting { rules: video, members: 6 }
   for tile in [(256, 144), (213, 120), (182, 103)] {
     meeting.show(1280, 720)
-    expect meeting.layout.strip_side == :below
-    expect meeting.featured_rect() == rect_at(160, 0, 960, 540)
+    meeting.expect_split(:below, rect_at(160, 0, 960, 540))
     expect meeting.layout.frame?.grid.rows == 1
     expect meeting.strip_tiles() == List.filled(meeting.members - 1, tile)
     meeting.members += 1
@@ -55,4 +58,89 @@ test "a slightly larger featured tile isn't worth moving the strip for" {
     expect meeting.layout.strip_side == :below and meeting.layout.page_count == 1
     expect meeting.featured_rect()?.extent() == Extent { width: 1003, height: 564 }
   }
+}
+
+test "the featured tile stays still as a crowd grows to 60 and shrinks to 2" {
+  var meeting = Meeting { rules: video, members: 6 }
+  for step in 6..=118 {
+    meeting.members = if step <= 60 { step } else { 120 - step }
+    meeting.show(1280, 720)
+    meeting.expect_split(:below, rect_at(160, 0, 960, 540))
+  }
+}
+
+test "a strip that starts on the right stays there, though its tiles would be larger below" {
+  var meeting = Meeting { rules: video, members: 7 }
+  for tile in [(214, 120), (182, 102)] {
+    meeting.show(1280, 720)
+    meeting.expect_split(:right, rect_at(0, 90, 960, 540))
+    expect meeting.strip_tiles() == List.filled(meeting.members - 1, tile)
+    meeting.members += 1
+  }
+}
+
+test "a new strip takes the side with the larger featured tile, however small the gain" {
+  var meeting = Meeting { rules: video, members: 5 }
+  meeting.show(1281, 720)
+  meeting.expect_split(:right, rect_at(0, 89, 961, 541))
+}
+
+test "the strip moves for a gain of over 5%, and moves back only for another" {
+  var meeting = Meeting { rules: readme_rules, members: 13 }
+  for width in [1165, 1166, 1193] { meeting.show(width, 760) }
+  meeting.show(1194, 760)
+  meeting.expect_split(:right, rect_at(0, 46, 890, 668))
+  expect meeting.layout.page_count == 2
+  meeting.show(1138, 760)
+  meeting.expect_split(:right, rect_at(0, 62, 848, 636))
+  meeting.show(1137, 760)
+  meeting.expect_split(:below, rect_at(67, 0, 1003, 564))
+}
+
+const square_to_double = Rules {
+  narrowest: square,
+  widest: Ratio { width: 2, height: 1 },
+  min_width: 100,
+  min_height: 100,
+}
+
+// The larger scale gives areas that would overflow if they were multiplied by 105, or even by 21.
+test "a gain of just 5% isn't enough" {
+  scale = each(1, 1_000_000)
+  var meeting = Meeting { rules: square_to_double, members: 3 }
+  meeting.show(600 * scale, 800 * scale)
+  expect meeting.layout.strip_side == :below
+  meeting.show(1260 * scale, 800 * scale)
+  meeting.expect_split(:below, rect_at(30 * scale, 0, 1200 * scale, 600 * scale))
+  meeting.show(1260 * scale + 1, 800 * scale)
+  meeting.expect_split(:right, rect_at(0, 0, 945 * scale + 1, 800 * scale))
+  meeting.show(1260 * scale, 800 * scale)
+  meeting.expect_split(:right, rect_at(0, 0, 945 * scale, 800 * scale))
+}
+
+test "the side outlasts a new featured member, but not a layout without a strip" {
+  var meeting = Meeting { rules: readme_rules, members: 13 }
+  meeting.show(1165, 760)
+  meeting.show(1180, 760)
+  meeting.expect_split(:below, rect_at(88, 0, 1003, 564))
+
+  meeting.featured = 1
+  meeting.show(1180, 760)
+  expect meeting.layout.tiles[1].is_featured()
+  meeting.expect_split(:below, rect_at(88, 0, 1003, 564))
+
+  meeting.featured = none
+  meeting.show(1180, 760)
+  meeting.featured = 1
+  meeting.show(1180, 760)
+  meeting.expect_split(:right, rect_at(0, 50, 879, 660))
+}
+
+test "the strip leaves a side that has no room for it" {
+  var meeting = Meeting { rules: readme_rules, members: 3 }
+  meeting.show(1165, 760)
+  expect meeting.layout.strip_side == :below
+  meeting.show(700, 150)
+  meeting.expect_split(:right, rect_at(0, 0, 267, 150))
+  expect meeting.strip_tiles() == [(208, 150), (208, 150)]
 }
