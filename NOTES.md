@@ -1,11 +1,5 @@
 # Notes
 
-## Open questions about the spec
-- **Does featuring a member count as promoting it?** We take promoting to mean raising a priority. When the featured member changes, the two trade places, and then the first page is given to the most important as usual. So a third member moves if the one who steps down would be on the wrong page for its priority. That's the usual case if the latest speaker is both featured and given the highest priority, and speaks from a later page. Moving only two would send the speaker before to that page, against rule 4.
-- **Should a member who stops being featured get its old seat back?** We seat it like a newcomer. So among equals, featuring the first member and then nobody leaves that member at the end of the last page, and the last member in the first seat. The alternative is to remember the seat, and move others to give it back.
-- **Which page is the featured tile on?** Its one place is on the first page. The other pages leave that rectangle clear, so it can stay in view while the strip is paged.
-- **Should pages be evened out to get larger tiles?** We fill each page before starting the next, so ten members with room for nine are 9 + 1 and not 5 + 5. Then a tenth member moves nobody. "No other grid" means one that shows as many members at once.
-
 ## Rules that must always hold
 1. All ordinary tiles are exactly the same size, and no other grid would make them larger. Beside a featured tile, that means no other grid in that strip.
 2. Each member has one place on one page, and nobody else has one.
@@ -20,11 +14,15 @@
 
 ## Other rules
 - Showing more members on a page comes before showing them larger, so paging starts only when the minimum size forces it. Larger means by area.
+- Pages fill in order, and aren't evened out: ten members with room for nine are 9 + 1. "No other grid" means one that shows as many members at once.
 - A grid has no empty row or column on its first page. Of equally good grids, the previous number of columns is kept. Otherwise it's the fewest rows, and then the fewest columns.
 - The whole grid is centered down its room. A short last page starts on the top row, so its rows line up with those of the other pages.
 - If the previous layout had a strip, it stays on that side. It moves only if that side has no room for it, or if the other would give the featured tile more than 5% more area. Both areas are for the window and rules of this call, and are compared exactly, so a gain of just 5% isn't enough. The strip's tiles play no part in this, nor does who is featured.
 - If the previous layout had no strip, the strip goes where it leaves the featured tile larger. If both sides leave it as large, it goes where it shows more members, then where it shows them larger, and then below.
 - The strip's share is of the window less the gap, rounded down. It's at least as deep as a tile of the minimum size, and gets whatever depth the featured tile can't use. The featured tile sits against the opposite edge, centered along it, and on a given side it doesn't move as members come and go.
+- The featured tile's place is on page 0. The other pages leave its rectangle clear, so it can stay in view while the strip is paged.
+- Promoting means raising a priority. Featuring isn't promoting: the new featured member and the old one trade places, and a third member moves if the one who steps down would be on the wrong page for its priority.
+- A member who stops being featured is seated like a newcomer, and its old seat isn't remembered.
 - A featured member who is alone is as large as the window allows. No members make no pages, in any window.
 - Seats keep their numbers when the grid changes, so the reading order survives a resize, except for the trades that keep rule 4 on a page of the new size. Resizing back doesn't undo those.
 - No seat is left empty. Empty seats go to newcomers and to those past the new end, by priority and then in the order given.

@@ -72,6 +72,8 @@ demo/main.stet draws a longer meeting: `stet run demo/main.stet > meeting.svg`.
 
 A strip stays on its side until it has no room there, or the other side would give the featured tile more than 5% more area. The 5% is fixed. A layout without a strip, as when nobody is featured, has no side to pass on, so the next strip chooses afresh.
 
+A member who stops being featured is seated like a newcomer, which can put it on the last page. A higher priority than the others' keeps it on the first.
+
 Rectangles are whole pixels, so a tile may be out of proportion by less than a pixel: 200 by 113 counts as 16 by 9. `arrange` takes O(n log n) time, which is about half a second for a million members. `visible` and `page` look through all the tiles, so to go through every page of a huge crowd, use `tiles`. NOTES.md has the finer rules, such as how ties are broken.
 
 ## What's proved

@@ -147,6 +147,15 @@ test "an important member who stops being featured stays on the first page" {
   expect picture(arrange(wide, video, members, before, featured: "e")) == "ebca|df"
 }
 
+test "a member who stops being featured is seated like a newcomer" {
+  (words, expected) = each(("a b c d e f", "fbcd|ea"), ("a1 b c d e f", "fbca|ed"))
+  members = crowd(words)
+  var layout = arrange(small, video, members, Layout.new())
+  expect picture(layout) == "abcd|ef"
+  layout = arrange(small, video, members, layout, featured: "a")
+  expect picture(arrange(small, video, members, layout)) == expected
+}
+
 test "a featured member who is alone has the whole window" {
   layout = arrange(wide, video, crowd("a"), Layout.new(), featured: "a")
   rect = Rect { x: 80, y: 0, width: 480, height: 270 }
