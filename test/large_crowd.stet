@@ -5,9 +5,15 @@ const crowd = 1_000_000
 const wide = Ratio { width: 16, height: 9 }
 const rules = Rules { narrowest: wide, widest: wide, min_width: 16, min_height: 9 }
 
-fn timed(label: Str, window: Extent, members: [Member<Int>], previous: Layout<Int>) -> Layout<Int> {
+fn timed(
+  label: Str,
+  window: Extent,
+  members: [Member<Int>],
+  previous: Layout<Int>,
+  featured: Int? = none,
+) -> Layout<Int> {
   start = Clock.monotonic()
-  layout = arrange(window, rules, members, previous)
+  layout = arrange(window, rules, members, previous, featured)
   Console.print("{label}: {Clock.monotonic() - start}")
   layout
 }
@@ -39,4 +45,12 @@ fn main() {
   largest = Extent { width: 0x7fff_ffff, height: 0x7fff_ffff }
   roomy = timed("the largest window", largest, members, reversed)
   if roomy.page_count != 1 { panic("there should be one page") }
+
+  // In the second of these windows, a strip on the right gains the featured tile under 5%.
+  below = timed("a featured member", Extent { ..largest, height: 1_210_000_000 }, members, roomy, 0)
+  shorter = Extent { ..largest, height: 1_200_000_000 }
+  fresh = timed("a new strip in a shorter window", shorter, members, roomy, 0)
+  kept = timed("a kept strip in a shorter window", shorter, members, below, 0)
+  if fresh.strip_side != :right { panic("a new strip should be on the right") }
+  if kept.strip_side != :below { panic("the strip should stay below") }
 }
