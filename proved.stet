@@ -83,9 +83,10 @@ proof fn the_frame_stays<Id: Key + Copy + Owned>(
     if tile.seat is none { after.tiles[i].rect == tile.rect }
   }
 
-  // The side settles the grid's room, and the columns then settle the grid.
+  // The first side had no much larger rival, so the second call had no reason to leave it.
   prove before.strip_side == after.strip_side
 
+  // The side settles the grid's room, and the columns then settle the grid.
   if before.frame is some(was) and after.frame is some(now) {
     prove was.room == now.room
     prove was.grid == now.grid
