@@ -1,36 +1,54 @@
 // Turns seats on a grid into pages and rectangles.
 import ./grid { Grid, best_grid }
-import ./shape { Extent, Pixels, Rect, Rules, is_centered }
+import ./shape { Extent, Pixels, Rect, Rules, is_centered, no_limit }
 
 // A grid that has been given its part of the window.
 pub data Frame { grid: Grid, room: Rect, gap: Pixels }
   where grid.columns * (grid.tile.width + gap) - gap <= room.width
     and grid.rows * (grid.tile.height + gap) - gap <= room.height
 
-// The grid keeps to the rules, and no other that fits in the room is better for this many members.
-pub spec fn Frame.is_best(self, rules: Rules, members: Int) -> Bool {
+// The grid keeps to the rules and the limit, and no other that does so in the room is better for
+// this many members.
+pub spec fn Frame.is_best(self, rules: Rules, members: Int, limit: Extent) -> Bool {
   @gap == rules.gap
-    and @grid.fits_in(@room.extent(), rules)
+    and @grid.fits_in(@room.extent(), rules, limit)
     and @grid.is_snug(members)
     and every other: Grid {
-      if other.fits_in(@room.extent(), rules) { @grid.is_as_good_as(other, members) }
+      if other.fits_in(@room.extent(), rules, limit) { @grid.is_as_good_as(other, members) }
     }
 }
 
-pub spec fn Frame.wins_every_tie(self, rules: Rules, members: Int, previous_columns: Int?) -> Bool {
-  @grid.wins_every_tie(@room.extent(), rules, members, previous_columns)
+pub spec fn Frame.wins_every_tie(
+  self,
+  rules: Rules,
+  members: Int,
+  previous_columns: Int?,
+  limit: Extent,
+) -> Bool {
+  @grid.wins_every_tie(@room.extent(), rules, members, previous_columns, limit)
 }
 
-internal fn Frame.best(room: Rect, rules: Rules, members: Size, previous_columns: Int?) -> Frame? {
+internal fn Frame.best(
+  room: Rect,
+  rules: Rules,
+  members: Size,
+  previous_columns: Int?,
+  limit: Extent = no_limit,
+) -> Frame? {
   require members > 0
 
-  claim if result is some(frame) { frame.room == room and frame.is_best(rules, members) }
-  claim if result is some(frame) { frame.wins_every_tie(rules, members, previous_columns) }
-  claim every tile: Extent {
-    if rules.allows(tile) and tile.fits_in(room.extent()) { result is not none }
+  claim if result is some(frame) { frame.room == room and frame.is_best(rules, members, limit) }
+  claim if result is some(frame) {
+    frame.wins_every_tie(rules, members, previous_columns, limit)
   }
 
-  grid = try best_grid(room.extent(), rules, members, previous_columns)
+  claim every tile: Extent {
+    if rules.allows(tile) and tile.fits_in(room.extent()) and tile.fits_in(limit) {
+      result is not none
+    }
+  }
+
+  grid = try best_grid(room.extent(), rules, members, previous_columns, limit)
   Frame { grid, room, gap: rules.gap }
 }
 

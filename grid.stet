@@ -1,13 +1,15 @@
 // Chooses the rows and columns for a number of tiles.
-import ./shape { Extent, Length, Pixels, Rules }
+import ./shape { Extent, Length, Pixels, Rules, no_limit }
 
 pub data Grid { columns: Length, rows: Length, tile: Extent }
 
 // The number of tiles that a page can hold.
 pub fn Grid.capacity(self) -> Int { @columns * @rows }
 
-pub spec fn Grid.fits_in(self, room: Extent, rules: Rules) -> Bool {
+// Its tiles are allowed, are no wider or taller than the limit, and all fit in the room.
+pub spec fn Grid.fits_in(self, room: Extent, rules: Rules, limit: Extent) -> Bool {
   rules.allows(@tile)
+    and @tile.fits_in(limit)
     and @columns * (@tile.width + rules.gap) - rules.gap <= room.width
     and @rows * (@tile.height + rules.gap) - rules.gap <= room.height
 }
@@ -32,9 +34,10 @@ pub spec fn Grid.wins_every_tie(
   rules: Rules,
   members: Int,
   previous_columns: Int?,
+  limit: Extent,
 ) -> Bool {
   every other: Grid {
-    if other.fits_in(room, rules)
+    if other.fits_in(room, rules, limit)
         and other.is_snug(members)
         and other.is_as_good_as(self, members) {
       @wins_a_tie_with(other, previous_columns)
@@ -51,26 +54,39 @@ spec fn Grid.wins_a_tie_with(self, other: Grid, previous_columns: Int?) -> Bool 
     and (@rows < other.rows or (@rows == other.rows and @columns < other.columns))
 }
 
-// Returns none if not even one tile fits.
-pub fn best_grid(room: Extent, rules: Rules, members: Size, previous_columns: Int?) -> Grid? {
+// No tile is wider or taller than the limit. Returns none if not even one tile fits.
+pub fn best_grid(
+  room: Extent,
+  rules: Rules,
+  members: Size,
+  previous_columns: Int?,
+  limit: Extent = no_limit,
+) -> Grid? {
   require members > 0
 
-  claim if result is some(grid) { grid.fits_in(room, rules) and grid.is_snug(members) }
+  claim if result is some(grid) { grid.fits_in(room, rules, limit) and grid.is_snug(members) }
   claim every other: Grid {
-    if other.fits_in(room, rules) { result is some(grid) and grid.is_as_good_as(other, members) }
+    if other.fits_in(room, rules, limit) {
+      result is some(grid) and grid.is_as_good_as(other, members)
+    }
   }
 
-  claim if result is some(grid) { grid.wins_every_tie(room, rules, members, previous_columns) }
+  claim if result is some(grid) {
+    grid.wins_every_tie(room, rules, members, previous_columns, limit)
+  }
 
-  densest = try densest_grid(room, rules)
+  densest = try densest_grid(room, rules, limit)
   shown = min(members, densest.capacity())
 
   var best: Grid? = none
   for columns in 1..min(shown, densest.columns) + 1 {
-    invariant if best is some(grid) { grid.fits_in(room, rules) and grid.capacity() >= shown }
+    invariant if best is some(grid) {
+      grid.fits_in(room, rules, limit) and grid.capacity() >= shown
+    }
+
     invariant if best is some(grid) { grid.is_snug(members) and grid.columns < columns }
     invariant every other: Grid {
-      if other.fits_in(room, rules)
+      if other.fits_in(room, rules, limit)
           and other.capacity() >= shown
           and min(other.columns, shown) < columns {
         best is some(grid) and grid.tile.area() >= other.tile.area()
@@ -78,7 +94,7 @@ pub fn best_grid(room: Extent, rules: Rules, members: Size, previous_columns: In
     }
 
     invariant every other: Grid {
-      if other.fits_in(room, rules)
+      if other.fits_in(room, rules, limit)
           and other.is_snug(members)
           and other.capacity() >= shown
           and other.columns < columns {
@@ -94,13 +110,13 @@ pub fn best_grid(room: Extent, rules: Rules, members: Size, previous_columns: In
     }
 
     prove every other: Grid {
-      if other.fits_in(room, rules) and other.is_snug(members) and other.columns == columns {
+      if other.fits_in(room, rules, limit) and other.is_snug(members) and other.columns == columns {
         other.rows <= rows
       }
     }
 
     if rows > densest.rows { continue }
-    grid = grid_with(columns, rows, room, rules) else continue
+    grid = grid_with(columns, rows, room, rules, limit) else continue
     prove every tile: Extent {
       if tile.fits_in(grid.tile) { tile == grid.tile or tile.area() < grid.tile.area() }
     }
@@ -113,15 +129,16 @@ pub fn best_grid(room: Extent, rules: Rules, members: Size, previous_columns: In
 }
 
 // Returns the grid with the most columns and the most rows that fit.
-fn densest_grid(room: Extent, rules: Rules) -> Grid? {
-  claim if result is some(grid) { grid.fits_in(room, rules) }
+fn densest_grid(room: Extent, rules: Rules, limit: Extent) -> Grid? {
+  claim if result is some(grid) { grid.fits_in(room, rules, limit) }
   claim every other: Grid {
-    if other.fits_in(room, rules) {
+    if other.fits_in(room, rules, limit) {
       result is some(grid) and other.columns <= grid.columns and other.rows <= grid.rows
     }
   }
 
   tile = try rules.smallest_tile()
+  if tile.width > limit.width or tile.height > limit.height { return none }
   columns = (room.width + rules.gap) / (tile.width + rules.gap)
   rows = (room.height + rules.gap) / (tile.height + rules.gap)
   if columns == 0 or rows == 0 { return none }
@@ -135,18 +152,18 @@ fn is_preferred(grid: Grid, rival: Grid, previous_columns: Int?) -> Bool {
 }
 
 // Returns these columns and rows with the largest tile that fits them.
-fn grid_with(columns: Length, rows: Length, room: Extent, rules: Rules) -> Grid? {
+fn grid_with(columns: Length, rows: Length, room: Extent, rules: Rules, limit: Extent) -> Grid? {
   claim if result is some(grid) {
-    grid.columns == columns and grid.rows == rows and grid.fits_in(room, rules)
+    grid.columns == columns and grid.rows == rows and grid.fits_in(room, rules, limit)
   }
 
   claim every other: Grid {
-    if other.fits_in(room, rules) and other.columns >= columns and other.rows >= rows {
+    if other.fits_in(room, rules, limit) and other.columns >= columns and other.rows >= rows {
       result is some(grid) and other.tile.fits_in(grid.tile)
     }
   }
 
-  width = try Pixels.of((room.width + rules.gap) / columns - rules.gap)
-  height = try Pixels.of((room.height + rules.gap) / rows - rules.gap)
+  width = try Pixels.of(min(limit.width, (room.width + rules.gap) / columns - rules.gap))
+  height = try Pixels.of(min(limit.height, (room.height + rules.gap) / rows - rules.gap))
   Grid { columns, rows, tile: try rules.largest_tile(Extent { width, height }) }
 }

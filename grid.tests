@@ -39,6 +39,14 @@ test "the previous columns aren't kept at the cost of smaller tiles" {
   expect best_grid(hd, video, 4, 1) == grid_of(2, 2, 640, 360)
 }
 
+test "grids are compared with the limit applied" {
+  // Two rows would give 640 by 360, but one row already reaches the limit.
+  expect best_grid(hd, video, 3, none, Extent { width: 320, height: 999 })
+    == grid_of(3, 1, 320, 180)
+  expect best_grid(hd, video, 3, 2, Extent { width: 999, height: 180 }) == grid_of(2, 2, 320, 180)
+  expect best_grid(hd, video, 3, none, Extent { width: 159, height: 90 }) is none
+}
+
 type Crowd = Int where 1 <= it <= 40
 
 test "no tile of any size shows more members, or shows as many larger" (
@@ -47,15 +55,19 @@ test "no tile of any size shows more members, or shows as many larger" (
   height: SmallSide,
   members: Crowd,
   previous_columns: SmallSide?,
+  largest: (SmallSide, SmallSide)?,
 ) {
   rules = small.rules()
   room = Extent { width, height }
-  scores = allowed_tiles(rules, room).map(tile => {
+  limit = largest.map(sides => Extent { width: sides.0, height: sides.1 }) else no_limit
+  tiles = allowed_tiles(rules, room)
+    .filter(tile => tile.width <= limit.width and tile.height <= limit.height)
+  scores = tiles.map(tile => {
     across = (width + rules.gap) / (tile.width + rules.gap)
     down = (height + rules.gap) / (tile.height + rules.gap)
     (min(members, across * down), tile.width * tile.height)
   })
 
-  found = best_grid(room, rules, members, previous_columns)
+  found = best_grid(room, rules, members, previous_columns, limit)
   expect found.map(grid => (min(members, grid.capacity()), grid.tile.area())) == scores.max()
 }

@@ -16,7 +16,7 @@ pub spec fn Layout.has_one_place_each(self, members: [Member<Id>], featured: Id?
 pub spec fn Layout.has_the_largest_equal_tiles(self, window: Extent, rules: Rules) -> Bool {
   gallery = @frame else return @tiles.all(tile => tile.seat is none)
   has_featured = @tiles.any(tile => tile.seat is none)
-  gallery.is_best(rules, @seat_count())
+  gallery.is_best(rules, @seat_count(), no_limit)
     and (has_featured or gallery.room == window.at_origin())
     and every tile in @tiles {
       if tile.seat is none {
@@ -115,7 +115,7 @@ pub spec fn Layout.has_the_best_side(self, window: Extent, rules: Rules) -> Bool
 // Of equally good grids, it has the previous layout's.
 pub spec fn Layout.breaks_ties_by(self, previous: Layout<Id>, rules: Rules) -> Bool {
   gallery = @frame else return true
-  gallery.wins_every_tie(rules, @seat_count(), previous.frame?.grid.columns)
+  gallery.wins_every_tie(rules, @seat_count(), previous.frame?.grid.columns, no_limit)
 }
 
 pub spec fn Layout.moves_few(self, members: [Member<Id>], previous: Layout<Id>) -> Bool {

@@ -8,6 +8,9 @@ pub type Length = Int where 1 <= it <= max_pixels
 
 pub data Extent { width: Pixels, height: Pixels }
 
+// Every tile fits in this.
+pub const no_limit = Extent { width: max_pixels, height: max_pixels }
+
 pub fn Extent.area(self) -> Int { @width * @height }
 
 pub spec fn Extent.fits_in(self, room: Extent) -> Bool {

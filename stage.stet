@@ -11,7 +11,7 @@ must not panic
 import ./frame
 import ./grid
 import ./seating { Request, is_in }
-import ./shape
+import ./shape { no_limit }
 import ./strip { Split }
 
 pub type Pixels = shape.Pixels

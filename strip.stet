@@ -1,6 +1,6 @@
 // Divides a window between a featured tile and a strip of ordinary ones.
 import ./frame { Frame }
-import ./shape { Extent, Pixels, Rect, Rules, is_centered }
+import ./shape { Extent, Pixels, Rect, Rules, is_centered, no_limit }
 
 // Where the strip is, as seen from the featured tile.
 pub type Side = below | right
@@ -12,7 +12,7 @@ pub data Split { side: Side, featured: Rect, strip: Frame }
 pub spec fn Split.is_sound(self, window: Extent, rules: Rules, members: Int) -> Bool {
   is_featured_place(@featured, @side, window, rules)
     and is_all_beyond(@strip.room, @featured, @side, window, rules.gap)
-    and @strip.is_best(rules, members)
+    and @strip.is_best(rules, members, no_limit)
     and @strip.grid.tile.fits_in(@featured.extent())
 }
 
@@ -135,7 +135,9 @@ pub fn best_split(
       and split.is_on_the_best_side(window, rules, members)
   }
 
-  claim if result is some(split) { split.strip.wins_every_tie(rules, members, previous_columns) }
+  claim if result is some(split) {
+    split.strip.wins_every_tie(rules, members, previous_columns, no_limit)
+  }
 
   below = split_on(:below, window, rules, members, previous_columns)
   right = split_on(:right, window, rules, members, previous_columns)
@@ -181,7 +183,7 @@ fn split_on(
   claim if result is some(split) {
     split.side == side
       and split.is_sound(window, rules, members)
-      and split.strip.wins_every_tie(rules, members, previous_columns)
+      and split.strip.wins_every_tie(rules, members, previous_columns, no_limit)
   }
 
   claim (result is not none) == (featured_rect(side, window, rules) is not none)

@@ -2,7 +2,7 @@
 part of stage
 
 proof fn a_lone_tile_fills_the_window(whole: Frame, window: Extent, rules: Rules) {
-  require whole.room == window.at_origin(), whole.is_best(rules, 1)
+  require whole.room == window.at_origin(), whole.is_best(rules, 1, no_limit)
 
   claim fills_the_window(whole.place(0, 1).rect, window, rules)
 
