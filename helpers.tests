@@ -51,3 +51,28 @@ pub fn allowed_tiles(rules: Rules, room: Extent) -> List<Extent> {
 
   tiles
 }
+
+pub type SmallShape = (Few, Few)
+
+pub fn ratio_of(sides: SmallShape) -> Ratio { Ratio { width: sides.0, height: sides.1 } }
+
+pub fn is_featured_size(rules: Rules, shape: Ratio?, width: Int, height: Int) -> Bool {
+  ratio = shape else return is_allowed(rules, width, height)
+  if not is_allowed(Rules { ..rules, narrowest: ratio, widest: ratio }, width, height) {
+    return false
+  }
+
+  for across in 1..=width {
+    for down in 1..=height {
+      if is_allowed(rules, across, down) { return true }
+    }
+  }
+
+  false
+}
+
+pub fn featured_tiles(rules: Rules, shape: Ratio?, room: Extent) -> List<Extent> {
+  ratio = shape else return allowed_tiles(rules, room)
+  allowed_tiles(Rules { ..rules, narrowest: ratio, widest: ratio }, room)
+    .filter(tile => is_featured_size(rules, shape, tile.width, tile.height))
+}
