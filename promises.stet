@@ -16,7 +16,7 @@ pub spec fn Layout.has_one_place_each(self, members: [Member<Id>], featured: Id?
 pub spec fn Layout.has_the_largest_equal_tiles(self, window: Extent, rules: Rules) -> Bool {
   gallery = @frame else return @tiles.all(tile => tile.seat is none)
   has_featured = @tiles.any(tile => tile.seat is none)
-  gallery.is_best(rules, @seat_count(), no_limit)
+  gallery.is_best(rules, @seat_count(), @limit())
     and (has_featured or gallery.room == window.at_origin())
     and every tile in @tiles {
       if tile.seat is none {
@@ -57,65 +57,69 @@ pub spec fn Layout.fills_its_pages(self) -> Bool {
     }
 }
 
-// The featured tile is on the first page, and is as large as the strip's side allows. The strip
-// has all that's beyond it. With nobody to put in a strip, it has the window to itself.
-pub spec fn Layout.divides_the_window(self, window: Extent, rules: Rules) -> Bool {
-  (@strip_side is not none) == (@tiles.size > 1 and @tiles.any(tile => tile.seat is none))
-    and every tile in @tiles {
-      if tile.seat is none {
-        tile.page == 0
-          and if @strip_side is some(side) and @frame is some(gallery) {
-            split = Split { side, featured: tile.rect, strip: gallery }
-            split.is_sound(window, rules, @seat_count())
-          } else {
-            @tiles.size == 1 and fills_the_window(tile.rect, window, rules)
-          }
-      }
+// The featured tile is on the first page, in its frame's first place.
+pub spec fn Layout.features_in_order(self) -> Bool {
+  every tile in @tiles {
+    if tile.seat is none {
+      tile.page == 0 and @featured_frame is some(front) and tile.rect == front.place(0, 1).rect
     }
+  }
 }
 
-spec fn fills_the_window(rect: Rect, window: Extent, rules: Rules) -> Bool {
-  rules.allows(rect.extent())
-    and shape.is_centered(rect.x, rect.width, window.width)
-    and shape.is_centered(rect.y, rect.height, window.height)
-    and every other: Extent {
-      if rules.allows(other) and other.fits_in(window) { other.fits_in(rect.extent()) }
-    }
+// The featured tiles have the best grid that the strip's side allows, and the strip has all that's
+// beyond them. With nobody to put in a strip, they have the window to themselves.
+pub spec fn Layout.divides_the_window(self, window: Extent, rules: Rules, shape: Ratio?) -> Bool {
+  panel = @panel(shape) else return @featured_frame is none and @strip_side is none
+  if @seat_count() > 0 {
+    return @split() is some(split) and split.is_sound(window, rules, panel, @seat_count())
+  }
+
+  @strip_side is none
+    and @featured_frame is some(front)
+    and front.room == window.at_origin()
+    and front.gap == rules.gap
+    and panel.is_best_shown_by(front.grid, window, rules)
 }
 
-// A strip must stay on the previous side while that has room and the other wouldn't give the
-// featured tile over 5% more area. Otherwise it must move.
+// A strip must stay on the previous side while that has room and the other wouldn't give a featured
+// tile over 5% more area. Otherwise it must move.
 pub spec fn Layout.keeps_its_side_until_it_must_move(
   self,
   previous: Layout<Id>,
   window: Extent,
   rules: Rules,
+  shape: Ratio?,
 ) -> Bool {
-  every tile in @tiles {
-    if tile.seat is none and @strip_side is some(side) and @frame is some(gallery) {
-      split = Split { side, featured: tile.rect, strip: gallery }
-      split.moves_only_for_a_real_gain(window, rules, previous.strip_side)
-        and strip.has_no_much_larger_rival(tile.rect, window, rules)
-    }
-  }
+  split = @split() else return true
+  @panel(shape) is some(panel)
+    and split.moves_only_for_a_real_gain(window, rules, panel, previous.strip_side)
+    and split.has_no_much_larger_rival(window, rules, panel)
 }
 
-// The other side wouldn't leave a larger featured tile, or one as large beside a better grid. If
+// The other side wouldn't leave larger featured tiles, or ones as large beside a better grid. If
 // the sides are as good as each other, the strip is below.
-pub spec fn Layout.has_the_best_side(self, window: Extent, rules: Rules) -> Bool {
-  every tile in @tiles {
-    if tile.seat is none and @strip_side is some(side) and @frame is some(gallery) {
-      split = Split { side, featured: tile.rect, strip: gallery }
-      strip.has_no_larger_rival(tile.rect, window, rules)
-        and split.is_on_the_best_side(window, rules, @seat_count())
-    }
-  }
+pub spec fn Layout.has_the_best_side(self, window: Extent, rules: Rules, shape: Ratio?) -> Bool {
+  split = @split() else return true
+  @panel(shape) is some(panel)
+    and split.has_no_larger_rival(window, rules, panel)
+    and split.is_on_the_best_side(window, rules, panel, @seat_count())
 }
+
+spec fn Layout.split(self) -> Split? {
+  Split { side: try @strip_side, featured: try @featured_frame, strip: try @frame }
+}
+
+spec fn Layout.panel(self, shape: Ratio?) -> Panel? {
+  if @featured_count() > 0 { Panel { size: @featured_count(), shape } } else { none }
+}
+
+// No ordinary tile may be wider or taller than this.
+spec fn Layout.limit(self) -> Extent { @featured_frame?.grid.tile else no_limit }
 
 // Of equally good grids, it has the previous layout's.
 pub spec fn Layout.breaks_ties_by(self, previous: Layout<Id>, rules: Rules) -> Bool {
   gallery = @frame else return true
-  gallery.wins_every_tie(rules, @seat_count(), previous.frame?.grid.columns, no_limit)
+  gallery.wins_every_tie(rules, @seat_count(), previous.frame?.grid.columns, @limit())
 }
 
 pub spec fn Layout.moves_few(self, members: [Member<Id>], previous: Layout<Id>) -> Bool {
@@ -153,10 +157,10 @@ spec fn has_moved<Id: Key + Copy + Owned>(tile: Tile<Id>, previous: Layout<Id>) 
   previous.seat_of(tile.id) is some(seat) and tile.seat != seat
 }
 
+pub spec fn Layout.featured_count(self) -> Int { @tiles.count(tile => tile.seat is none) }
+
 // The number of ordinary tiles.
-pub spec fn Layout.seat_count(self) -> Int {
-  if @tiles.any(tile => tile.seat is none) { @tiles.size - 1 } else { @tiles.size }
-}
+pub spec fn Layout.seat_count(self) -> Int { @tiles.size - @featured_count() }
 
 pub spec fn Layout.seat_of(self, id: Id) -> Size? {
   @tiles[try @tiles.find_where(tile => tile.id == id)].seat

@@ -72,11 +72,12 @@ proof fn the_frame_stays<Id: Key + Copy + Owned>(
   require before.tiles.size == after.tiles.size, before.seat_count() == after.seat_count()
   require every i, tile in before.tiles { (tile.seat is none) == (after.tiles[i].seat is none) }
   require before.has_the_largest_equal_tiles(window, rules),
-    before.divides_the_window(window, rules)
-  require after.has_the_largest_equal_tiles(window, rules), after.divides_the_window(window, rules)
+    before.divides_the_window(window, rules, none)
+  require after.has_the_largest_equal_tiles(window, rules),
+    after.divides_the_window(window, rules, none)
   require before.breaks_ties_by(earlier, rules), after.breaks_ties_by(before, rules)
-  require before.keeps_its_side_until_it_must_move(earlier, window, rules)
-  require after.keeps_its_side_until_it_must_move(before, window, rules)
+  require before.keeps_its_side_until_it_must_move(earlier, window, rules, none)
+  require after.keeps_its_side_until_it_must_move(before, window, rules, none)
 
   claim before.frame == after.frame and before.strip_side == after.strip_side
   claim every i, tile in before.tiles {

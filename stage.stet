@@ -10,6 +10,7 @@ must not panic
 
 import ./frame
 import ./grid
+import ./panel { Panel }
 import ./seating { Request, is_in }
 import ./shape { no_limit }
 import ./strip { Split }
@@ -45,8 +46,10 @@ pub type Layout<Id: Key + Copy + Owned> {
   pub readonly page_count: Size,
   // The grid of the ordinary tiles and its part of the window, if there are any such tiles.
   pub readonly frame: Frame?,
-  // Where that part is, if it shares the window with a featured tile.
+  // Where that part is, if it shares the window with featured tiles.
   pub readonly strip_side: Side?,
+  // The grid of the featured tiles and its part of the window, if there are any such tiles.
+  pub readonly featured_frame: Frame?,
 }
   claim @tiles.all_distinct(tile => tile.id) and @tiles.all_distinct(tile => tile.seat)
 
@@ -68,7 +71,7 @@ Problem is Shown {
 
 // Returns the layout of an empty stage, which is the previous layout for a first call.
 pub fn Layout.new() -> Layout<Id> {
-  Layout { tiles: [], page_count: 0, frame: none, strip_side: none }
+  Layout { tiles: [], page_count: 0, frame: none, strip_side: none, featured_frame: none }
 }
 
 // Returns the tiles whose place is on a page, in reading order with any featured tile first. There
@@ -109,12 +112,16 @@ pub fn arrange<Id: Key + Copy + Owned>(
   claim if succeeds { result.follows_from_its_seats() }
   claim if succeeds { result.fills_its_pages() } by { no_page_is_empty(result) }
   claim if succeeds { are_seated_in_reading_order(result.tiles) }
-  claim if succeeds { result.divides_the_window(window, rules) }
+  claim if succeeds { result.features_in_order() }
+  claim if succeeds { result.divides_the_window(window, rules, none) }
   claim if succeeds {
-    result.keeps_its_side_until_it_must_move(previous, window, rules)
+    result.keeps_its_side_until_it_must_move(previous, window, rules, none)
   }
 
-  claim if succeeds and previous.strip_side is none { result.has_the_best_side(window, rules) }
+  claim if succeeds and previous.strip_side is none {
+    result.has_the_best_side(window, rules, none)
+  }
+
   claim if succeeds { result.breaks_ties_by(previous, rules) }
   claim if succeeds { result.moves_few(members, previous) }
   claim if succeeds { result.moves_the_fewest(members, previous, featured) } by {
@@ -139,25 +146,33 @@ pub fn arrange<Id: Key + Copy + Owned>(
     page_count: whole.page_count(members.size),
     frame: whole,
     strip_side: none,
+    featured_frame: none,
   }
 
   var others = copy members
   id = others.remove(at).id
   if others.is_empty() {
-    proof a_lone_tile_fills_the_window(whole, window, rules)
     tile = Tile { id, page: 0, rect: whole.place(0, 1).rect, seat: none }
-    return Layout { tiles: [tile], page_count: 1, frame: none, strip_side: none }
+    return Layout {
+      tiles: [tile],
+      page_count: 1,
+      frame: none,
+      strip_side: none,
+      featured_frame: whole,
+    }
   }
 
-  split = strip.best_split(window, rules, others.size, previous.strip_side, columns)
+  panel = Panel { size: 1, shape: none }
+  split = strip.best_split(window, rules, panel, others.size, previous.strip_side, columns)
     else fail :no_room_for_strip
   var tiles = ordinary_tiles(others, split.strip, previous)
-  tiles.insert(at, Tile { id, page: 0, rect: split.featured, seat: none })
+  tiles.insert(at, Tile { id, page: 0, rect: split.featured.place(0, 1).rect, seat: none })
   Layout {
     tiles,
     page_count: split.strip.page_count(others.size),
     frame: split.strip,
     strip_side: split.side,
+    featured_frame: split.featured,
   }
 }
 

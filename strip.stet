@@ -1,22 +1,23 @@
-// Divides a window between a featured tile and a strip of ordinary ones.
+// Divides a window between the featured tiles and a strip of ordinary ones.
 import ./frame { Frame }
-import ./shape { Extent, Pixels, Rect, Rules, is_centered, no_limit }
+import ./grid { Grid }
+import ./panel { Panel }
+import ./shape { Extent, Pixels, Rect, Rules }
 
-// Where the strip is, as seen from the featured tile.
+// Where the strip is, as seen from the featured tiles.
 pub type Side = below | right
 
-pub data Split { side: Side, featured: Rect, strip: Frame }
+pub data Split { side: Side, featured: Frame, strip: Frame }
 
-// The featured tile is in its place, the strip has all that it leaves and the best grid for that
-// room, and the featured tile is at least as wide and as tall as those in the strip.
-pub spec fn Split.is_sound(self, window: Extent, rules: Rules, members: Int) -> Bool {
-  is_featured_place(@featured, @side, window, rules)
-    and is_all_beyond(@strip.room, @featured, @side, window, rules.gap)
-    and @strip.is_best(rules, members, no_limit)
-    and @strip.grid.tile.fits_in(@featured.extent())
+// The featured tiles are in their place. The strip has all that they leave, and the best grid for
+// that room whose tiles are no wider or taller than theirs.
+pub spec fn Split.is_sound(self, window: Extent, rules: Rules, panel: Panel, members: Int) -> Bool {
+  is_featured_place(@featured, @side, window, rules, panel)
+    and is_all_beyond(@strip.room, @featured.room, @side, window, rules.gap)
+    and @strip.is_best(rules, members, @featured.grid.tile)
 }
 
-// The room starts a gap past the featured tile, and reaches the window's other three edges.
+// The room starts a gap past the featured tiles, and reaches the window's other three edges.
 spec fn is_all_beyond(room: Rect, featured: Rect, side: Side, window: Extent, gap: Int) -> Bool {
   room.x + room.width == window.width and room.y + room.height == window.height and match side {
     :below => room.x == 0 and room.y == featured.y + featured.height + gap
@@ -24,60 +25,103 @@ spec fn is_all_beyond(room: Rect, featured: Rect, side: Side, window: Extent, ga
   }
 }
 
-// It's the largest tile that leaves a strip on this side, centered along the opposite edge.
-spec fn is_featured_place(rect: Rect, side: Side, window: Extent, rules: Rules) -> Bool {
-  is_on_the_edge = match side {
-    :below => rect.y == 0 and is_centered(rect.x, rect.width, window.width)
-    :right => rect.x == 0 and is_centered(rect.y, rect.height, window.height)
+// It's the best grid that leaves a strip on this side. Its room runs along the opposite edge and is
+// just as deep as the grid, which therefore touches that edge and is centered along it.
+spec fn is_featured_place(
+  featured: Frame,
+  side: Side,
+  window: Extent,
+  rules: Rules,
+  panel: Panel,
+) -> Bool {
+  Frame { grid, room, gap } = featured
+  is_on_the_edge = room.x == 0 and room.y == 0 and match side {
+    :below => room.width == window.width and room.height == depth_of(grid, side, gap)
+    :right => room.height == window.height and room.width == depth_of(grid, side, gap)
   }
 
-  is_on_the_edge and leaves_a_strip(rect.extent(), side, window, rules) and every other: Extent {
-    if leaves_a_strip(other, side, window, rules) { other.fits_in(rect.extent()) }
+  is_on_the_edge
+    and gap == rules.gap
+    and grid.is_snug(panel.size)
+    and leaves_a_strip(grid, side, window, rules, panel)
+    and every other: Grid {
+      if leaves_a_strip(other, side, window, rules, panel) { panel.prefers(grid, other) }
+    }
+}
+
+spec fn depth_of(grid: Grid, side: Side, gap: Int) -> Int {
+  match side {
+    :below => grid.rows * (grid.tile.height + gap) - gap
+    :right => grid.columns * (grid.tile.width + gap) - gap
   }
 }
 
-// A featured tile of this size leaves the strip its share of the window, and room for a tile.
-pub spec fn leaves_a_strip(tile: Extent, side: Side, window: Extent, rules: Rules) -> Bool {
+// This grid shows the whole panel, and leaves the strip its share of the window and room for a
+// tile.
+pub spec fn leaves_a_strip(
+  grid: Grid,
+  side: Side,
+  window: Extent,
+  rules: Rules,
+  panel: Panel,
+) -> Bool {
   to_share = (if side is :below { window.height } else { window.width }) - rules.gap
-  left = to_share - (if side is :below { tile.height } else { tile.width })
-  rules.allows(tile)
-    and tile.fits_in(window)
+  left = to_share - depth_of(grid, side, rules.gap)
+  panel.is_shown_by(grid, window, rules)
     and left >= to_share * rules.strip_percent / 100
     and any other: Extent {
       rules.allows(other) and (if side is :below { other.height } else { other.width }) <= left
     }
 }
 
+pub spec fn has_room_for_a_strip(window: Extent, rules: Rules, panel: Panel) -> Bool {
+  any grid: Grid {
+    leaves_a_strip(grid, :below, window, rules, panel)
+      or leaves_a_strip(grid, :right, window, rules, panel)
+  }
+}
+
 // Neither side for the strip would leave a larger featured tile.
-pub spec fn has_no_larger_rival(featured: Rect, window: Extent, rules: Rules) -> Bool {
+pub spec fn Split.has_no_larger_rival(self, window: Extent, rules: Rules, panel: Panel) -> Bool {
+  tile = @featured.grid.tile
   every side: Side {
-    every other: Extent {
-      if leaves_a_strip(other, side, window, rules) {
-        other.width * other.height <= featured.width * featured.height
+    every other: Grid {
+      if leaves_a_strip(other, side, window, rules, panel) {
+        other.tile.width * other.tile.height <= tile.width * tile.height
       }
     }
   }
 }
 
-// If the strip has left the previous side, then that side has no room for it, or the featured tile
+// If the strip has left the previous side, then that side has no room for it, or a featured tile
 // has over 5% more area than it could have had with the strip there.
 pub spec fn Split.moves_only_for_a_real_gain(
   self,
   window: Extent,
   rules: Rules,
+  panel: Panel,
   previous_side: Side?,
 ) -> Bool {
   was = previous_side else return true
-  @side == was or every other: Extent {
-    if leaves_a_strip(other, was, window, rules) { is_much_larger(@featured.extent(), other) }
+  @side == was or every other: Grid {
+    if leaves_a_strip(other, was, window, rules, panel) {
+      is_much_larger(@featured.grid.tile, other.tile)
+    }
   }
 }
 
-// Neither side for the strip would give the featured tile over 5% more area.
-pub spec fn has_no_much_larger_rival(featured: Rect, window: Extent, rules: Rules) -> Bool {
+// Neither side for the strip would give a featured tile over 5% more area.
+pub spec fn Split.has_no_much_larger_rival(
+  self,
+  window: Extent,
+  rules: Rules,
+  panel: Panel,
+) -> Bool {
   every side: Side {
-    every other: Extent {
-      if leaves_a_strip(other, side, window, rules) { not is_much_larger(other, featured.extent()) }
+    every other: Grid {
+      if leaves_a_strip(other, side, window, rules, panel) {
+        not is_much_larger(other.tile, @featured.grid.tile)
+      }
     }
   }
 }
@@ -87,9 +131,15 @@ spec fn is_much_larger(one: Extent, other: Extent) -> Bool {
 }
 
 // No sound split is better. If one on the other side is as good, this is below.
-pub spec fn Split.is_on_the_best_side(self, window: Extent, rules: Rules, members: Int) -> Bool {
+pub spec fn Split.is_on_the_best_side(
+  self,
+  window: Extent,
+  rules: Rules,
+  panel: Panel,
+  members: Int,
+) -> Bool {
   every other: Split {
-    if other.is_sound(window, rules, members) {
+    if other.is_sound(window, rules, panel, members) {
       @is_as_good_as(other, members)
         and (other.side == @side or not other.is_as_good_as(self, members) or @side == :below)
     }
@@ -98,8 +148,8 @@ pub spec fn Split.is_on_the_best_side(self, window: Extent, rules: Rules, member
 
 // A larger featured tile comes first, and then a better grid in the strip.
 spec fn Split.is_as_good_as(self, other: Split, members: Int) -> Bool {
-  area = @featured.width * @featured.height
-  other_area = other.featured.width * other.featured.height
+  area = @featured.grid.tile.width * @featured.grid.tile.height
+  other_area = other.featured.grid.tile.width * other.featured.grid.tile.height
   area > other_area or (area == other_area and @strip.grid.is_as_good_as(other.strip.grid, members))
 }
 
@@ -110,41 +160,48 @@ pub spec fn fits_twice(tile: Extent, window: Extent, rules: Rules) -> Bool {
     and (2 * tile.width + rules.gap <= window.width or 2 * tile.height + rules.gap <= window.height)
 }
 
+// One featured tile of the ordinary kind leaves room for a strip whenever any two tiles fit.
+pub proof fn one_tile_leaves_a_strip(window: Extent, rules: Rules) {
+  claim has_room_for_a_strip(window, rules, Panel { size: 1, shape: none })
+    == any tile: Extent { fits_twice(tile, window, rules) }
+}
+
 // Keeps the previous side, unless it has no room or the other is worth moving to. A new strip takes
-// the side that leaves the featured tile larger, and a tie goes to the side with the better grid,
-// and then below. Returns none if no two tiles fit in the window.
+// the side that leaves the featured tiles larger, and a tie goes to the side with the better grid,
+// and then below. Returns none if neither side has room.
 pub fn best_split(
   window: Extent,
   rules: Rules,
+  panel: Panel,
   members: Size,
   previous_side: Side?,
   previous_columns: Int?,
 ) -> Split? {
   require members > 0
 
-  claim if result is some(split) { split.is_sound(window, rules, members) }
-  claim (result is not none) == any tile: Extent { fits_twice(tile, window, rules) }
+  claim if result is some(split) { split.is_sound(window, rules, panel, members) }
+  claim (result is not none) == has_room_for_a_strip(window, rules, panel)
 
   claim if result is some(split) {
-    split.moves_only_for_a_real_gain(window, rules, previous_side)
+    split.moves_only_for_a_real_gain(window, rules, panel, previous_side)
   }
 
-  claim if result is some(split) { has_no_much_larger_rival(split.featured, window, rules) }
+  claim if result is some(split) { split.has_no_much_larger_rival(window, rules, panel) }
   claim if result is some(split) and previous_side is none {
-    has_no_larger_rival(split.featured, window, rules)
-      and split.is_on_the_best_side(window, rules, members)
+    split.has_no_larger_rival(window, rules, panel)
+      and split.is_on_the_best_side(window, rules, panel, members)
   }
 
   claim if result is some(split) {
-    split.strip.wins_every_tie(rules, members, previous_columns, no_limit)
+    split.strip.wins_every_tie(rules, members, previous_columns, split.featured.grid.tile)
   }
 
-  below = split_on(:below, window, rules, members, previous_columns)
-  right = split_on(:right, window, rules, members, previous_columns)
+  below = split_on(:below, window, rules, panel, members, previous_columns)
+  right = split_on(:right, window, rules, panel, members, previous_columns)
 
   // The side fixes how the window is divided, so any sound split is as good as one of these two.
   prove every other: Split {
-    if other.is_sound(window, rules, members) {
+    if other.is_sound(window, rules, panel, members) {
       (if other.side is :below { below } else { right }) is some(split)
         and split.is_as_good_as(other, members)
         and other.is_as_good_as(split, members)
@@ -154,27 +211,28 @@ pub fn best_split(
   under = below else return right
   beside = right else return below
   match previous_side {
-    some(:below) => if is_worth_moving(under.featured, beside.featured) { right } else { below }
-    some(:right) => if is_worth_moving(beside.featured, under.featured) { below } else { right }
+    some(:below) => if is_worth_moving(under, beside) { right } else { below }
+    some(:right) => if is_worth_moving(beside, under) { below } else { right }
     none => if under.merit(members) >= beside.merit(members) { below } else { right }
   }
 }
 
-// Everyone is watching the featured tile, so it only moves to gain over a twentieth of its area.
-// Dividing is exact for this test, and multiplying the areas could overflow.
-fn is_worth_moving(from: Rect, to: Rect) -> Bool {
-  area = from.extent().area()
-  to.extent().area() - area > area / 20
+// Everyone is watching the featured tiles, so they only move to gain over a twentieth of their
+// area. Dividing is exact for this test, and multiplying the areas could overflow.
+fn is_worth_moving(from: Split, to: Split) -> Bool {
+  area = from.featured.grid.tile.area()
+  to.featured.grid.tile.area() - area > area / 20
 }
 
 fn Split.merit(self, members: Size) -> (Int, Int, Int) {
-  (@featured.extent().area(), min(members, @strip.grid.capacity()), @strip.grid.tile.area())
+  (@featured.grid.tile.area(), min(members, @strip.grid.capacity()), @strip.grid.tile.area())
 }
 
 fn split_on(
   side: Side,
   window: Extent,
   rules: Rules,
+  panel: Panel,
   members: Size,
   previous_columns: Int?,
 ) -> Split? {
@@ -182,78 +240,53 @@ fn split_on(
 
   claim if result is some(split) {
     split.side == side
-      and split.is_sound(window, rules, members)
-      and split.strip.wins_every_tie(rules, members, previous_columns, no_limit)
+      and split.is_sound(window, rules, panel, members)
+      and split.strip.wins_every_tie(rules, members, previous_columns, split.featured.grid.tile)
   }
 
-  claim (result is not none) == (featured_rect(side, window, rules) is not none)
-  claim every tile: Extent {
-    if leaves_a_strip(tile, side, window, rules) {
+  claim every other: Grid {
+    if leaves_a_strip(other, side, window, rules, panel) {
       result is some(split)
-        and tile.width * tile.height <= split.featured.width * split.featured.height
+        and other.tile.width * other.tile.height
+          <= split.featured.grid.tile.width * split.featured.grid.tile.height
     }
   }
 
-  featured = try featured_rect(side, window, rules)
-  start = side.depth(featured.extent()) + rules.gap
+  featured = try featured_frame(side, window, rules, panel)
+  start = side.depth(featured.room.extent()) + rules.gap
   room = match side {
     :below => Rect { x: 0, y: start, width: window.width, height: window.height - start }
     :right => Rect { x: start, y: 0, width: window.width - start, height: window.height }
   }
 
-  strip = Frame.best(room, rules, members, previous_columns) else panic("room was left for a tile")
+  strip = Frame.best(room, rules, members, previous_columns, limit: featured.grid.tile)
+    else panic("room was left for a tile")
   Split { side, featured, strip }
 }
 
-// Returns the featured tile for a strip on this side, or none if there's no room for both. It
-// doesn't depend on the members, so it stays still as they come and go.
-fn featured_rect(side: Side, window: Extent, rules: Rules) -> Rect? {
-  claim every tile: Extent {
-    if rules.allows(tile)
-        and tile.fits_in(window)
-        and 2 * side.depth(tile) + rules.gap <= side.depth(window) {
-      result is not none
-    }
+// Returns the featured tiles' frame for a strip on this side, or none if there's no room for both.
+// It doesn't depend on the members or on what came before, so it stays still as they come and go.
+fn featured_frame(side: Side, window: Extent, rules: Rules, panel: Panel) -> Frame? {
+  claim if result is some(featured) { is_featured_place(featured, side, window, rules, panel) }
+  claim every other: Grid {
+    if leaves_a_strip(other, side, window, rules, panel) { result is not none }
   }
 
-  claim if result is some(rect) { is_featured_place(rect, side, window, rules) }
-  claim every tile: Extent {
-    if leaves_a_strip(tile, side, window, rules) { result is not none }
-  }
-
-  claim if result is some(rect) {
-    rules.allows(rect.extent())
-      and rect.is_inside(window.at_origin())
-      and (if side is :below { rect.y } else { rect.x }) == 0
-      and rules.smallest_tile() is some(smallest)
-      and side.depth(rect.extent()) + rules.gap + side.depth(smallest) <= side.depth(window)
-  }
-
-  // No tile that fits in the rest of the window is wider or taller.
-  claim every other: Extent {
-    if result is some(rect)
-        and rules.allows(other)
-        and other.fits_in(window)
-        and side.depth(rect.extent()) + rules.gap + side.depth(other) <= side.depth(window) {
-      other.fits_in(rect.extent())
-    }
+  claim if result is some(featured) {
+    rules.smallest_tile() is some(smallest)
+      and smallest.fits_in(featured.grid.tile)
+      and smallest.fits_in(window)
+      and side.depth(featured.room.extent()) + rules.gap + side.depth(smallest)
+        <= side.depth(window)
   }
 
   smallest = try rules.smallest_tile()
   to_share = side.depth(window) - rules.gap
   reserved = max(side.depth(smallest), to_share * rules.strip_percent / 100)
-  allotted = side.with_depth(window, try Pixels.of(to_share - reserved))
-  tile = try rules.largest_tile(allotted)
-
-  // Either the window's other length limits the tile, or the strip is the shallower part.
-  prove side.depth(tile) < side.depth(allotted) or reserved <= side.depth(tile)
-
-  (x, y) = match side {
-    :below => ((window.width - tile.width) / 2, 0)
-    :right => (0, (window.height - tile.height) / 2)
-  }
-
-  Rect { x, y, width: tile.width, height: tile.height }
+  grid = try panel.best_grid(side.with_depth(window, try Pixels.of(to_share - reserved)), rules)
+  lines = if side is :below { grid.rows } else { grid.columns }
+  depth = lines * (side.depth(grid.tile) + rules.gap) - rules.gap
+  Frame { grid, room: side.with_depth(window, depth).at_origin(), gap: rules.gap }
 }
 
 // The length that a strip on this side takes a share of.

@@ -1,21 +1,33 @@
 import ./helpers { square, video }
 import ./shape { Ratio }
 
-fn split_of(width: Pixels, height: Pixels, members: Size, rules: Rules = video) -> Split {
-  best_split(Extent { width, height }, rules, members, none, none) else panic("there's room")
+const soloist = Panel { size: 1, shape: none }
+
+fn split_of(
+  width: Pixels,
+  height: Pixels,
+  members: Size,
+  rules: Rules = video,
+  panel: Panel = soloist,
+) -> Split {
+  best_split(Extent { width, height }, rules, panel, members, none, none) else panic("there's room")
+}
+
+fn Split.featured_rects(self, count: Size = 1) -> List<Rect> {
+  List.filled_by(count, rank => @featured.place(rank, count).rect)
 }
 
 test "a wide window has the strip on the right, and gives it what the featured tile can't use" {
   split = split_of(2000, 720, each(1, 5, 500))
   expect split.side == :right
-  expect split.featured == Rect { x: 0, y: 0, width: 1280, height: 720 }
+  expect split.featured_rects() == [Rect { x: 0, y: 0, width: 1280, height: 720 }]
   expect split.strip.room == Rect { x: 1280, y: 0, width: 720, height: 720 }
 }
 
 test "a tall window has the strip below" {
   split = split_of(720, 1280, each(1, 5, 500), Rules { ..video, gap: 5 })
   expect split.side == :below
-  expect split.featured == Rect { x: 0, y: 0, width: 720, height: 405 }
+  expect split.featured_rects() == [Rect { x: 0, y: 0, width: 720, height: 405 }]
   expect split.strip.room == Rect { x: 0, y: 410, width: 720, height: 870 }
 }
 
@@ -25,7 +37,7 @@ test "the tiles' proportions count as well as the window's" {
 }
 
 test "the strip has its share, or the depth of the smallest tile if that's more" {
-  expect split_of(1280, 720, 3).featured == Rect { x: 160, y: 0, width: 960, height: 540 }
+  expect split_of(1280, 720, 3).featured_rects() == [Rect { x: 160, y: 0, width: 960, height: 540 }]
   expect split_of(1280, 720, 3, Rules { ..video, strip_percent: each(0, 10) }).strip.room.height
     == 90
 }
@@ -49,11 +61,32 @@ test "with the same featured tile on both sides, the better grid decides" {
 
 test "a complete tie keeps the previous side" {
   side = each(Side.all)
-  expect best_split(Extent { width: 1280, height: 720 }, video, 4, side, none)?.side == side
+  expect best_split(Extent { width: 1280, height: 720 }, video, soloist, 4, side, none)?.side
+    == side
 }
 
 test "the strip takes the only side that has room" {
   expect split_of(320, 179, 1).side == :right
   expect split_of(319, 180, 1).side == :below
-  expect best_split(Extent { width: 319, height: 179 }, video, 1, none, none) is none
+  expect best_split(Extent { width: 319, height: 179 }, video, soloist, 1, none, none) is none
+}
+
+test "a panel's rows are centered across the window above a strip" {
+  split = split_of(401, 300, 1, panel: Panel { size: 3, shape: none })
+  expect split.side == :below
+  expect split.featured_rects(3).map(rect => (rect.x, rect.y)) == [(13, 0), (200, 0), (107, 105)]
+  expect split.strip.room == Rect { x: 0, y: 210, width: 401, height: 90 }
+}
+
+test "a panel touches the left edge beside a strip, and is centered down the window" {
+  split = split_of(1000, 425, 1, panel: Panel { size: 3, shape: none })
+  expect split.side == :right
+  expect split.featured_rects(3).map(rect => (rect.x, rect.y)) == [(0, 1), (375, 1), (187, 212)]
+  expect split.strip.room == Rect { x: 750, y: 0, width: 250, height: 425 }
+}
+
+test "the tiles in a deep strip are no wider or taller than the featured one" {
+  split = split_of(2000, 720, 1, panel: Panel { size: 1, shape: Ratio { width: 4, height: 9 } })
+  expect split.featured.grid.tile == Extent { width: 320, height: 720 }
+  expect split.strip.grid.tile == Extent { width: 320, height: 180 }
 }

@@ -1,19 +1,6 @@
 // The lemmas behind the claims of `arrange`.
 part of stage
 
-proof fn a_lone_tile_fills_the_window(whole: Frame, window: Extent, rules: Rules) {
-  require whole.room == window.at_origin(), whole.is_best(rules, 1, no_limit)
-
-  claim fills_the_window(whole.place(0, 1).rect, window, rules)
-
-  prove whole.grid.columns == 1 and whole.grid.rows == 1
-
-  if rules.largest_tile(window) is some(tile) {
-    prove whole.grid.is_as_good_as(Grid { columns: 1, rows: 1, tile }, 1)
-    prove whole.grid.tile == tile
-  }
-}
-
 proof fn seats_are_in_reading_order<Id: Key + Copy + Owned>(
   tiles: [Tile<Id>],
   gallery: Frame,
