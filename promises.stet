@@ -1,18 +1,18 @@
-// The terms that `arrange` makes its claims in. None of this is compiled.
+// The terms that `arrange` and `arrange_featuring` make their claims in. None of this is compiled.
 part of stage
 
-// There's a tile for each member and no other, on a page that exists. Only the featured member's
-// tile is featured.
-pub spec fn Layout.has_one_place_each(self, members: [Member<Id>], featured: Id?) -> Bool {
+// There's a tile for each member and no other, on a page that exists. A tile is featured just if
+// the list has its id.
+pub spec fn Layout.has_one_place_each(self, members: [Member<Id>], featured: [Id]) -> Bool {
   @tiles.size == members.size and every i, tile in @tiles {
     tile.id == members[i].id
       and tile.page < @page_count
-      and (tile.seat is none) == (featured == tile.id)
+      and (tile.seat is none) == featured.has(tile.id)
   }
 }
 
 // Every ordinary tile has the size of the best grid for its room, which is the whole window unless
-// a tile is featured. None is wider or taller than the featured tile.
+// a tile is featured. None is wider or taller than a featured tile.
 pub spec fn Layout.has_the_largest_equal_tiles(self, window: Extent, rules: Rules) -> Bool {
   gallery = @frame else return @tiles.all(tile => tile.seat is none)
   has_featured = @tiles.any(tile => tile.seat is none)
@@ -28,9 +28,17 @@ pub spec fn Layout.has_the_largest_equal_tiles(self, window: Extent, rules: Rule
 }
 
 // Every tile is of an allowed size, is in the window, and keeps its distance from the others.
-pub spec fn Layout.fits(self, window: Extent, rules: Rules) -> Bool {
+pub spec fn Layout.fits(self, window: Extent, rules: Rules, shape: Ratio?) -> Bool {
   are_apart(@tiles, rules.gap) and every tile in @tiles {
-    rules.allows(tile.rect.extent()) and tile.rect.is_inside(window.at_origin())
+    size = tile.rect.extent()
+    tile.rect.is_inside(window.at_origin())
+      and size.width >= rules.min_width
+      and size.height >= rules.min_height
+      and if tile.seat is none {
+        @panel(shape) is some(panel) and panel.allows(size, rules)
+      } else {
+        rules.allows(size)
+      }
   }
 }
 
@@ -41,13 +49,13 @@ pub spec fn Layout.shows_the_most_important_first(self, members: [Member<Id>]) -
 // A tile's page and rectangle depend only on its seat and the frame, so whoever keeps a seat in
 // the same frame stays still.
 pub spec fn Layout.follows_from_its_seats(self) -> Bool {
-  gallery = @frame else return @tiles.size <= 1 and @tiles.all(tile => tile.seat is none)
+  gallery = @frame else return @tiles.all(tile => tile.seat is none)
   are_in_their_seats(@tiles, gallery, @seat_count())
 }
 
 // Every seat is taken, each page is full before the next begins, and no page is empty.
 pub spec fn Layout.fills_its_pages(self) -> Bool {
-  gallery = @frame else return @page_count == @tiles.size
+  gallery = @frame else return @page_count == min(1, @tiles.size)
   page_size = gallery.grid.columns * gallery.grid.rows
   (every seat in 0..@seat_count() {
     any tile in @tiles { tile.seat == seat and tile.page == seat / page_size }
@@ -57,13 +65,29 @@ pub spec fn Layout.fills_its_pages(self) -> Bool {
     }
 }
 
-// The featured tile is on the first page, in its frame's first place.
-pub spec fn Layout.features_in_order(self) -> Bool {
-  every tile in @tiles {
+// Each featured tile is on the first page, and has the place in its frame that comes after those of
+// the members who are named earlier in the list.
+pub spec fn Layout.features_in_order(self, members: [Member<Id>], featured: [Id]) -> Bool {
+  count = @featured_count()
+  count == count_named(members, featured) and every tile in @tiles {
     if tile.seat is none {
-      tile.page == 0 and @featured_frame is some(front) and tile.rect == front.place(0, 1).rect
+      rank = rank_in(featured, members, tile.id)
+      tile.page == 0
+        and rank < count
+        and @featured_frame is some(front)
+        and tile.rect == front.place(rank, count).rect
     }
   }
+}
+
+// The number of members whose ids are in the list.
+pub spec fn count_named<Id: Key + Copy + Owned>(members: [Member<Id>], ids: [Id]) -> Int {
+  members.count(member => ids.has(member.id))
+}
+
+// The number of members who are named before this id first is.
+spec fn rank_in<Id: Key + Copy + Owned>(ids: [Id], members: [Member<Id>], id: Id) -> Int {
+  count_named(members, ids[..ids.find(id) else ids.size])
 }
 
 // The featured tiles have the best grid that the strip's side allows, and the strip has all that's
@@ -134,7 +158,7 @@ pub spec fn Layout.moves_the_fewest(
   self,
   members: [Member<Id>],
   previous: Layout<Id>,
-  featured: Id?,
+  featured: [Id],
 ) -> Bool {
   every rival: Layout<Id> {
     if rival.frame == @frame and rival.is_a_way_to_seat(members, featured) {
@@ -143,7 +167,7 @@ pub spec fn Layout.moves_the_fewest(
   }
 }
 
-spec fn Layout.is_a_way_to_seat(self, members: [Member<Id>], featured: Id?) -> Bool {
+spec fn Layout.is_a_way_to_seat(self, members: [Member<Id>], featured: [Id]) -> Bool {
   @has_one_place_each(members, featured)
     and @follows_from_its_seats()
     and @shows_the_most_important_first(members)
@@ -166,8 +190,37 @@ pub spec fn Layout.seat_of(self, id: Id) -> Size? {
   @tiles[try @tiles.find_where(tile => tile.id == id)].seat
 }
 
-// The ids differ, and the window has room for one tile, or for two if there's to be a strip.
+// The ids differ, and the window has room for an ordinary tile, for the featured ones, and for a
+// strip if there's to be one.
 pub spec fn can_be_arranged<Id: Key + Copy + Owned>(
+  window: Extent,
+  rules: Rules,
+  members: [Member<Id>],
+  featured: [Id],
+  shape: Ratio?,
+) -> Bool {
+  if not members.all_distinct(member => member.id) { return false }
+  if members.size == 0 { return true }
+  size = count_named(members, featured)
+  has_room_for_a_tile(window, rules)
+    and has_room_to_feature(window, rules, size, shape)
+    and (size == 0
+      or size == members.size
+      or (size <= 1 << 56 and strip.has_room_for_a_strip(window, rules, Panel { size, shape })))
+}
+
+pub spec fn has_room_for_a_tile(window: Extent, rules: Rules) -> Bool {
+  any tile: Extent { rules.allows(tile) and tile.fits_in(window) }
+}
+
+pub spec fn has_room_to_feature(window: Extent, rules: Rules, size: Int, shape: Ratio?) -> Bool {
+  size <= 0
+    or (size <= 1 << 56
+      and any grid: Grid { Panel { size, shape }.is_shown_by(grid, window, rules) })
+}
+
+// The ids differ, and the window has room for one tile, or for two if there's to be a strip.
+pub spec fn can_feature_one<Id: Key + Copy + Owned>(
   window: Extent,
   rules: Rules,
   members: [Member<Id>],
@@ -179,13 +232,19 @@ pub spec fn can_be_arranged<Id: Key + Copy + Owned>(
     return any tile: Extent { strip.fits_twice(tile, window, rules) }
   }
 
-  any tile: Extent { rules.allows(tile) and tile.fits_in(window) }
+  has_room_for_a_tile(window, rules)
 }
 
 pub spec fn is_first_repeat<Id: Key + Copy + Owned>(members: [Member<Id>], at: Int) -> Bool {
   0 <= at < members.size
     and members[..at].all_distinct(member => member.id)
     and members[..at].any(member => member.id == members[at].id)
+}
+
+spec fn have_their_own_seats<Id: Key + Copy + Owned>(tiles: [Tile<Id>]) -> Bool {
+  every i, tile in tiles {
+    every j in 0..i { tile.seat is none or tiles[j].seat != tile.seat }
+  }
 }
 
 // Tiles that can be seen together are at least the gap apart.
@@ -238,13 +297,19 @@ pub spec fn are_seated_in_reading_order<Id: Key + Copy + Owned>(tiles: [Tile<Id>
   }
 }
 
+// Tiles without seats come first, from the top down and then from left to right.
 pub spec fn are_in_seat_order<Id: Key + Copy + Owned>(tiles: [Tile<Id>]) -> Bool {
   every i, tile in tiles {
-    every j in 0..i { position(tiles[j]) <= position(tile) }
+    every j in 0..i {
+      earlier = tiles[j]
+      position(earlier) <= position(tile)
+        and (tile.seat is not none
+          or (earlier.rect.y, earlier.rect.x) <= (tile.rect.y, tile.rect.x))
+    }
   }
 }
 
-// The featured tile comes before every seat.
+// A featured tile comes before every seat.
 spec fn position<Id: Key + Copy + Owned>(tile: Tile<Id>) -> Int { tile.seat else -1 }
 
 // A member whose seat still exists leaves it only to go onto the first page, or off it.

@@ -1,5 +1,5 @@
 // Laws about more than one call. This file is only here for its proofs, and users can't import it.
-import ./stage { Extent, Frame, Layout, Member, Rules, Tile, arrange, can_be_arranged }
+import ./stage { Extent, Frame, Layout, Member, Rules, Tile, arrange, can_feature_one }
 import ./strip { Split }
 
 // Arranges a crowd, raises or lowers one member's priority, and arranges the crowd again.
@@ -14,7 +14,7 @@ fn change_priority<Id: Key + Copy + Owned>(
 ) -> (Layout<Id>, Layout<Id>) {
   require changed < members.size
 
-  claim fails == not can_be_arranged(window, rules, members, featured)
+  claim fails == not can_feature_one(window, rules, members, featured)
   claim if succeeds {
     result.0.frame == result.1.frame and result.0.strip_side == result.1.strip_side
   }
@@ -150,8 +150,8 @@ fn change_crowd<Id: Key + Copy + Owned>(
   next_featured: Id?,
 ) -> (Layout<Id>, Layout<Id>) {
   claim succeeds
-    == (can_be_arranged(window, rules, members, featured)
-      and can_be_arranged(window, rules, next_members, next_featured))
+    == (can_feature_one(window, rules, members, featured)
+      and can_feature_one(window, rules, next_members, next_featured))
   claim if succeeds { the_featured_tile_is_still(result.0, result.1) }
 
   before = arrange(window, rules, members, earlier, featured)

@@ -3,7 +3,7 @@
 
 pub module
 
-part promises, proofs/layouts
+part lineup, promises, proofs/layouts
 
 // A layout is worked out on every resize, so no window or crowd may crash the caller.
 must not panic
@@ -31,10 +31,10 @@ pub data Member<Id: Key + Copy + Owned> { id: Id, priority: Int = 0 }
 
 pub data Tile<Id: Key + Copy + Owned> {
   id: Id,
-  // Pages are numbered from 0. The featured tile is on page 0.
+  // Pages are numbered from 0. Featured tiles are on page 0.
   page: Size,
   rect: Rect,
-  // Seats run from 0 in reading order, on through the pages. The featured tile has none.
+  // Seats run from 0 in reading order, on through the pages. A featured tile has none.
   seat: Size?,
 }
 
@@ -51,12 +51,13 @@ pub type Layout<Id: Key + Copy + Owned> {
   // The grid of the featured tiles and its part of the window, if there are any such tiles.
   pub readonly featured_frame: Frame?,
 }
-  claim @tiles.all_distinct(tile => tile.id) and @tiles.all_distinct(tile => tile.seat)
+  claim @tiles.all_distinct(tile => tile.id) and have_their_own_seats(@tiles)
 
 pub type Problem =
   // The member at this position in the list has the id of an earlier one.
   | duplicate_id(Size)
   | window_too_small
+  | no_room_for_featured
   | no_room_for_strip
 
 Problem is Shown {
@@ -64,6 +65,7 @@ Problem is Shown {
     match self {
       :duplicate_id(at) => "the member at position {at} has the id of an earlier one"
       :window_too_small => "the window has no room for a tile of the minimum size"
+      :no_room_for_featured => "the window has no room for the featured tiles"
       :no_room_for_strip => "the window has no room for a strip beside the featured tile"
     }
   }
@@ -74,7 +76,7 @@ pub fn Layout.new() -> Layout<Id> {
   Layout { tiles: [], page_count: 0, frame: none, strip_side: none, featured_frame: none }
 }
 
-// Returns the tiles whose place is on a page, in reading order with any featured tile first. There
+// Returns the tiles whose place is on a page, in reading order with any featured tiles first. There
 // are none for a page that doesn't exist.
 pub fn Layout.page(self, number: Int) -> List<Tile<Id>> {
   claim is_permutation(result, @tiles.filter(tile => tile.page == number))
@@ -83,7 +85,7 @@ pub fn Layout.page(self, number: Int) -> List<Tile<Id>> {
   in_reading_order(@tiles.filter(tile => tile.page == number))
 }
 
-// Returns the tiles to draw while a page is open: its own, and the featured tile, which every page
+// Returns the tiles to draw while a page is open: its own, and the featured tiles, which every page
 // leaves room for.
 pub fn Layout.visible(self, number: Int) -> List<Tile<Id>> {
   claim is_permutation(result, @tiles.filter(tile => tile.page == number or tile.seat is none))
@@ -93,7 +95,7 @@ pub fn Layout.visible(self, number: Int) -> List<Tile<Id>> {
 }
 
 fn in_reading_order<Id: Key + Copy + Owned>(tiles: [Tile<Id>]) -> List<Tile<Id>> {
-  tiles.sorted_by(tile => tile.seat else -1)
+  tiles.sorted_by(tile => (tile.seat else -1, tile.rect.y, tile.rect.x))
 }
 
 // Gives every member a tile, moving as few as it can from their seats in the previous layout. If
@@ -105,21 +107,53 @@ pub fn arrange<Id: Key + Copy + Owned>(
   previous: Layout<Id>,
   featured: Id? = none,
 ) -> Layout<Id> fails Problem {
+  spec list = as_list(featured)
+  claim if succeeds {
+    result == arrange_featuring(window, rules, members, previous, list)
+  }
+
+  claim fails == not can_feature_one(window, rules, members, featured)
+  claim (fails :duplicate_id(_)) == not members.all_distinct(member => member.id)
+  claim if fails :duplicate_id(at) { is_first_repeat(members, at) }
+  claim (fails :window_too_small)
+    == (members.all_distinct(member => member.id)
+      and not can_feature_one(window, rules, members, none))
+  claim never (fails :no_room_for_featured)
+  claim terminates
+
+  arrange_featuring(window, rules, members, previous, as_list(featured))
+}
+
+fn as_list<Id: Key + Copy + Owned>(id: Id?) -> List<Id> {
+  if id is some(only) { [only] } else { [] }
+}
+
+// Does the same for any number of featured members, whose tiles run in the order of the list. An id
+// that isn't a member's is skipped, as is a repeat. A shape, such as a shared screen's, gives those
+// tiles its proportions in place of the ordinary range.
+pub fn arrange_featuring<Id: Key + Copy + Owned>(
+  window: Extent,
+  rules: Rules,
+  members: [Member<Id>],
+  previous: Layout<Id>,
+  featured: [Id],
+  shape: Ratio? = none,
+) -> Layout<Id> fails Problem {
   claim if succeeds { result.has_one_place_each(members, featured) }
   claim if succeeds { result.has_the_largest_equal_tiles(window, rules) }
-  claim if succeeds { result.fits(window, rules) }
+  claim if succeeds { result.fits(window, rules, shape) }
   claim if succeeds { result.shows_the_most_important_first(members) }
   claim if succeeds { result.follows_from_its_seats() }
   claim if succeeds { result.fills_its_pages() } by { no_page_is_empty(result) }
   claim if succeeds { are_seated_in_reading_order(result.tiles) }
-  claim if succeeds { result.features_in_order() }
-  claim if succeeds { result.divides_the_window(window, rules, none) }
+  claim if succeeds { result.features_in_order(members, featured) }
+  claim if succeeds { result.divides_the_window(window, rules, shape) }
   claim if succeeds {
-    result.keeps_its_side_until_it_must_move(previous, window, rules, none)
+    result.keeps_its_side_until_it_must_move(previous, window, rules, shape)
   }
 
   claim if succeeds and previous.strip_side is none {
-    result.has_the_best_side(window, rules, none)
+    result.has_the_best_side(window, rules, shape)
   }
 
   claim if succeeds { result.breaks_ties_by(previous, rules) }
@@ -128,47 +162,52 @@ pub fn arrange<Id: Key + Copy + Owned>(
     no_seating_moves_fewer(result, members, previous, featured)
   }
 
-  claim fails == not can_be_arranged(window, rules, members, featured)
-  claim (fails :duplicate_id(_)) == not members.all_distinct(member => member.id)
+  spec ids_differ = members.all_distinct(member => member.id)
+  spec fits_one = members.size == 0 or has_room_for_a_tile(window, rules)
+  claim fails == not can_be_arranged(window, rules, members, featured, shape)
+  claim (fails :duplicate_id(_)) == not ids_differ
   claim if fails :duplicate_id(at) { is_first_repeat(members, at) }
-  claim (fails :window_too_small)
-    == (members.all_distinct(member => member.id)
-      and not can_be_arranged(window, rules, members, none))
+  claim (fails :window_too_small) == (ids_differ and not fits_one)
+  claim (fails :no_room_for_featured)
+    == (ids_differ
+      and fits_one
+      and not has_room_to_feature(window, rules, count_named(members, featured), shape))
   claim terminates
 
-  if find_duplicate(members) is some(at) { fail :duplicate_id(at) }
+  lineup = line_up(members, featured)
   if members.is_empty() { return Layout.new() }
 
   columns = previous.frame?.grid.columns
-  whole = Frame.best(window.at_origin(), rules, members.size, columns) else fail :window_too_small
-  at = members.find_where(member => featured == member.id) else return Layout {
-    tiles: ordinary_tiles(members, whole, previous),
-    page_count: whole.page_count(members.size),
-    frame: whole,
-    strip_side: none,
-    featured_frame: none,
-  }
-
-  var others = copy members
-  id = others.remove(at).id
-  if others.is_empty() {
-    tile = Tile { id, page: 0, rect: whole.place(0, 1).rect, seat: none }
+  if lineup.size == 0 {
+    whole = Frame.best(window.at_origin(), rules, members.size, columns) else fail :window_too_small
     return Layout {
-      tiles: [tile],
-      page_count: 1,
-      frame: none,
+      tiles: ordinary_tiles(members, whole, previous),
+      page_count: whole.page_count(members.size),
+      frame: whole,
       strip_side: none,
-      featured_frame: whole,
+      featured_frame: none,
     }
   }
 
-  panel = Panel { size: 1, shape: none }
+  if rules.largest_tile(window) is none { fail :window_too_small }
+  panel = Panel { size: lineup.size, shape }
+  roomiest = panel.best_grid(window, rules) else fail :no_room_for_featured
+  if lineup.size == members.size {
+    front = Frame { grid: roomiest, room: window.at_origin(), gap: rules.gap }
+    return Layout {
+      tiles: lineup.tiles(members, front, []),
+      page_count: 1,
+      frame: none,
+      strip_side: none,
+      featured_frame: front,
+    }
+  }
+
+  others = lineup.others(members)
   split = strip.best_split(window, rules, panel, others.size, previous.strip_side, columns)
     else fail :no_room_for_strip
-  var tiles = ordinary_tiles(others, split.strip, previous)
-  tiles.insert(at, Tile { id, page: 0, rect: split.featured.place(0, 1).rect, seat: none })
   Layout {
-    tiles,
+    tiles: lineup.tiles(members, split.featured, ordinary_tiles(others, split.strip, previous)),
     page_count: split.strip.page_count(others.size),
     frame: split.strip,
     strip_side: split.side,
@@ -222,22 +261,6 @@ fn ordinary_tiles<Id: Key + Copy + Owned>(
   }
 
   tiles
-}
-
-fn find_duplicate<Id: Key + Copy + Owned>(members: [Member<Id>]) -> Size? {
-  claim (result is none) == members.all_distinct(member => member.id)
-  claim if result is some(at) { is_first_repeat(members, at) }
-
-  var seen = Set<Id>()
-  for at, member in members {
-    invariant every id: Id {
-      seen.has(id) == any i in 0..at { members[i].id == id }
-    }
-
-    if not seen.add(member.id) { return at }
-  }
-
-  none
 }
 
 fn seat_requests<Id: Key + Copy + Owned>(

@@ -82,6 +82,7 @@ test "a repeated id is reported before a lack of room" {
 test "each problem has its message" {
   expect "{Problem.duplicate_id(2)}" == "the member at position 2 has the id of an earlier one"
   expect "{Problem.window_too_small}" == "the window has no room for a tile of the minimum size"
+  expect "{Problem.no_room_for_featured}" == "the window has no room for the featured tiles"
   expect "{Problem.no_room_for_strip}"
     == "the window has no room for a strip beside the featured tile"
 }
@@ -173,6 +174,13 @@ test "a window with room for only one tile can't have a strip" {
   window = Extent { width: 319, height: 179 }
   expect arrange(window, video, crowd("a b"), Layout.new(), featured: "a") fails :no_room_for_strip
   expect picture(arrange(window, video, crowd("a b"), Layout.new())) == "a|b"
+}
+
+test "featured tiles run in the order of the list, whatever their priorities" {
+  layout =
+    arrange_featuring(hd, video, crowd("a9 b c5 d e"), Layout.new(), ["d", "x", "a", "d", "c"])
+  expect picture(layout) == "dacbe"
+  expect layout.tiles.map(tile => tile.is_featured()) == [true, false, true, true, false]
 }
 
 test "the extremes of every range can be arranged" {

@@ -1,4 +1,4 @@
-// The lemmas behind the claims of `arrange`.
+// The lemmas behind the claims of `arrange_featuring`.
 part of stage
 
 proof fn seats_are_in_reading_order<Id: Key + Copy + Owned>(
@@ -26,7 +26,7 @@ proof fn no_page_is_empty<Id: Key + Copy + Owned>(layout: Layout<Id>) {
   require if layout.frame is some(gallery) {
     (layout.page_count - 1) * gallery.grid.capacity() < layout.seat_count()
   } else {
-    layout.page_count == layout.tiles.size
+    layout.page_count == min(1, layout.tiles.size)
   }
 
   claim layout.fills_its_pages()
@@ -48,7 +48,7 @@ proof fn no_seating_moves_fewer<Id: Key + Copy + Owned>(
   layout: Layout<Id>,
   members: [Member<Id>],
   previous: Layout<Id>,
-  featured: Id?,
+  featured: [Id],
 ) {
   require layout.is_a_way_to_seat(members, featured), layout.moves_few(members, previous)
 
@@ -71,7 +71,7 @@ proof fn no_rival_moves_fewer<Id: Key + Copy + Owned>(
   rival: Layout<Id>,
   members: [Member<Id>],
   previous: Layout<Id>,
-  featured: Id?,
+  featured: [Id],
 ) {
   require ours.is_a_way_to_seat(members, featured), rival.is_a_way_to_seat(members, featured)
   require rival.frame == ours.frame, ours.moves_few(members, previous)
