@@ -1,6 +1,10 @@
 // Runs generated meetings through the package as a user would, and checks every layout.
-import stage { Extent, Layout, Member, Problem, Ratio, Rules, Tile, arrange }
-import ../helpers { SmallRules, SmallSide, allowed_tiles, is_allowed }
+import stage {
+  Extent, Layout, Member, Problem, Ratio, Rect, Rules, Tile, arrange, arrange_featuring,
+}
+import ../helpers {
+  SmallRules, SmallShape, SmallSide, allowed_tiles, is_allowed, is_featured_size, ratio_of,
+}
 import ./model
 
 type Id = Int where 0 <= it <= 11
@@ -11,9 +15,17 @@ type Event =
   | leave(Id)
   | set_priority(Id, Level)
   | feature(Id?)
+  | feature_all(List<Id>)
+  | reshape(SmallShape?)
   | resize(SmallSide, SmallSide)
 
-data Meeting { window: Extent, rules: Rules, members: List<Member<Int>>, featured: Int? = none }
+data Meeting {
+  window: Extent,
+  rules: Rules,
+  members: List<Member<Int>>,
+  featured: List<Int> = [],
+  shape: Ratio? = none,
+}
 
 fn Meeting.apply(edit self, event: Event) {
   match event {
@@ -24,13 +36,21 @@ fn Meeting.apply(edit self, event: Event) {
     :set_priority(id, priority) => for edit member in @members {
       if member.id == id { member.priority = priority }
     }
-    :feature(id) => @featured = id
+    :feature(id) => @featured = if id is some(only) { [only] } else { [] }
+    :feature_all(ids) => @featured = ids.map(id => Int(id))
+    :reshape(sides) => @shape = sides.map(ratio_of)
     :resize(width, height) => @window = Extent { width, height }
   }
 }
 
+fn Meeting.is_plain(self) -> Bool { @featured.size <= 1 and @shape is none }
+
 fn Meeting.arranged(self, previous: Layout<Int>) -> Layout<Int> {
-  arrange(@window, @rules, @members, previous, @featured)
+  if @is_plain() {
+    return arrange(@window, @rules, @members, previous, @featured.first())
+  }
+
+  arrange_featuring(@window, @rules, @members, previous, @featured, @shape)
 }
 
 // Returns how many tiles of this size fit in the room.
@@ -40,10 +60,14 @@ fn Meeting.capacity(self, room: Extent, tile: Extent) -> Int {
 }
 
 fn Meeting.problem(self) -> Problem? {
+  if not @is_plain() {
+    return model.expected_problem(@window, @rules, @members, @featured, @shape)
+  }
+
   if @members.is_empty() { return none }
   most = allowed_tiles(@rules, @window).map(tile => @capacity(@window, tile)).max()
     else return :window_too_small
-  needs_strip = @members.size > 1 and @members.any(member => @featured == member.id)
+  needs_strip = @members.size > 1 and @members.any(member => @featured.has(member.id))
   if needs_strip and most < 2 { :no_room_for_strip } else { none }
 }
 
@@ -55,10 +79,17 @@ fn Meeting.check_places(self, layout: Layout<Int>) {
 
   // Each tile is painted with its gap, and no pixel may be painted twice.
   for number in 0..layout.page_count {
+    expect layout.visible(number).filter(tile => tile.is_featured())
+      == pages[0].filter(tile => @featured.has(tile.id))
     var painted = Set<(Int, Int)>()
     for tile in layout.visible(number) {
       rect = tile.rect
-      expect is_allowed(@rules, rect.width, rect.height)
+      if tile.is_featured() {
+        expect is_featured_size(@rules, @shape, rect.width, rect.height)
+      } else {
+        expect is_allowed(@rules, rect.width, rect.height)
+      }
+
       expect rect.x + rect.width <= @window.width and rect.y + rect.height <= @window.height
       for x in rect.x..rect.x + rect.width + @rules.gap {
         for y in rect.y..rect.y + rect.height + @rules.gap { expect painted.add((x, y)) }
@@ -67,25 +98,31 @@ fn Meeting.check_places(self, layout: Layout<Int>) {
   }
 }
 
+fn featured_rects(layout: Layout<Int>) -> List<Rect> {
+  layout.page(0).filter(tile => tile.is_featured()).map(tile => tile.rect)
+}
+
 fn Meeting.check_sizes(self, layout: Layout<Int>) {
+  featured = featured_rects(layout)
+  expect featured.all(rect => rect.extent() == featured[0].extent())
+
   ordinary = layout.tiles.filter(tile => not tile.is_featured())
   size = ordinary.first()?.rect.extent() else return
   expect ordinary.all(tile => tile.rect.extent() == size)
 
-  featured = layout.tiles.first_where(tile => tile.is_featured())?.rect
-  room = match (featured, layout.strip_side) {
-    (some(rect), some(:below)) => Extent {
+  bottom = featured.map(rect => rect.y + rect.height).max()
+  right = featured.map(rect => rect.x + rect.width).max()
+  room = match (layout.strip_side, bottom, right) {
+    (some(:below), some(edge), _) => Extent {
       ..@window,
-      height: @window.height - rect.height - @rules.gap,
+      height: @window.height - edge - @rules.gap,
     }
-    (some(rect), some(:right)) => Extent {
-      ..@window,
-      width: @window.width - rect.width - @rules.gap,
-    }
+    (some(:right), _, some(edge)) => Extent { ..@window, width: @window.width - edge - @rules.gap }
     else => @window
   }
 
   best = allowed_tiles(@rules, room)
+    .filter(tile => featured.all(rect => tile.width <= rect.width and tile.height <= rect.height))
     .map(tile => (min(ordinary.size, @capacity(room, tile)), tile.width * tile.height))
     .max()
   expect best == (ordinary.count(tile => tile.page == 0), size.width * size.height)
@@ -103,7 +140,7 @@ fn Meeting.check_priorities(self, layout: Layout<Int>) {
 
 fn Meeting.check_against_model(self, previous: Layout<Int>, layout: Layout<Int>) {
   expect List.filled_by(layout.page_count, number => layout.page(number))
-    == model.expected_pages(@window, @rules, @members, previous, @featured)
+    == model.expected_pages(@window, @rules, @members, previous, @featured, @shape)
 }
 
 // Neither asking again nor listing the members in another order moves anyone.
@@ -129,31 +166,31 @@ fn check_moves(event: Event, before: Layout<Int>, after: Layout<Int>) {
     expect moved == 2 * changes(before, after, (was, now) => was.id == id and was != now)
   }
 
+  (was_featured, is_featured) = (featured_rects(before), featured_rects(after))
+  if event is not :resize(_, _) | :reshape(_)
+      and was_featured.size == is_featured.size
+      and before.strip_side is not none
+      and after.strip_side is not none {
+    expect after.strip_side == before.strip_side and is_featured == was_featured
+  }
+
   if after.frame != before.frame { return }
   reseated = changes(before, after, (was, now) => was.seat != now.seat)
   if event is :join(_, _) { expect reseated <= 1 }
   if event is :leave(_) { expect reseated <= 2 }
-  if event is :feature(_) { expect reseated <= 3 }
+  if event is :feature(_) and was_featured.size <= 1 { expect reseated <= 3 }
 }
 
-test "every layout of a meeting keeps the rules, and each event moves few" (
-  small: SmallRules,
-  width: SmallSide,
-  height: SmallSide,
-  founders: [Level; 8],
-  featured: Id?,
-  events: List<Event>,
-) {
+fn play(small: SmallRules, window: Extent, founders: [Level], events: [Event]) {
   var meeting = Meeting {
-    window: Extent { width, height },
+    window,
     rules: small.rules(),
     members: List.filled_by(founders.size, id => Member<Int> { id, priority: founders[id] }),
   }
 
   // A layout that's refused leaves the last one out of date, so the moves after it aren't counted.
   var layout = Layout<Int>.new(), is_current = false
-  opening: List<Event> = [:feature(featured)]
-  for event in opening + events {
+  for event in events {
     meeting.apply(event)
     next = meeting.arranged(layout) catch problem {
       expect meeting.problem() == problem
@@ -173,8 +210,33 @@ test "every layout of a meeting keeps the rules, and each event moves few" (
   }
 }
 
+test "every layout of a meeting keeps the rules, and each event moves few" (
+  small: SmallRules,
+  width: SmallSide,
+  height: SmallSide,
+  founders: [Level; 8],
+  featured: Id?,
+  events: List<Event>,
+) {
+  opening: List<Event> = [:feature(featured)]
+  play(small, Extent { width, height }, founders, opening + events)
+}
+
+test "so does a meeting that opens with a panel and a shape" (
+  small: SmallRules,
+  width: SmallSide,
+  height: SmallSide,
+  founders: [Level; 8],
+  featured: [Id; 4],
+  sides: SmallShape?,
+  events: List<Event>,
+) {
+  opening: List<Event> = [:reshape(sides), :feature_all(copy featured[..])]
+  play(small, Extent { width, height }, founders, opening + events)
+}
+
 // Generated meetings seldom meet a tie between grids or between sides, and this meets many.
-test "a window that's dragged through every small size always has the model's layout" {
+fn drag(members: Size, featured: [Int], shape: Ratio?) {
   (narrowest, widest) = each(((1, 1), (1, 1)), ((1, 2), (2, 1)), ((1, 3), (3, 2)))
   (min_width, min_height, gap) = each((1, 1, 0), (2, 1, 1), (2, 3, 0))
   var meeting = Meeting {
@@ -186,19 +248,34 @@ test "a window that's dragged through every small size always has the model's la
       min_height,
       gap,
     },
-    members: List.filled_by(each(1, 3, 5, 8), id => Member<Int> { id, priority: id % 3 }),
-    featured: if each(false, true) { 0 } else { none },
+    members: List.filled_by(members, id => Member<Int> { id, priority: id % 3 }),
+    featured,
+    shape,
   }
 
   var layout = Layout<Int>.new()
   for width in 1..=12 {
     for height in 1..=12 {
       meeting.apply(:resize(width, height))
-      if meeting.problem() is not none { continue }
+      next = meeting.arranged(layout) catch problem {
+        expect meeting.problem() == problem
+        continue
+      }
+
+      expect meeting.problem() is none
       meeting.check_against_model(Layout.new(), meeting.arranged(Layout.new()))
-      next = meeting.arranged(layout)
       meeting.check_against_model(layout, next)
       layout = next
     }
   }
+}
+
+test "a window that's dragged through every small size always has the model's layout" {
+  drag(each(1, 3, 5, 8), if each(false, true) { [0] } else { [] }, none)
+}
+
+test "so does one with a panel or a shape" {
+  shape: Ratio? = each(none, Ratio { width: 1, height: 2 }, Ratio { width: 3, height: 1 })
+  featured: List<Int> = each([0], [2, 0], [1, 2, 1, 0], [4, 0, 3, 1, 2])
+  drag(each(3, 8), featured, shape)
 }

@@ -1,7 +1,7 @@
 // A slow reading of NOTES.md, which says exactly where every tile goes. It tries each tile size in
 // turn, and calls none of the package's code.
-import stage { Extent, Layout, Member, Rect, Rules, Side, Tile }
-import ../helpers { allowed_tiles }
+import stage { Extent, Layout, Member, Problem, Ratio, Rect, Rules, Side, Tile }
+import ../helpers { allowed_tiles, featured_tiles }
 
 data Plan { columns: Int, rows: Int, tile: Extent, room: Rect }
 
@@ -9,20 +9,51 @@ fn Plan.merit(self, count: Int) -> (Int, Int) {
   (min(count, @columns * @rows), @tile.width * @tile.height)
 }
 
-fn best_plan(room: Rect, rules: Rules, count: Int, previous_columns: Int?) -> Plan? {
+// Returns every way to lay out tiles of these sizes that leaves no row or column empty.
+fn plans_for(tiles: [Extent], room: Rect, rules: Rules, count: Int) -> List<Plan> {
   var plans = List<Plan>()
-  for tile in allowed_tiles(rules, Extent { width: room.width, height: room.height }) {
+  for tile in tiles {
     across = (room.width + rules.gap) / (tile.width + rules.gap)
     down = (room.height + rules.gap) / (tile.height + rules.gap)
+    if down == 0 { continue }
     for columns in 1..=min(across, count) {
       plans.push(Plan { columns, rows: min(down, count.ceil_div(columns)), tile, room })
     }
   }
 
-  plans.max_by(plan => {
+  plans
+}
+
+fn best_plan(room: Rect, limit: Extent, rules: Rules, count: Int, previous_columns: Int?) -> Plan? {
+  plans_for(allowed_tiles(rules, limit), room, rules, count).max_by(plan => {
     (plan.merit(count), previous_columns == plan.columns, -plan.rows, -plan.columns)
   })
 }
+
+// The featured members' ids, in the order of their tiles.
+data Panel { ids: List<Int>, shape: Ratio? }
+
+fn panel_of(members: [Member<Int>], featured: [Int], shape: Ratio?) -> Panel {
+  var ids = List<Int>()
+  for id in featured {
+    if members.any(member => member.id == id) and not ids.has(id) { ids.push(id) }
+  }
+
+  Panel { ids, shape }
+}
+
+fn Panel.plan(self, size: Extent, rules: Rules) -> Plan? {
+  plans_for(featured_tiles(rules, @shape, size), rect_of(size), rules, @ids.size)
+    .filter(plan => plan.columns * plan.rows >= @ids.size)
+    .max_by(plan => (plan.tile.width * plan.tile.height, -plan.rows, -plan.columns))
+}
+
+fn Panel.tiles(self, plan: Plan, rules: Rules) -> List<Tile<Int>> {
+  rects = plan.pages(@ids.size, rules.gap)[0]
+  List.filled_by(@ids.size, at => Tile { id: @ids[at], page: 0, rect: rects[at], seat: none })
+}
+
+fn rect_of(size: Extent) -> Rect { Rect { x: 0, y: 0, width: size.width, height: size.height } }
 
 // Returns the rectangles of each page, in reading order.
 fn Plan.pages(self, count: Int, gap: Int) -> List<List<Rect>> {
@@ -49,21 +80,35 @@ fn Plan.pages(self, count: Int, gap: Int) -> List<List<Rect>> {
   pages
 }
 
-data Division { side: Side, featured: Rect, plan: Plan }
+data Division { side: Side, featured: Plan, plan: Plan }
 
-fn Division.area(self) -> Int { @featured.width * @featured.height }
+fn Division.area(self) -> Int { @featured.tile.width * @featured.tile.height }
 
-fn divide(side: Side, window: Extent, rules: Rules, count: Int, columns: Int?) -> Division? {
+fn divide(
+  side: Side,
+  window: Extent,
+  rules: Rules,
+  panel: Panel,
+  count: Int,
+  columns: Int?,
+) -> Division? {
   tiles = allowed_tiles(rules, window)
   shared = (if side is :below { window.height } else { window.width }) - rules.gap
   least = try tiles.map(tile => if side is :below { tile.height } else { tile.width }).min()
   most = shared - max(least, shared * rules.strip_percent / 100)
-  Extent { width, height } = try tiles
-    .filter(tile => (if side is :below { tile.height } else { tile.width }) <= most)
-    .max_by(tile => tile.width * tile.height)
-  (featured, room) = match side {
+  if most < 0 { return none }
+  usable = if side is :below {
+    Extent { ..window, height: most }
+  } else {
+    Extent { ..window, width: most }
+  }
+
+  featured = try panel.plan(usable, rules)
+  width = featured.columns * featured.tile.width + (featured.columns - 1) * rules.gap
+  height = featured.rows * featured.tile.height + (featured.rows - 1) * rules.gap
+  (block, room) = match side {
     :below => (
-      Rect { x: (window.width - width) / 2, y: 0, width, height },
+      Rect { x: 0, y: 0, width: window.width, height },
       Rect { x: 0, y: height + rules.gap, width: window.width, height: shared - height },
     )
     :right => (
@@ -72,17 +117,20 @@ fn divide(side: Side, window: Extent, rules: Rules, count: Int, columns: Int?) -
     )
   }
 
-  Division { side, featured, plan: try best_plan(room, rules, count, columns) }
+  plan = best_plan(room, featured.tile, rules, count, columns) else panic("a strip holds a tile")
+  Division { side, featured: Plan { ..featured, room: block }, plan }
 }
 
 fn best_division(
   window: Extent,
   rules: Rules,
+  panel: Panel,
   count: Int,
   previous_side: Side?,
   previous_columns: Int?,
 ) -> Division? {
-  divisions = Side.all.filter_map(side => divide(side, window, rules, count, previous_columns))
+  divisions =
+    Side.all.filter_map(side => divide(side, window, rules, panel, count, previous_columns))
   if divisions.first_where(one => previous_side == one.side) is some(kept)
       and divisions.all(one => 100 * one.area() <= 105 * kept.area()) {
     return kept
@@ -130,32 +178,54 @@ fn seating(members: [Member<Int>], previous: Layout<Int>, page_size: Int) -> Lis
   sitters.map(one => one.id)
 }
 
+// Returns the problem with a crowd whose ids differ, if there is one.
+pub fn expected_problem(
+  window: Extent,
+  rules: Rules,
+  members: [Member<Int>],
+  featured: [Int],
+  shape: Ratio?,
+) -> Problem? {
+  if members.is_empty() { return none }
+  if allowed_tiles(rules, window).is_empty() { return :window_too_small }
+  panel = panel_of(members, featured, shape)
+  if panel.ids.is_empty() { return none }
+  if panel.plan(window, rules) is none { return :no_room_for_featured }
+  others = members.size - panel.ids.size
+  if others > 0 and best_division(window, rules, panel, others, none, none) is none {
+    return :no_room_for_strip
+  }
+
+  none
+}
+
 // Returns the tiles of each page in reading order, for a crowd that the window has room for.
 pub fn expected_pages(
   window: Extent,
   rules: Rules,
   members: [Member<Int>],
   previous: Layout<Int>,
-  featured: Int?,
+  featured: [Int],
+  shape: Ratio?,
 ) -> List<List<Tile<Int>>> {
   if members.is_empty() { return [] }
-  whole = Rect { x: 0, y: 0, width: window.width, height: window.height }
   columns = previous.frame?.grid.columns
-  others = members.filter(member => featured != member.id)
-  id = members.first_where(member => featured == member.id)?.id else {
-    plan = best_plan(whole, rules, members.size, columns) else panic("there's room")
+  panel = panel_of(members, featured, shape)
+  if panel.ids.is_empty() {
+    plan =
+      best_plan(rect_of(window), window, rules, members.size, columns) else panic("there's room")
     return ordinary_pages(plan, rules, members, previous)
   }
 
+  others = members.filter(member => not featured.has(member.id))
   if others.is_empty() {
-    plan = best_plan(whole, rules, 1, none) else panic("there's room")
-    return [[Tile { id, page: 0, rect: plan.pages(1, rules.gap)[0][0], seat: none }]]
+    return [panel.tiles(panel.plan(window, rules) else panic("there's room"), rules)]
   }
 
-  division = best_division(window, rules, others.size, previous.strip_side, columns)
+  division = best_division(window, rules, panel, others.size, previous.strip_side, columns)
     else panic("there's room")
   var pages = ordinary_pages(division.plan, rules, others, previous)
-  pages[0].insert(0, Tile { id, page: 0, rect: division.featured, seat: none })
+  pages[0] = panel.tiles(division.featured, rules) + pages[0]
   pages
 }
 
