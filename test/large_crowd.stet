@@ -1,8 +1,9 @@
 // Arranges a million members in the built package, and prints how long each call took.
-import stage { Extent, Layout, Member, Ratio, Rules, arrange }
+import stage { Extent, Layout, Member, Ratio, Rules, arrange_featuring }
 
 const crowd = 1_000_000
 const wide = Ratio { width: 16, height: 9 }
+const phone = Ratio { width: 9, height: 16 }
 const rules = Rules { narrowest: wide, widest: wide, min_width: 16, min_height: 9 }
 
 fn timed(
@@ -10,10 +11,11 @@ fn timed(
   window: Extent,
   members: [Member<Int>],
   previous: Layout<Int>,
-  featured: Int? = none,
+  featured: [Int] = [],
+  shape: Ratio? = none,
 ) -> Layout<Int> {
   start = Clock.monotonic()
-  layout = arrange(window, rules, members, previous, featured)
+  layout = arrange_featuring(window, rules, members, previous, featured, shape)
   Console.print("{label}: {Clock.monotonic() - start}")
   layout
 }
@@ -47,10 +49,19 @@ fn main() {
   if roomy.page_count != 1 { panic("there should be one page") }
 
   // In the second of these windows, a strip on the right gains the featured tile under 5%.
-  below = timed("a featured member", Extent { ..largest, height: 1_210_000_000 }, members, roomy, 0)
+  below =
+    timed("a featured member", Extent { ..largest, height: 1_210_000_000 }, members, roomy, [0])
   shorter = Extent { ..largest, height: 1_200_000_000 }
-  fresh = timed("a new strip in a shorter window", shorter, members, roomy, 0)
-  kept = timed("a kept strip in a shorter window", shorter, members, below, 0)
+  fresh = timed("a new strip in a shorter window", shorter, members, roomy, [0])
+  kept = timed("a kept strip in a shorter window", shorter, members, below, [0])
   if fresh.strip_side != :right { panic("a new strip should be on the right") }
   if kept.strip_side != :below { panic("the strip should stay below") }
+
+  // The list names everyone once, in a scattered order.
+  everyone = List.filled_by(crowd, at => at * 7919 % crowd)
+  half = timed("half featured, with a shape", largest, members, kept, everyone[..crowd / 2], phone)
+  if half.tiles.count(tile => tile.is_featured()) != crowd / 2 { panic("half should be featured") }
+
+  all = timed("everyone featured, twice over", largest, members, half, everyone + everyone)
+  if all.visible(0).map(tile => tile.id) != everyone { panic("they should be in the list's order") }
 }
