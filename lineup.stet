@@ -40,6 +40,7 @@ fn ids_of<Id: Key + Copy + Owned>(members: [Member<Id>]) -> Set<Id> fails Proble
 // Returns the members who aren't featured.
 fn Lineup.others<Id: Key + Copy + Owned>(self, members: [Member<Id>]) -> List<Member<Id>> {
   var others = List<Member<Id>>()
+  others.reserve(members.size)
   for at, member in members {
     if @ranks[at] is none { others.push(member) }
   }
@@ -55,6 +56,7 @@ fn Lineup.tiles<Id: Key + Copy + Owned>(
   seated: [Tile<Id>],
 ) -> List<Tile<Id>> {
   var tiles = List<Tile<Id>>(), next = 0
+  tiles.reserve(members.size)
   for at, member in members {
     if @ranks[at] is some(rank) {
       tiles.push(Tile { id: member.id, page: 0, rect: front.place(rank, @size).rect, seat: none })
