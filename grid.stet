@@ -19,6 +19,15 @@ pub spec fn Grid.is_snug(self, members: Int) -> Bool {
   @columns <= members and (@rows - 1) * @columns < members
 }
 
+// No tile that fits as many columns and rows is wider or taller.
+pub spec fn Grid.fills(self, room: Extent, rules: Rules, limit: Extent) -> Bool {
+  every other: Grid {
+    if other.fits_in(room, rules, limit) and other.columns >= @columns and other.rows >= @rows {
+      other.tile.fits_in(@tile)
+    }
+  }
+}
+
 // Showing more of the members at once comes first, and then showing them larger.
 pub spec fn Grid.is_as_good_as(self, other: Grid, members: Int) -> Bool {
   shown = min(members, @columns * @rows)
@@ -65,6 +74,7 @@ pub fn best_grid(
   require members > 0
 
   claim if result is some(grid) { grid.fits_in(room, rules, limit) and grid.is_snug(members) }
+  claim if result is some(grid) { grid.fills(room, rules, limit) }
   claim every other: Grid {
     if other.fits_in(room, rules, limit) {
       result is some(grid) and grid.is_as_good_as(other, members)
@@ -85,6 +95,7 @@ pub fn best_grid(
     }
 
     invariant if best is some(grid) { grid.is_snug(members) and grid.columns < columns }
+    invariant if best is some(grid) { grid.fills(room, rules, limit) }
     invariant every other: Grid {
       if other.fits_in(room, rules, limit)
           and other.capacity() >= shown

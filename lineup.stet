@@ -2,18 +2,78 @@
 part of stage
 
 // For each member, its place among the featured tiles if it has one, and how many have.
-data Lineup { ranks: List<Size?>, size: Size }
+type Lineup { ranks: List<Size?>, size: Size }
+  claim are_ranks(@ranks, @size)
+
+// Each number below the size is one member's rank, and there are no other ranks.
+spec fn are_ranks(ranks: [Size?], size: Int) -> Bool {
+  ranks.count(rank => rank is none) == ranks.size - size
+    and (every number in 0..size {
+      any rank in ranks { rank == number }
+    })
+    and every i, rank in ranks {
+      if rank is some(number) {
+        number < size and every j in 0..i { ranks[j] != rank }
+      }
+    }
+}
+
+// A member has a rank just if the list names it, and that's the number of members named before it.
+spec fn follow_the_list<Id: Key + Copy + Owned>(
+  ranks: [Size?],
+  members: [Member<Id>],
+  ids: [Id],
+) -> Bool {
+  ranks.size == members.size and every i, member in members {
+    if ranks[i] is some(rank) {
+      ids.has(member.id) and rank == rank_in(ids, members, member.id)
+    } else {
+      not ids.has(member.id)
+    }
+  }
+}
+
+// The position of a member among those who aren't featured.
+spec fn Lineup.slot(self, at: Int) -> Int {
+  @ranks[..at.clamp(0, @ranks.size)].count(rank => rank is none)
+}
 
 fn line_up<Id: Key + Copy + Owned>(members: [Member<Id>], featured: [Id]) -> Lineup fails Problem {
   claim fails == not members.all_distinct(member => member.id)
   claim if fails { fails :duplicate_id(at) and is_first_repeat(members, at) }
+  claim if succeeds { follow_the_list(result.ranks, members, featured) }
+  claim if succeeds { result.size == count_named(members, featured) }
 
   ids = ids_of(members)
   var ranks = List<Size?>.filled(members.size, none), size = 0
-  for id in featured {
+  for done, id in featured {
+    invariant are_ranks(ranks, size) and size <= done
+    invariant size == count_named(members, featured[..done])
+    invariant ranks.size == members.size
+    invariant every i, member in members {
+      (ranks[i] is not none) == featured[..done].has(member.id)
+    }
+
+    invariant every i, member in members {
+      if ranks[i] is some(rank) { rank == rank_in(featured, members, member.id) }
+    }
+
     if ids.position(id) is some(at) and ranks[at] is none {
+      prove featured.find(id) == done
+      proof count_differs_at(
+        members,
+        at,
+        member => featured[..done].has(member.id),
+        member => featured[..done + 1].has(member.id),
+      )
       ranks[at] = size
       size += 1
+    } else {
+      proof count_same(
+        members,
+        member => featured[..done].has(member.id),
+        member => featured[..done + 1].has(member.id),
+      )
     }
   }
 
@@ -24,12 +84,19 @@ fn line_up<Id: Key + Copy + Owned>(members: [Member<Id>], featured: [Id]) -> Lin
 fn ids_of<Id: Key + Copy + Owned>(members: [Member<Id>]) -> Set<Id> fails Problem {
   claim fails == not members.all_distinct(member => member.id)
   claim if fails { fails :duplicate_id(at) and is_first_repeat(members, at) }
+  claim if succeeds {
+    result.size == members.size and every i, member in members { result.position(member.id) == i }
+  }
+
+  claim if succeeds {
+    every id: Id {
+      if result.position(id) is some(at) { at < members.size and members[at].id == id }
+    }
+  }
 
   var seen = Set<Id>()
   for at, member in members {
-    invariant every id: Id {
-      seen.has(id) == any i in 0..at { members[i].id == id }
-    }
+    invariant seen.size == at and every i in 0..at { seen.key_at(i) == members[i].id }
 
     if not seen.add(member.id) { fail :duplicate_id(at) }
   }
@@ -39,9 +106,29 @@ fn ids_of<Id: Key + Copy + Owned>(members: [Member<Id>]) -> Set<Id> fails Proble
 
 // Returns the members who aren't featured.
 fn Lineup.others<Id: Key + Copy + Owned>(self, members: [Member<Id>]) -> List<Member<Id>> {
+  proved require @ranks.size == members.size, members.all_distinct(member => member.id)
+
+  claim result.size == members.size - @size and result.all_distinct(member => member.id)
+  claim every at, member in members {
+    if @ranks[at] is none { @slot(at) < result.size and result[@slot(at)] == member }
+  }
+
+  claim every slot in 0..result.size {
+    any at in 0..members.size { @ranks[at] is none and @slot(at) == slot }
+  }
+
   var others = List<Member<Id>>()
   others.reserve(members.size)
   for at, member in members {
+    invariant others.size == @slot(at) and others.all_distinct(other => other.id)
+    invariant every i in 0..at {
+      if @ranks[i] is none { @slot(i) < others.size and others[@slot(i)] == members[i] }
+    }
+
+    invariant every slot in 0..others.size {
+      any i in 0..at { @ranks[i] is none and @slot(i) == slot }
+    }
+
     if @ranks[at] is none { others.push(member) }
   }
 
@@ -55,9 +142,19 @@ fn Lineup.tiles<Id: Key + Copy + Owned>(
   front: Frame,
   seated: [Tile<Id>],
 ) -> List<Tile<Id>> {
+  proved require @ranks.size == members.size, seated.size == members.size - @size
+  proved require every tile in seated { tile.seat is not none }
+
+  claim result.size == members.size and result.count(tile => tile.seat is none) == @size
+  claim every at, tile in result { @gives(at, tile, members, front, seated) }
+
   var tiles = List<Tile<Id>>(), next = 0
   tiles.reserve(members.size)
   for at, member in members {
+    invariant tiles.size == at and next == @slot(at)
+    invariant tiles.count(tile => tile.seat is none) == at - next
+    invariant every i, tile in tiles { @gives(i, tile, members, front, seated) }
+
     if @ranks[at] is some(rank) {
       tiles.push(Tile { id: member.id, page: 0, rect: front.place(rank, @size).rect, seat: none })
     } else {
@@ -67,4 +164,21 @@ fn Lineup.tiles<Id: Key + Copy + Owned>(
   }
 
   tiles
+}
+
+spec fn Lineup.gives<Id: Key + Copy + Owned>(
+  self,
+  at: Int,
+  tile: Tile<Id>,
+  members: [Member<Id>],
+  front: Frame,
+  seated: [Tile<Id>],
+) -> Bool {
+  if not (0 <= at < min(@ranks.size, members.size)) { return false }
+  rank = @ranks[at] else return @slot(at) < seated.size and tile == seated[@slot(at)]
+  tile.id == members[at].id
+    and tile.page == 0
+    and tile.seat is none
+    and rank < @size
+    and tile.rect == front.place(rank, @size).rect
 }

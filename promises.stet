@@ -80,6 +80,34 @@ pub spec fn Layout.features_in_order(self, members: [Member<Id>], featured: [Id]
   }
 }
 
+// Every place in the featured tiles' frame is taken, up to their number.
+pub spec fn Layout.fills_its_featured_frame(self) -> Bool {
+  front = @featured_frame else return true
+  count = @featured_count()
+  every rank in 0..count {
+    any tile in @tiles {
+      tile.seat is none and tile.rect == front.place(rank, count).rect
+    }
+  }
+}
+
+// Featured tiles are all the same size, and whoever is first named earlier is read earlier.
+pub spec fn are_featured_alike_and_in_order<Id: Key + Copy + Owned>(
+  tiles: [Tile<Id>],
+  featured: [Id],
+) -> Bool {
+  every one in tiles {
+    every other in tiles {
+      if one.seat is none and other.seat is none {
+        one.rect.extent() == other.rect.extent()
+          and featured.find(one.id) is some(at)
+          and featured.find(other.id) is some(other_at)
+          and (at >= other_at or one.rect.is_read_before(other.rect))
+      }
+    }
+  }
+}
+
 // The number of members whose ids are in the list.
 pub spec fn count_named<Id: Key + Copy + Owned>(members: [Member<Id>], ids: [Id]) -> Int {
   members.count(member => ids.has(member.id))

@@ -1,5 +1,7 @@
 // Laws about more than one call. This file is only here for its proofs, and users can't import it.
-import ./stage { Extent, Frame, Layout, Member, Rules, Tile, arrange, can_feature_one }
+import ./stage {
+  Extent, Frame, Layout, Member, Ratio, Rules, Tile, arrange, arrange_featuring, can_be_arranged,
+}
 import ./strip { Split }
 
 // Arranges a crowd, raises or lowers one member's priority, and arranges the crowd again.
@@ -8,13 +10,14 @@ fn change_priority<Id: Key + Copy + Owned>(
   rules: Rules,
   members: [Member<Id>],
   earlier: Layout<Id>,
-  featured: Id?,
+  featured: [Id],
+  shape: Ratio?,
   changed: Size,
   priority: Int,
 ) -> (Layout<Id>, Layout<Id>) {
   require changed < members.size
 
-  claim fails == not can_feature_one(window, rules, members, featured)
+  claim fails == not can_be_arranged(window, rules, members, featured, shape)
   claim if succeeds {
     result.0.frame == result.1.frame and result.0.strip_side == result.1.strip_side
   }
@@ -33,11 +36,11 @@ fn change_priority<Id: Key + Copy + Owned>(
   // Asking again moves nobody.
   claim if succeeds and priority == members[changed].priority { result.1.tiles == result.0.tiles }
 
-  before = arrange(window, rules, members, earlier, featured)
+  before = arrange_featuring(window, rules, members, earlier, featured, shape)
   var updated = copy members
   updated[changed].priority = priority
-  after = arrange(window, rules, updated, before, featured)
-  proof the_frame_stays(before, after, earlier, window, rules)
+  after = arrange_featuring(window, rules, updated, before, featured, shape)
+  proof the_frame_stays(before, after, earlier, window, rules, shape)
   proof only_two_trade(before, after, members, updated, changed)
   (before, after)
 }
@@ -68,29 +71,56 @@ proof fn the_frame_stays<Id: Key + Copy + Owned>(
   earlier: Layout<Id>,
   window: Extent,
   rules: Rules,
+  shape: Ratio?,
 ) {
   require before.tiles.size == after.tiles.size, before.seat_count() == after.seat_count()
-  require every i, tile in before.tiles { (tile.seat is none) == (after.tiles[i].seat is none) }
   require before.has_the_largest_equal_tiles(window, rules),
-    before.divides_the_window(window, rules, none)
+    before.divides_the_window(window, rules, shape)
   require after.has_the_largest_equal_tiles(window, rules),
-    after.divides_the_window(window, rules, none)
+    after.divides_the_window(window, rules, shape)
   require before.breaks_ties_by(earlier, rules), after.breaks_ties_by(before, rules)
-  require before.keeps_its_side_until_it_must_move(earlier, window, rules, none)
-  require after.keeps_its_side_until_it_must_move(before, window, rules, none)
+  require before.keeps_its_side_until_it_must_move(earlier, window, rules, shape)
+  require after.keeps_its_side_until_it_must_move(before, window, rules, shape)
 
   claim before.frame == after.frame and before.strip_side == after.strip_side
-  claim every i, tile in before.tiles {
-    if tile.seat is none { after.tiles[i].rect == tile.rect }
-  }
+  claim before.featured_frame == after.featured_frame
 
-  // The first side had no much larger rival, so the second call had no reason to leave it.
-  prove before.strip_side == after.strip_side
+  the_split_stays(before, after, earlier, window, rules, shape)
 
   // The side settles the grid's room, and the columns then settle the grid.
   if before.frame is some(was) and after.frame is some(now) {
     prove was.room == now.room
     prove was.grid == now.grid
+  }
+}
+
+proof fn the_split_stays<Id: Key + Copy + Owned>(
+  before: Layout<Id>,
+  after: Layout<Id>,
+  earlier: Layout<Id>,
+  window: Extent,
+  rules: Rules,
+  shape: Ratio?,
+) {
+  require before.divides_the_window(window, rules, shape),
+    after.divides_the_window(window, rules, shape)
+  require before.keeps_its_side_until_it_must_move(earlier, window, rules, shape)
+  require after.keeps_its_side_until_it_must_move(before, window, rules, shape)
+
+  claim if before.strip_side is not none
+      and after.strip_side is not none
+      and before.featured_count() == after.featured_count() {
+    before.strip_side == after.strip_side and before.featured_frame == after.featured_frame
+  }
+
+  if before.strip_side is not none
+      and after.strip_side is not none
+      and before.featured_count() == after.featured_count() {
+    // The first side had no much larger rival, so the second call had no reason to leave it.
+    prove before.strip_side == after.strip_side
+
+    // On that side, each of the featured grids is preferred to the other.
+    prove before.featured_frame?.grid == after.featured_frame?.grid
   }
 }
 
@@ -138,36 +168,50 @@ proof fn only_two_trade<Id: Key + Copy + Owned>(
   }
 }
 
-// Arranges a crowd, and then any other in the same window. That covers every join, departure,
-// change of priority and new featured member, alone or together.
+// Arranges a crowd, and then any other in the same window and with the same shape. That covers
+// every join, departure, change of priority and new list of featured members, alone or together.
 fn change_crowd<Id: Key + Copy + Owned>(
   window: Extent,
   rules: Rules,
   members: [Member<Id>],
   earlier: Layout<Id>,
-  featured: Id?,
+  featured: [Id],
+  shape: Ratio?,
   next_members: [Member<Id>],
-  next_featured: Id?,
+  next_featured: [Id],
 ) -> (Layout<Id>, Layout<Id>) {
   claim succeeds
-    == (can_feature_one(window, rules, members, featured)
-      and can_feature_one(window, rules, next_members, next_featured))
-  claim if succeeds { the_featured_tile_is_still(result.0, result.1) }
+    == (can_be_arranged(window, rules, members, featured, shape)
+      and can_be_arranged(window, rules, next_members, next_featured, shape))
+  claim if succeeds { the_featured_tiles_are_still(result.0, result.1) }
 
-  before = arrange(window, rules, members, earlier, featured)
-  (before, arrange(window, rules, next_members, before, next_featured))
+  before = arrange_featuring(window, rules, members, earlier, featured, shape)
+  after = arrange_featuring(window, rules, next_members, before, next_featured, shape)
+  proof the_split_stays(before, after, earlier, window, rules, shape)
+  (before, after)
 }
 
-// If both layouts have a strip, it's on the same side, and the featured tile has the same
-// rectangle.
-spec fn the_featured_tile_is_still<Id: Key + Copy + Owned>(
+// If both layouts have a strip and as many featured tiles, the strip is on the same side, and those
+// tiles have the same rectangles.
+spec fn the_featured_tiles_are_still<Id: Key + Copy + Owned>(
   before: Layout<Id>,
   after: Layout<Id>,
 ) -> Bool {
   if before.strip_side is none or after.strip_side is none { return true }
-  before.strip_side == after.strip_side and every was in before.tiles {
-    every now in after.tiles {
-      if was.seat is none and now.seat is none { now.rect == was.rect }
+  if before.featured_count() != after.featured_count() { return true }
+  before.strip_side == after.strip_side
+    and before.featured_frame == after.featured_frame
+    and has_the_featured_rects_of(after, before)
+    and has_the_featured_rects_of(before, after)
+}
+
+spec fn has_the_featured_rects_of<Id: Key + Copy + Owned>(
+  layout: Layout<Id>,
+  other: Layout<Id>,
+) -> Bool {
+  every theirs in other.tiles {
+    if theirs.seat is none {
+      any tile in layout.tiles { tile.seat is none and tile.rect == theirs.rect }
     }
   }
 }
@@ -179,13 +223,14 @@ pub fn change_priority_by_name(
   rules: Rules,
   members: [Member<Text>],
   earlier: Layout<Text>,
-  featured: Text?,
+  featured: [Text],
+  shape: Ratio?,
   changed: Size,
   priority: Int,
 ) -> (Layout<Text>, Layout<Text>) {
   require changed < members.size
 
-  change_priority(window, rules, members, earlier, featured, changed, priority)
+  change_priority(window, rules, members, earlier, featured, shape, changed, priority)
 }
 
 pub fn change_priority_by_number(
@@ -193,13 +238,14 @@ pub fn change_priority_by_number(
   rules: Rules,
   members: [Member<Int>],
   earlier: Layout<Int>,
-  featured: Int?,
+  featured: [Int],
+  shape: Ratio?,
   changed: Size,
   priority: Int,
 ) -> (Layout<Int>, Layout<Int>) {
   require changed < members.size
 
-  change_priority(window, rules, members, earlier, featured, changed, priority)
+  change_priority(window, rules, members, earlier, featured, shape, changed, priority)
 }
 
 pub fn change_crowd_by_name(
@@ -207,11 +253,12 @@ pub fn change_crowd_by_name(
   rules: Rules,
   members: [Member<Text>],
   earlier: Layout<Text>,
-  featured: Text?,
+  featured: [Text],
+  shape: Ratio?,
   next_members: [Member<Text>],
-  next_featured: Text?,
+  next_featured: [Text],
 ) -> (Layout<Text>, Layout<Text>) {
-  change_crowd(window, rules, members, earlier, featured, next_members, next_featured)
+  change_crowd(window, rules, members, earlier, featured, shape, next_members, next_featured)
 }
 
 pub fn change_crowd_by_number(
@@ -219,11 +266,32 @@ pub fn change_crowd_by_number(
   rules: Rules,
   members: [Member<Int>],
   earlier: Layout<Int>,
-  featured: Int?,
+  featured: [Int],
+  shape: Ratio?,
   next_members: [Member<Int>],
-  next_featured: Int?,
+  next_featured: [Int],
 ) -> (Layout<Int>, Layout<Int>) {
-  change_crowd(window, rules, members, earlier, featured, next_members, next_featured)
+  change_crowd(window, rules, members, earlier, featured, shape, next_members, next_featured)
+}
+
+pub fn feature_one_by_name(
+  window: Extent,
+  rules: Rules,
+  members: [Member<Text>],
+  previous: Layout<Text>,
+  featured: Text?,
+) -> Layout<Text> {
+  arrange(window, rules, members, previous, featured)
+}
+
+pub fn feature_one_by_number(
+  window: Extent,
+  rules: Rules,
+  members: [Member<Int>],
+  previous: Layout<Int>,
+  featured: Int?,
+) -> Layout<Int> {
+  arrange(window, rules, members, previous, featured)
 }
 
 pub fn open_page_by_name(

@@ -125,6 +125,7 @@ pub fn arrange<Id: Key + Copy + Owned>(
   claim never (fails :no_room_for_featured)
   claim terminates
 
+  proof one_needs_the_room_that_it_did(window, rules, members, featured)
   arrange_featuring(window, rules, members, previous, as_list(featured))
 }
 
@@ -151,6 +152,8 @@ pub fn arrange_featuring<Id: Key + Copy + Owned>(
   claim if succeeds { result.fills_its_pages() } by { no_page_is_empty(result) }
   claim if succeeds { are_seated_in_reading_order(result.tiles) }
   claim if succeeds { result.features_in_order(members, featured) }
+  claim if succeeds { result.fills_its_featured_frame() }
+  claim if succeeds { are_featured_alike_and_in_order(result.tiles, featured) }
   claim if succeeds { result.divides_the_window(window, rules, shape) }
   claim if succeeds {
     result.keeps_its_side_until_it_must_move(previous, window, rules, shape)
@@ -198,20 +201,20 @@ pub fn arrange_featuring<Id: Key + Copy + Owned>(
   roomiest = panel.best_grid(window, rules) else fail :no_room_for_featured
   if lineup.size == members.size {
     front = Frame { grid: roomiest, room: window.at_origin(), gap: rules.gap }
-    return Layout {
-      tiles: lineup.tiles(members, front, []),
-      page_count: 1,
-      frame: none,
-      strip_side: none,
-      featured_frame: front,
-    }
+    tiles = lineup.tiles(members, front, [])
+    proof featured_tiles_keep_the_rules(tiles, lineup, members, featured, front, [])
+    return Layout { tiles, page_count: 1, frame: none, strip_side: none, featured_frame: front }
   }
 
   others = lineup.others(members)
   split = strip.best_split(window, rules, panel, others.size, previous.strip_side, columns)
     else fail :no_room_for_strip
+  seated = ordinary_tiles(others, split.strip, previous)
+  tiles = lineup.tiles(members, split.featured, seated)
+  proof featured_tiles_keep_the_rules(tiles, lineup, members, featured, split.featured, seated)
+  proof ordinary_tiles_keep_the_rules(tiles, lineup, members, seated, others, previous, split.strip)
   Layout {
-    tiles: lineup.tiles(members, split.featured, ordinary_tiles(others, split.strip, previous)),
+    tiles,
     page_count: split.strip.page_count(others.size),
     frame: split.strip,
     strip_side: split.side,

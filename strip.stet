@@ -164,6 +164,23 @@ pub spec fn fits_twice(tile: Extent, window: Extent, rules: Rules) -> Bool {
 pub proof fn one_tile_leaves_a_strip(window: Extent, rules: Rules) {
   claim has_room_for_a_strip(window, rules, Panel { size: 1, shape: none })
     == any tile: Extent { fits_twice(tile, window, rules) }
+
+  spec panel = Panel { size: 1, shape: none }
+  prove every side: Side {
+    every grid: Grid {
+      if leaves_a_strip(grid, side, window, rules, panel) {
+        rules.smallest_tile() is some(smallest) and fits_twice(smallest, window, rules)
+      }
+    }
+  }
+
+  prove every tile: Extent {
+    if fits_twice(tile, window, rules) { has_room_for_a_strip(window, rules, panel) }
+  } by {
+    spec grid = Grid { columns: 1, rows: 1, tile }
+    prove leaves_a_strip(grid, :below, window, rules, panel)
+      or leaves_a_strip(grid, :right, window, rules, panel)
+  }
 }
 
 // Keeps the previous side, unless it has no room or the other is worth moving to. A new strip takes

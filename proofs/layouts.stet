@@ -1,6 +1,124 @@
 // The lemmas behind the claims of `arrange_featuring`.
 part of stage
 
+proof fn one_needs_the_room_that_it_did<Id: Key + Copy + Owned>(
+  window: Extent,
+  rules: Rules,
+  members: [Member<Id>],
+  featured: Id?,
+) {
+  require members.size <= 1 << 48
+
+  spec list = as_list(featured)
+  claim can_be_arranged(window, rules, members, list, none)
+    == can_feature_one(window, rules, members, featured)
+  claim if members.all_distinct(member => member.id) and has_room_for_a_tile(window, rules) {
+    has_room_to_feature(window, rules, count_named(members, list), none)
+  }
+
+  strip.one_tile_leaves_a_strip(window, rules)
+  if members.all_distinct(member => member.id) {
+    if members.find_where(member => featured == member.id) is some(at) {
+      count_differs_at(members, at, member => list.has(member.id), _ => false)
+      prove count_named(members, list) == 1
+    } else {
+      prove count_named(members, list) == 0
+    }
+  }
+
+  if rules.largest_tile(window) is some(tile) {
+    prove Panel { size: 1, shape: none }.is_shown_by(
+      Grid { columns: 1, rows: 1, tile },
+      window,
+      rules,
+    )
+  }
+}
+
+proof fn featured_tiles_keep_the_rules<Id: Key + Copy + Owned>(
+  tiles: [Tile<Id>],
+  lineup: Lineup,
+  members: [Member<Id>],
+  featured: [Id],
+  front: Frame,
+  seated: [Tile<Id>],
+) {
+  require follow_the_list(lineup.ranks, members, featured), tiles.size == members.size
+  require lineup.size <= front.grid.capacity(), every tile in seated { tile.seat is not none }
+  require every at, tile in tiles { lineup.gives(at, tile, members, front, seated) }
+
+  claim are_featured_alike_and_in_order(tiles, featured)
+  claim every i, one in tiles {
+    every j, other in tiles {
+      if i != j and one.seat is none and other.seat is none {
+        one.rect.is_clear_of(other.rect, front.gap)
+      }
+    }
+  }
+
+  prove every i in 0..tiles.size {
+    every j in 0..tiles.size {
+      if i != j and lineup.ranks[i] is some(one) and lineup.ranks[j] is some(other) {
+        tiles[i].rect.is_clear_of(tiles[j].rect, front.gap)
+          and (one > other or tiles[i].rect.is_read_before(tiles[j].rect))
+          and (one < other
+            or (featured.find(tiles[i].id) else 0) >= (featured.find(tiles[j].id) else 0))
+      }
+    }
+  } by {
+    if lineup.ranks[i] is some(one) and lineup.ranks[j] is some(other) {
+      frame.places_are_apart_and_in_order(front, one, other, lineup.size)
+    }
+  }
+}
+
+// The ordinary tiles are those that were made for the other members, so what held of those on their
+// own still holds among the featured ones.
+proof fn ordinary_tiles_keep_the_rules<Id: Key + Copy + Owned>(
+  tiles: [Tile<Id>],
+  lineup: Lineup,
+  members: [Member<Id>],
+  seated: [Tile<Id>],
+  others: [Member<Id>],
+  previous: Layout<Id>,
+  gallery: Frame,
+) {
+  require tiles.size == members.size, tiles.size == lineup.ranks.size, seated.size == others.size
+  require tiles.all_distinct(tile => tile.id), seated.all_distinct(tile => tile.seat)
+  require every tile in seated { tile.seat is not none }
+  require every at, tile in tiles {
+    if lineup.ranks[at] is none {
+      lineup.slot(at) < seated.size
+        and tile == seated[lineup.slot(at)]
+        and members[at] == others[lineup.slot(at)]
+    } else {
+      tile.seat is none
+    }
+  }
+
+  require every slot in 0..others.size {
+    any at in 0..members.size { lineup.ranks[at] is none and lineup.slot(at) == slot }
+  }
+
+  require are_apart(seated, gallery.gap), are_by_importance(seated, others)
+  require are_seated_in_reading_order(seated)
+  require move_only_by_trades(seated, others, previous, others.size)
+  require equals_never_displace(seated, others, previous, gallery, others.size)
+
+  claim have_their_own_seats(tiles)
+  claim every i, one in tiles {
+    every j, other in tiles {
+      if i != j and one.seat is not none and other.seat is not none and one.page == other.page {
+        one.rect.is_clear_of(other.rect, gallery.gap)
+      }
+    }
+  }
+
+  claim are_seated_in_reading_order(tiles)
+  claim move_only_by_trades(tiles, members, previous, others.size)
+  claim equals_never_displace(tiles, members, previous, gallery, others.size)
+}
+
 proof fn seats_are_in_reading_order<Id: Key + Copy + Owned>(
   tiles: [Tile<Id>],
   gallery: Frame,
@@ -34,7 +152,14 @@ proof fn no_page_is_empty<Id: Key + Copy + Owned>(layout: Layout<Id>) {
   if layout.frame is some(gallery) {
     spec seats = layout.seat_count()
     spec page_size = gallery.grid.columns * gallery.grid.rows
-    pigeonhole_in_range(layout.tiles, tile => position(tile), seats - layout.tiles.size, seats)
+    spec seated = layout.tiles.filter(tile => tile.seat is not none)
+    seats_differ(layout.tiles, tile => tile.seat is not none)
+    prove seated.size == seats
+    pigeonhole_in_range(seated, tile => position(tile), 0, seats)
+    prove every seat in 0..seats {
+      any tile in layout.tiles { position(tile) == seat }
+    }
+
     prove every number in 0..layout.page_count {
       any tile in layout.tiles { tile.seat is not none and tile.page == number }
     } by {
@@ -167,8 +292,20 @@ proof fn the_first_page_is_full<Id: Key + Copy + Owned>(layout: Layout<Id>, page
   spec edge = min(page_size, seats)
   claim layout.tiles.count(tile => is_first(tile, page_size)) == layout.tiles.size - seats + edge
 
-  spec first = layout.tiles.filter(tile => is_first(tile, page_size))
+  spec first = layout.tiles.filter(tile => 0 <= position(tile) < page_size)
   spec later = layout.tiles.filter(tile => not is_first(tile, page_size))
-  pigeonhole_in_range(first, tile => position(tile), seats - layout.tiles.size, edge)
+  seats_differ(layout.tiles, tile => 0 <= position(tile) < page_size)
+  seats_differ(layout.tiles, tile => not is_first(tile, page_size))
+  prove first.size + later.size == seats
+  pigeonhole_in_range(first, tile => position(tile), 0, edge)
   pigeonhole_in_range(later, tile => position(tile), edge, seats)
+}
+
+proof fn seats_differ<Id: Key + Copy + Owned>(tiles: [Tile<Id>], keep: fn(Tile<Id>) -> Bool) {
+  require have_their_own_seats(tiles),
+    every tile in tiles { tile.seat is not none or not keep(tile) }
+
+  claim tiles.filter(keep).all_distinct(tile => position(tile))
+
+  if tiles.size > 0 { seats_differ(tiles[..tiles.size - 1], keep) }
 }
