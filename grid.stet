@@ -95,7 +95,6 @@ pub fn best_grid(
     }
 
     invariant if best is some(grid) { grid.is_snug(members) and grid.columns < columns }
-    invariant if best is some(grid) { grid.fills(room, rules, limit) }
     invariant every other: Grid {
       if other.fits_in(room, rules, limit)
           and other.capacity() >= shown
@@ -116,6 +115,8 @@ pub fn best_grid(
     }
 
     rows = shown.ceil_div(columns)
+
+    // No grid with these columns shows as many members in fewer rows.
     prove every other: Grid {
       if other.capacity() >= shown and min(other.columns, shown) == columns { other.rows >= rows }
     }

@@ -49,7 +49,6 @@ fn line_up<Id: Key + Copy + Owned>(members: [Member<Id>], featured: [Id]) -> Lin
   for done, id in featured {
     invariant are_ranks(ranks, size) and size <= done
     invariant size == count_named(members, featured[..done])
-    invariant ranks.size == members.size
     invariant every i, member in members {
       (ranks[i] is not none) == featured[..done].has(member.id)
     }
@@ -59,7 +58,6 @@ fn line_up<Id: Key + Copy + Owned>(members: [Member<Id>], featured: [Id]) -> Lin
     }
 
     if ids.position(id) is some(at) and ranks[at] is none {
-      prove featured.find(id) == done
       proof count_differs_at(
         members,
         at,
@@ -153,7 +151,6 @@ fn Lineup.tiles<Id: Key + Copy + Owned>(
   for at, member in members {
     invariant tiles.size == at and next == @slot(at)
     invariant tiles.count(tile => tile.seat is none) == at - next
-    invariant every i, tile in tiles { @gives(i, tile, members, front, seated) }
 
     if @ranks[at] is some(rank) {
       tiles.push(Tile { id: member.id, page: 0, rect: front.place(rank, @size).rect, seat: none })

@@ -150,7 +150,6 @@ proof fn only_two_trade<Id: Key + Copy + Owned>(
     after.tiles == before.tiles
   }
 
-  prove every tile in before.tiles { before.seat_of(tile.id) == tile.seat }
   prove every i, tile in before.tiles {
     if after.tiles[i].seat == tile.seat {
       after.tiles[i] == tile

@@ -17,14 +17,7 @@ proof fn one_needs_the_room_that_it_did<Id: Key + Copy + Owned>(
   }
 
   strip.one_tile_leaves_a_strip(window, rules)
-  if members.all_distinct(member => member.id) {
-    if members.find_where(member => featured == member.id) is some(at) {
-      count_differs_at(members, at, member => list.has(member.id), _ => false)
-      prove count_named(members, list) == 1
-    } else {
-      prove count_named(members, list) == 0
-    }
-  }
+  if not members.any(member => featured == member.id) { prove count_named(members, list) == 0 }
 
   if rules.largest_tile(window) is some(tile) {
     prove Panel { size: 1, shape: none }.is_shown_by(
@@ -153,7 +146,6 @@ proof fn no_page_is_empty<Id: Key + Copy + Owned>(layout: Layout<Id>) {
     spec seats = layout.seat_count()
     spec page_size = gallery.grid.columns * gallery.grid.rows
     spec seated = layout.tiles.filter(tile => tile.seat is not none)
-    seats_differ(layout.tiles, tile => tile.seat is not none)
     prove seated.size == seats
     pigeonhole_in_range(seated, tile => position(tile), 0, seats)
     prove every seat in 0..seats {
@@ -294,18 +286,6 @@ proof fn the_first_page_is_full<Id: Key + Copy + Owned>(layout: Layout<Id>, page
 
   spec first = layout.tiles.filter(tile => 0 <= position(tile) < page_size)
   spec later = layout.tiles.filter(tile => not is_first(tile, page_size))
-  seats_differ(layout.tiles, tile => 0 <= position(tile) < page_size)
-  seats_differ(layout.tiles, tile => not is_first(tile, page_size))
-  prove first.size + later.size == seats
   pigeonhole_in_range(first, tile => position(tile), 0, edge)
   pigeonhole_in_range(later, tile => position(tile), edge, seats)
-}
-
-proof fn seats_differ<Id: Key + Copy + Owned>(tiles: [Tile<Id>], keep: fn(Tile<Id>) -> Bool) {
-  require have_their_own_seats(tiles),
-    every tile in tiles { tile.seat is not none or not keep(tile) }
-
-  claim tiles.filter(keep).all_distinct(tile => position(tile))
-
-  if tiles.size > 0 { seats_differ(tiles[..tiles.size - 1], keep) }
 }
