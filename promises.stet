@@ -174,6 +174,13 @@ pub spec fn Layout.breaks_ties_by(self, previous: Layout<Id>, rules: Rules) -> B
   gallery.wins_every_tie(rules, @seat_count(), previous.frame?.grid.columns, @limit())
 }
 
+// The ordinary tiles would have the same grid if they could be larger than a featured tile.
+pub spec fn Layout.is_not_held_back(self, previous: Layout<Id>, rules: Rules) -> Bool {
+  gallery = @frame else return true
+  gallery.is_best(rules, @seat_count(), no_limit)
+    and gallery.wins_every_tie(rules, @seat_count(), previous.frame?.grid.columns, no_limit)
+}
+
 pub spec fn Layout.moves_few(self, members: [Member<Id>], previous: Layout<Id>) -> Bool {
   gallery = @frame else return true
   move_only_when_needed(@tiles, previous, gallery, @seat_count())

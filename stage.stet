@@ -116,6 +116,12 @@ pub fn arrange<Id: Key + Copy + Owned>(
     result == arrange_featuring(window, rules, members, previous, list)
   }
 
+  claim if succeeds {
+    result.featured_count() <= 1 and result.is_not_held_back(previous, rules)
+  } by {
+    one_holds_nobody_back(result, previous, window, rules)
+  }
+
   claim fails == not can_feature_one(window, rules, members, featured)
   claim (fails :duplicate_id(_)) == not members.all_distinct(member => member.id)
   claim if fails :duplicate_id(at) { is_first_repeat(members, at) }

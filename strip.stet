@@ -183,6 +183,33 @@ pub proof fn one_tile_leaves_a_strip(window: Extent, rules: Rules) {
   }
 }
 
+// Beside one featured tile of the ordinary kind, the strip has no room for a wider or taller one.
+pub proof fn one_tile_limits_nothing(split: Split, window: Extent, rules: Rules, members: Int) {
+  require split.is_sound(window, rules, Panel { size: 1, shape: none }, members)
+
+  spec room = split.strip.room.extent()
+  claim every other: Extent {
+    if rules.allows(other) and other.fits_in(room) { other.fits_in(split.featured.grid.tile) }
+  }
+
+  spec panel = Panel { size: 1, shape: none }
+  spec side = split.side
+  prove split.featured.grid.columns == 1 and split.featured.grid.rows == 1
+  if rules.smallest_tile() is some(smallest) {
+    spec to_share = side.depth(window) - rules.gap
+    spec reserved = max(side.depth(smallest), to_share * rules.strip_percent / 100)
+    spec allotted = side.with_depth(window, to_share - reserved)
+    prove split.featured.grid.tile.fits_in(allotted)
+    if rules.largest_tile(allotted) is some(tile) {
+      prove leaves_a_strip(Grid { columns: 1, rows: 1, tile }, side, window, rules, panel)
+      prove tile == split.featured.grid.tile
+
+      // Either the window's other length limits the tile, or the strip is the shallower part.
+      prove side.depth(tile) < side.depth(allotted) or reserved <= side.depth(tile)
+    }
+  }
+}
+
 // Keeps the previous side, unless it has no room or the other is worth moving to. A new strip takes
 // the side that leaves the featured tiles larger, and a tie goes to the side with the better grid,
 // and then below. Returns none if neither side has room.

@@ -12,6 +12,7 @@ proof fn one_needs_the_room_that_it_did<Id: Key + Copy + Owned>(
   spec list = as_list(featured)
   claim can_be_arranged(window, rules, members, list, none)
     == can_feature_one(window, rules, members, featured)
+  claim if members.all_distinct(member => member.id) { count_named(members, list) <= 1 }
   claim if members.all_distinct(member => member.id) and has_room_for_a_tile(window, rules) {
     has_room_to_feature(window, rules, count_named(members, list), none)
   }
@@ -25,6 +26,26 @@ proof fn one_needs_the_room_that_it_did<Id: Key + Copy + Owned>(
       window,
       rules,
     )
+  }
+}
+
+proof fn one_holds_nobody_back<Id: Key + Copy + Owned>(
+  layout: Layout<Id>,
+  previous: Layout<Id>,
+  window: Extent,
+  rules: Rules,
+) {
+  require layout.featured_count() <= 1, layout.divides_the_window(window, rules, none)
+  require layout.has_the_largest_equal_tiles(window, rules), layout.breaks_ties_by(previous, rules)
+
+  claim layout.is_not_held_back(previous, rules)
+
+  if layout.split() is some(split) {
+    strip.one_tile_limits_nothing(split, window, rules, layout.seat_count())
+    spec room = split.strip.room.extent()
+    prove every other: Grid {
+      if other.fits_in(room, rules, no_limit) { other.fits_in(room, rules, layout.limit()) }
+    }
   }
 }
 
