@@ -5,39 +5,7 @@ part of stage
 type Lineup { ranks: List<Size?>, size: Size }
   claim are_ranks(@ranks, @size)
 
-// Each number below the size is one member's rank, and there are no other ranks.
-spec fn are_ranks(ranks: [Size?], size: Int) -> Bool {
-  ranks.count(rank => rank is none) == ranks.size - size
-    and (every number in 0..size {
-      any rank in ranks { rank == number }
-    })
-    and every i, rank in ranks {
-      if rank is some(number) {
-        number < size and every j in 0..i { ranks[j] != rank }
-      }
-    }
-}
-
-// A member has a rank just if the list names it, and that's the number of members named before it.
-spec fn follow_the_list<Id: Key + Copy + Owned>(
-  ranks: [Size?],
-  members: [Member<Id>],
-  ids: [Id],
-) -> Bool {
-  ranks.size == members.size and every i, member in members {
-    if ranks[i] is some(rank) {
-      ids.has(member.id) and rank == rank_in(ids, members, member.id)
-    } else {
-      not ids.has(member.id)
-    }
-  }
-}
-
-// The position of a member among those who aren't featured.
-spec fn Lineup.slot(self, at: Int) -> Int {
-  @ranks[..at.clamp(0, @ranks.size)].count(rank => rank is none)
-}
-
+// Skips an id that isn't a member's, or that has already come up. Fails if the members' ids repeat.
 fn line_up<Id: Key + Copy + Owned>(members: [Member<Id>], featured: [Id]) -> Lineup fails Problem {
   claim fails == not members.all_distinct(member => member.id)
   claim if fails { fails :duplicate_id(at) and is_first_repeat(members, at) }
@@ -161,21 +129,4 @@ fn Lineup.tiles<Id: Key + Copy + Owned>(
   }
 
   tiles
-}
-
-spec fn Lineup.gives<Id: Key + Copy + Owned>(
-  self,
-  at: Int,
-  tile: Tile<Id>,
-  members: [Member<Id>],
-  front: Frame,
-  seated: [Tile<Id>],
-) -> Bool {
-  if not (0 <= at < min(@ranks.size, members.size)) { return false }
-  rank = @ranks[at] else return @slot(at) < seated.size and tile == seated[@slot(at)]
-  tile.id == members[at].id
-    and tile.page == 0
-    and tile.seat is none
-    and rank < @size
-    and tile.rect == front.place(rank, @size).rect
 }

@@ -3,7 +3,7 @@
 
 pub module
 
-part lineup, promises, proofs/layouts
+part lineup, promises, proofs/layouts, proofs/lineup
 
 // A layout is worked out on every resize, so no window or crowd may crash the caller.
 must not panic
