@@ -1,7 +1,7 @@
 // Plays a short meeting, and prints an SVG picture of each moment in it. The members who have just
 // arrived or changed seats are orange.
 import markup
-import stage { Extent, Layout, Member, Ratio, Rules, Tile, arrange }
+import stage { Extent, Layout, Member, Ratio, Rules, Tile, arrange_featuring }
 
 const rules = Rules {
   narrowest: Ratio { width: 4, height: 3 },
@@ -18,7 +18,8 @@ data Scene {
   caption: Text,
   members: List<Member<Text>>,
   window: Extent = laptop,
-  featured: Text? = none,
+  featured: List<Text> = [],
+  shape: Ratio? = none,
   page: Size = 0,
 }
 
@@ -34,9 +35,17 @@ fn story() -> List<Scene> {
     Scene { caption: "Cy leaves", members: stayers },
     Scene { caption: "Ray speaks up from the second page", members: speaking },
     Scene { caption: "The second page", members: speaking, page: 1 },
-    Scene { caption: "Ada presents", members: speaking, featured: "Ada" },
-    Scene { caption: "Ben takes over", members: speaking, featured: "Ben" },
-    Scene { caption: "The same on a phone", members: speaking, featured: "Ben", window: phone },
+    Scene { caption: "Ada presents", members: speaking, featured: ["Ada"] },
+    Scene { caption: "Ben takes over", members: speaking, featured: ["Ben"] },
+    Scene { caption: "The same on a phone", members: speaking, featured: ["Ben"], window: phone },
+    Scene { caption: "Dee interviews Ben", members: speaking, featured: ["Dee", "Ben"] },
+    Scene { caption: "Ada joins the panel", members: speaking, featured: ["Dee", "Ben", "Ada"] },
+    Scene {
+      caption: "Eli shares a phone screen",
+      members: speaking,
+      featured: ["Eli"],
+      shape: Ratio { width: 9, height: 16 },
+    },
   ]
 }
 
@@ -65,13 +74,14 @@ fn draw_scene(number: Size, scene: Scene, layout: Layout<Text>, previous: Layout
 fn main() {
   var layout = Layout<Text>.new(), pictures = List<Html>()
   for number, scene in story() {
-    next = arrange(scene.window, rules, scene.members, layout, scene.featured)
+    next =
+      arrange_featuring(scene.window, rules, scene.members, layout, scene.featured, scene.shape)
     pictures.push(draw_scene(number, scene, next, layout))
     layout = next
   }
 
   svg: Html = """
-    <svg xmlns="http://www.w3.org/2000/svg" width="1660" height="1085" font-family="sans-serif" font-size="18">
+    <svg xmlns="http://www.w3.org/2000/svg" width="1660" height="1445" font-family="sans-serif" font-size="18">
     <rect width="100%" height="100%" fill="white"/>
     {pictures}
     </svg>
