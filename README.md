@@ -1,12 +1,12 @@
 # stage
 
-A Stet package that sizes a gallery of equal tiles to fill a window, for a video meeting or a wall of live charts. It chooses the rows and columns, puts a strip beside a featured tile, and spreads the members who don't fit over more pages. As members come and go, it moves as few as it can.
+A Stet package that sizes a gallery of equal tiles to fill a window, for a video meeting or a wall of live charts. It chooses the rows and columns, puts a strip beside a featured speaker, panel or shared screen, and spreads the members who don't fit over more pages. As members come and go, it moves as few as it can.
 
 ## Using it
-Add it to your project with `stet add DIR ui/stage`, where DIR is this folder. Call `arrange` whenever anything changes, and pass it its last result.
+Add it to your project with `stet add DIR ui/stage`, where DIR is this folder. Call `arrange` whenever anything changes, and pass it the last layout. To feature several members, or give them a shape, call `arrange_featuring` in its place.
 
 ```stet
-import ui/stage { Extent, Layout, Member, Ratio, Rules, arrange }
+import ui/stage { Extent, Layout, Member, Ratio, Rules, arrange, arrange_featuring }
 
 const rules = Rules {
   narrowest: Ratio { width: 4, height: 3 },
@@ -35,6 +35,15 @@ fn main() {
   members[4].priority = 1
   layout = arrange(window, rules, members, layout, featured: "Ada")
   draw(layout, 0)
+
+  // Ben interviews Ada.
+  layout = arrange_featuring(window, rules, members, layout, ["Ben", "Ada"])
+  draw(layout, 0)
+
+  // Cy shares a phone's screen.
+  phone = Ratio { width: 9, height: 16 }
+  layout = arrange_featuring(window, rules, members, layout, ["Cy"], shape: phone)
+  draw(layout, 0)
 }
 ```
 ```text
@@ -48,6 +57,18 @@ page 1 of 2
   Ben: 168x94 at 529,1
   Cy: 168x94 at 529,103
   Eli: 168x94 at 529,205
+page 1 of 1
+  Ben: 346x202 at 0,0
+  Ada: 346x202 at 354,0
+  Dee: 160x90 at 102,210
+  Cy: 160x90 at 270,210
+  Eli: 160x90 at 438,210
+page 1 of 1
+  Cy: 169x300 at 0,0
+  Dee: 169x127 at 177,19
+  Ada: 169x127 at 354,19
+  Eli: 169x127 at 531,19
+  Ben: 169x127 at 354,154
 ```
 
 demo/main.stet draws a longer meeting: `stet run demo/main.stet > meeting.svg`.
@@ -55,40 +76,49 @@ demo/main.stet draws a longer meeting: `stet run demo/main.stet > meeting.svg`.
 | You give | |
 |-|-|
 | `window` | Its width and height, in whole pixels from 0 to 2^31 - 1. |
-| `rules` | The range of proportions, the minimum size, the `gap` between tiles (0 by default), and the `strip_percent` of the window that a featured tile has to leave (0 to 50, and 25 by default). |
+| `rules` | The range of proportions, the minimum size, the `gap` between tiles (0 by default), and the `strip_percent` of the window that featured tiles have to leave (0 to 50, and 25 by default). |
 | `members` | Each has an `id`, such as a Text or an Int, and a `priority`. The highest priorities get the first page. |
 | `previous` | The last layout, or `Layout.new()`. |
-| `featured` | An id, if you want one member large. An id that isn't a member's features nobody. |
+| `featured` | For `arrange`, an id, if you want one member large. For `arrange_featuring`, a list of any length, in the order that their tiles should run. An id that isn't a member's is skipped, and a repeat counts only where it first appears. |
+| `shape` | For `arrange_featuring`, a `Ratio` for the featured tiles, if they shouldn't have the ordinary range. With nobody featured, it's ignored. |
 
 | You get | |
 |-|-|
-| `visible(n)` | The tiles to draw while page `n` is open: the featured one, and then the rest in reading order. Pages start at 0. |
-| `page(n)` | Just the tiles whose place is on page `n`. The featured tile's is on page 0. |
+| `visible(n)` | The tiles to draw while page `n` is open: the featured ones in the list's order, and then the rest in reading order. Pages start at 0. |
+| `page(n)` | Just the tiles whose place is on page `n`. The featured tiles' are on page 0. |
 | `page_count` | It can shrink, so check the page that you have open against it. |
 | `tiles` | Every member's `id`, `page`, `rect` and `seat`, in the order that you gave the members. |
-| `frame`, `strip_side` | The ordinary tiles' grid and their part of the window, and whether that's `:below` or to the `:right` of a featured tile. |
+| `frame`, `strip_side` | The ordinary tiles' grid and their part of the window, and whether that's `:below` or to the `:right` of the featured tiles. |
+| `featured_frame` | The featured tiles' grid and their part of the window. |
 
-`arrange` fails with `:duplicate_id(position)`, `:window_too_small` if not one tile fits, or `:no_room_for_strip` if a member is featured and two tiles don't fit. After the last, you can ask again with nobody featured.
+A call fails with the first of these that applies. After either of the last two, you can ask again with nobody featured.
+1. `:duplicate_id(position)`.
+2. `:window_too_small`, if not one ordinary tile fits.
+3. `:no_room_for_featured`, if the featured tiles wouldn't all fit even with the whole window. `arrange` never fails with this.
+4. `:no_room_for_strip`, if some members aren't featured, and the featured tiles don't fit beside a strip on either side.
 
-A strip stays on its side until it has no room there, or the other side would give the featured tile more than 5% more area. The 5% is fixed. A layout without a strip, as when nobody is featured, has no side to pass on, so the next strip chooses afresh.
+Featured tiles are all the same size, and are never paged. No ordinary tile is wider or taller than they are, so a narrow shape or a large panel can leave part of the strip empty. If everyone is featured, there's no strip.
+
+A strip stays on its side until it has no room there, or the other side would give a featured tile more than 5% more area. The 5% is fixed. A layout without a strip, as when nobody or everybody is featured, has no side to pass on, so the next strip chooses afresh.
 
 A member who stops being featured is seated like a newcomer, which can put it on the last page. A higher priority than the others' keeps it on the first.
 
-Rectangles are whole pixels, so a tile may be out of proportion by less than a pixel: 200 by 113 counts as 16 by 9. `arrange` takes O(n log n) time, which is about half a second for a million members. `visible` and `page` look through all the tiles, so to go through every page of a huge crowd, use `tiles`. NOTES.md has the finer rules, such as how ties are broken.
+Rectangles are whole pixels, so a tile may be out of proportion by less than a pixel: 200 by 113 counts as 16 by 9. A call takes O(n log n) time, which is about half a second for a million members, however many are featured. `visible` and `page` look through all the tiles, so to go through every page of a huge crowd, use `tiles`. NOTES.md has the finer rules, such as how ties are broken.
 
 ## What's proved
-The proofs are checked for ids that are Ints or Texts, and rely on what Stet's standard library claims. promises.stet has their terms, and proved.stet has those about two calls in a row.
+The proofs are checked for ids that are Ints or Texts, and rely on what Stet's standard library claims. promises.stet has their terms, and proved.stet has those about two calls in a row. They're about `arrange_featuring`, and `arrange` is proved to give its answer for a list of at most one id and no shape.
 
 Sizes and places:
 - Each member has one tile, on a page that exists, and there are no other tiles. No seat or page is empty, and each page is full before the next begins.
-- Ordinary tiles are all the same size. No other grid in their part of the window shows more members at once, or shows as many in tiles of a larger area. That part is the whole window, or all of it that's a gap beyond the featured tile.
-- The featured tile is the largest that leaves the strip, on its side, its share and room for a tile. It's centered along the edge opposite the strip. Alone, it's centered and as large as the window allows.
-- The other side would never give the featured tile more than 5% more area. A strip leaves its previous side exactly when that has no room for it, or the other would give more than 5% more. If there was no strip before, the other side wouldn't give a larger featured tile at all.
-- From one layout with a strip to the next, in the same window and with the same rules, the strip keeps its side and the featured tile keeps its rectangle, whoever joins, leaves, changes priority or is featured.
-- Ties between grids, and between sides for a new strip, are broken as NOTES.md says, so the previous columns are kept while they're as good as any.
-- Every tile is in proportion, at least the minimum size, inside the window, and at least the gap away from any that's visible with it. No ordinary tile is wider or taller than the featured one.
-- Neighbors in the grid are exactly the gap apart. Every row is centered across its part of the window, and the first page is centered down it, to within a pixel. Later pages start on the same top row.
-- Seats run in reading order. `page` and `visible` return just the tiles that they should, in that order, with any featured tile first.
+- Ordinary tiles are all the same size, and none is wider or taller than a featured tile. Within that limit, no other grid in their part of the window shows more members at once, or shows as many in tiles of a larger area. That part is the whole window, or all of it that's a gap beyond the featured tiles. With `arrange`, the limit never makes a difference.
+- Just the members that the list names are featured. Their tiles are all the same size, are on page 0, and run in reading order in the order that they're first named.
+- No other grid shows them all in tiles of a larger area, and still leaves the strip, on its side, its share and room for a tile. They're against the edge opposite the strip, and centered along it. If everyone is featured, no grid in the whole window has larger tiles, and theirs is centered.
+- The other side would never give a featured tile more than 5% more area. A strip leaves its previous side exactly when that has no room for it, or the other would give more than 5% more. If there was no strip before, the other side wouldn't give a larger featured tile at all.
+- From one layout with a strip to the next, with the same window, rules, shape and number of featured members, the strip keeps its side and the featured rectangles stay the same, whoever joins, leaves, changes priority or is featured.
+- Ties between grids, and between sides for a new strip, are broken as NOTES.md says. So the ordinary tiles keep the previous columns while those are as good as any, and the featured tiles' grid owes nothing to the previous one.
+- Every tile is in proportion, at least the minimum size, inside the window, and at least the gap away from any that's visible with it. A featured tile with a shape is in that shape's proportions, and could contain an allowed ordinary tile.
+- Neighbors in either grid are exactly the gap apart. Every row is centered across its part of the window, and the first page is centered down it, to within a pixel. Later pages start on the same top row.
+- Seats run in reading order. `page` and `visible` return just the tiles that they should, in that order, with any featured tiles first. `visible` has all of those on every page.
 
 Who sits where:
 - Nobody on a later page has a higher priority than an ordinary tile on the first.
@@ -96,15 +126,15 @@ Who sits where:
 - Raising or lowering one member's priority keeps the grid and the side. It changes nobody else's tile, except for one who trades places with that member. Promoting a member who's on the first page moves nobody, and nor does asking again.
 
 Failures:
-- `arrange` always ends, and never panics. It fails exactly when ids repeat or there's no room, and with the problem that's described above. `:duplicate_id` comes before the others, and names the first repeat.
+- A call always ends, and never panics. It fails exactly when ids repeat or there's no room, and with the first of the problems above that applies. `:duplicate_id` names the first repeat. `arrange` has room for a strip whenever two tiles fit.
 
 ## What's only tested
 Generated meetings, and a window that's dragged through every size up to 12 by 12, are compared tile for tile with a slow model of NOTES.md (tests/model.tests). They have at most 12 members, and windows of at most 24 by 24. Those and the examples are all that check:
 - Which of several seatings with equally few moves is chosen: which empty seat a newcomer takes, which of two equals gives way, and who trades with whom when several do.
 - That listing the members in another order moves nobody.
-- That on an unchanged grid a join reseats at most one other member, a departure two, and a new featured member three in all.
+- That on an unchanged grid a join reseats at most one other member, a departure two, and featuring one member, in place of one or none, three in all.
 
-The problems' messages and the demo have examples. test/large_crowd.stet arranges a million members and prints the time, which nothing limits.
+The problems' messages and the demo have examples. test/large_crowd.stet arranges a million members, with none, one, half and all of them featured, and prints the time, which nothing limits.
 
 ## What's checked at run time
 Building a `Rules`, `Ratio` or `Extent` from a number that's out of range panics, as does a `narrowest` that's wider than `widest`. Check a number from outside with `Pixels.of(n)` or `Length.of(n)`.
