@@ -55,21 +55,22 @@ internal fn Frame.best(
 // Pages are numbered from 0.
 internal data Place { page: Size, rect: Rect }
 
-internal fn Frame.page_count(self, members: Size) -> Size {
-  claim (result - 1) * @grid.capacity() < members <= result * @grid.capacity()
+internal fn count_pages(members: Size, page_size: Int) -> Size {
+  require page_size > 0
 
-  members.ceil_div(@grid.capacity())
+  claim (result - 1) * page_size < members <= result * page_size
+
+  members.ceil_div(page_size)
 }
 
-// Each page is filled before the next is begun.
-internal fn Frame.place(self, seat: Size, members: Size) -> Place {
-  require seat < members
+// Each page is filled before the next is begun. A full page needn't fill the grid.
+internal fn Frame.place(self, seat: Size, members: Size, page_size: Int) -> Place {
+  require seat < members, 0 < page_size <= @grid.capacity()
 
-  claim result.page < @page_count(members) and (result.page == 0) == (seat < @grid.capacity())
-  claim result.page == seat / @grid.capacity()
+  claim result.page < count_pages(members, page_size) and (result.page == 0) == (seat < page_size)
+  claim result.page == seat / page_size
   claim result.rect.extent() == @grid.tile and result.rect.is_inside(@room)
 
-  page_size = @grid.capacity()
   page = seat / page_size
   Place { page, rect: @rect(seat % page_size, min(page_size, members - page * page_size)) }
 }
@@ -77,7 +78,7 @@ internal fn Frame.place(self, seat: Size, members: Size) -> Place {
 // Returns the rectangle of a seat, counted in reading order, on a page that has this many filled.
 // Each row is centered across the room. The whole grid is centered down it, so that the rows of a
 // short last page line up with those of the other pages.
-fn Frame.rect(self, seat: Size, filled: Size) -> Rect {
+internal fn Frame.rect(self, seat: Size, filled: Size) -> Rect {
   require seat < filled <= @grid.capacity()
 
   claim result.extent() == @grid.tile and result.is_inside(@room)
@@ -108,28 +109,33 @@ internal proof fn places_are_apart_and_in_order(
   one: Size,
   other: Size,
   members: Size,
+  page_size: Int,
 ) {
-  require one < members, other < members, one != other
+  require one < members, other < members, one != other, 0 < page_size <= frame.grid.capacity()
 
-  spec a = frame.place(one, members)
-  spec b = frame.place(other, members)
+  spec a = frame.place(one, members, page_size)
+  spec b = frame.place(other, members, page_size)
   claim a.page != b.page or a.rect.is_clear_of(b.rect, frame.gap)
   claim if one < other {
     a.page < b.page or (a.page == b.page and a.rect.is_read_before(b.rect))
   }
 
-  spec size = frame.grid.capacity()
   if a.page == b.page {
     seats_are_apart_and_in_order(
       frame,
-      min(one % size, other % size),
-      max(one % size, other % size),
-      min(size, members - a.page * size),
+      min(one % page_size, other % page_size),
+      max(one % page_size, other % page_size),
+      min(page_size, members - a.page * page_size),
     )
   }
 }
 
-proof fn seats_are_apart_and_in_order(frame: Frame, earlier: Size, later: Size, filled: Size) {
+internal proof fn seats_are_apart_and_in_order(
+  frame: Frame,
+  earlier: Size,
+  later: Size,
+  filled: Size,
+) {
   require earlier < later < filled <= frame.grid.capacity()
 
   claim frame.rect(earlier, filled).is_clear_of(frame.rect(later, filled), frame.gap)
@@ -143,53 +149,56 @@ proof fn seats_are_apart_and_in_order(frame: Frame, earlier: Size, later: Size, 
   }
 }
 
-// Every row, short or not, leaves the same space at both ends, to within a pixel.
-pub proof fn rows_are_centered(frame: Frame, first: Size, last: Size, members: Size) {
-  require first < members, first % frame.grid.columns == 0
-  require last == min(first + frame.grid.columns, members) - 1
+// Every row, short or not, leaves the same space at both ends, to within a pixel. A row ends where
+// the columns, the page or the members do.
+pub proof fn rows_are_centered(
+  frame: Frame,
+  first: Size,
+  last: Size,
+  members: Size,
+  page_size: Int,
+) {
+  require 0 < page_size <= frame.grid.capacity()
+  require first < members, first % page_size % frame.grid.columns == 0
+  require last == min(first + min(frame.grid.columns, page_size - first % page_size), members) - 1
 
-  spec start = frame.place(first, members)
-  spec end = frame.place(last, members)
+  spec start = frame.place(first, members, page_size)
+  spec end = frame.place(last, members, page_size)
   spec left = start.rect.x - frame.room.x
   spec right = frame.room.x + frame.room.width - (end.rect.x + end.rect.width)
   claim start.page == end.page and start.rect.y == end.rect.y and left <= right <= left + 1
 
-  // A page is a whole number of rows, so both seats are in the same row of the same page.
+  // Both seats are in the same row of the same page.
   spec columns = frame.grid.columns
-  spec size = frame.grid.capacity()
-  spec row = first / columns - start.page * frame.grid.rows
-  prove first % size == row * columns and 0 <= row < frame.grid.rows
-  prove row * columns + columns <= size
-  prove end.page == start.page and last % size == row * columns + (last - first)
-  prove (first % size) / columns == row and (last % size) / columns == row
+  prove end.page == start.page and last % page_size == first % page_size + (last - first)
+  prove (last % page_size) / columns == (first % page_size) / columns
 }
 
 // Neighbors are exactly the gap apart. Every page's rows start where those of a full grid do when
 // it's centered down the room.
-pub proof fn tiles_are_evenly_spaced(frame: Frame, seat: Size, members: Size) {
-  require seat < members
+pub proof fn tiles_are_evenly_spaced(frame: Frame, seat: Size, members: Size, page_size: Int) {
+  require seat < members, 0 < page_size <= frame.grid.capacity()
 
   spec columns = frame.grid.columns
   spec rows = frame.grid.rows
   spec tile = frame.grid.tile
-  spec top = frame.place(0, members).rect.y
-  spec here = frame.place(seat, members)
+  spec top = frame.place(0, members, page_size).rect.y
+  spec here = frame.place(seat, members, page_size)
+  spec on_page = seat % page_size
   claim is_centered(
     top - frame.room.y,
     rows * (tile.height + frame.gap) - frame.gap,
     frame.room.height,
   )
-  claim here.rect.y == top + seat % (columns * rows) / columns * (tile.height + frame.gap)
-  claim if seat % columns > 0 {
-    frame.place(seat - 1, members).rect.x + tile.width + frame.gap == here.rect.x
+  claim here.rect.y == top + on_page / columns * (tile.height + frame.gap)
+  claim if on_page % columns > 0 {
+    frame.place(seat - 1, members, page_size).rect.x + tile.width + frame.gap == here.rect.x
   }
 
-  // A page is a whole number of rows, so the seat before is in the same row of the same page.
-  spec size = frame.grid.capacity()
-  spec row = seat / columns - here.page * rows
-  prove (seat % size) / columns == row and (seat % size) % columns == seat % columns
-  if seat % columns > 0 {
-    prove (seat - 1) / size == here.page and (seat - 1) % size == seat % size - 1
-    prove (seat % size - 1) / columns == row and (seat % size - 1) % columns == seat % columns - 1
+  // The seat before is in the same row of the same page.
+  if on_page % columns > 0 {
+    prove (seat - 1) / page_size == here.page and (seat - 1) % page_size == on_page - 1
+    prove (on_page - 1) / columns == on_page / columns
+      and (on_page - 1) % columns == on_page % columns - 1
   }
 }

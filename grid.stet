@@ -3,7 +3,7 @@ import ./shape { Extent, Length, Pixels, Rules, no_limit }
 
 pub data Grid { columns: Length, rows: Length, tile: Extent }
 
-// The number of tiles that a page can hold.
+// The number of places in the grid. A cap can hold a page to fewer tiles.
 pub fn Grid.capacity(self) -> Int { @columns * @rows }
 
 // Its tiles are allowed, are no wider or taller than the limit, and all fit in the room.

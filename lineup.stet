@@ -109,6 +109,7 @@ fn Lineup.tiles<Id: Key + Copy + Owned>(
   seated: [Tile<Id>],
 ) -> List<Tile<Id>> {
   proved require @ranks.size == members.size, seated.size == members.size - @size
+  proved require @size <= front.grid.capacity()
   proved require every tile in seated { tile.seat is not none }
 
   claim result.size == members.size and result.count(tile => tile.seat is none) == @size
@@ -121,7 +122,7 @@ fn Lineup.tiles<Id: Key + Copy + Owned>(
     invariant tiles.count(tile => tile.seat is none) == at - next
 
     if @ranks[at] is some(rank) {
-      tiles.push(Tile { id: member.id, page: 0, rect: front.place(rank, @size).rect, seat: none })
+      tiles.push(Tile { id: member.id, page: 0, rect: front.rect(rank, @size), seat: none })
     } else {
       tiles.push(seated[next])
       next += 1

@@ -50,7 +50,7 @@ pub spec fn Layout.shows_the_most_important_first(self, members: [Member<Id>]) -
 // the same frame stays still.
 pub spec fn Layout.follows_from_its_seats(self) -> Bool {
   gallery = @frame else return @tiles.all(tile => tile.seat is none)
-  are_in_their_seats(@tiles, gallery, @seat_count())
+  are_in_their_seats(@tiles, gallery, @seat_count(), gallery.grid.capacity())
 }
 
 // Every seat is taken, each page is full before the next begins, and no page is empty.
@@ -75,7 +75,8 @@ pub spec fn Layout.features_in_order(self, members: [Member<Id>], featured: [Id]
       tile.page == 0
         and rank < count
         and @featured_frame is some(front)
-        and tile.rect == front.place(rank, count).rect
+        and count <= front.grid.capacity()
+        and tile.rect == front.rect(rank, count)
     }
   }
 }
@@ -84,10 +85,8 @@ pub spec fn Layout.features_in_order(self, members: [Member<Id>], featured: [Id]
 pub spec fn Layout.fills_its_featured_frame(self) -> Bool {
   front = @featured_frame else return true
   count = @featured_count()
-  every rank in 0..count {
-    any tile in @tiles {
-      tile.seat is none and tile.rect == front.place(rank, count).rect
-    }
+  count <= front.grid.capacity() and every rank in 0..count {
+    any tile in @tiles { tile.seat is none and tile.rect == front.rect(rank, count) }
   }
 }
 
@@ -183,9 +182,9 @@ pub spec fn Layout.is_not_held_back(self, previous: Layout<Id>, rules: Rules) ->
 
 pub spec fn Layout.moves_few(self, members: [Member<Id>], previous: Layout<Id>) -> Bool {
   gallery = @frame else return true
-  move_only_when_needed(@tiles, previous, gallery, @seat_count())
+  move_only_when_needed(@tiles, previous, gallery.grid.capacity(), @seat_count())
     and move_only_by_trades(@tiles, members, previous, @seat_count())
-    and equals_never_displace(@tiles, members, previous, gallery, @seat_count())
+    and equals_never_displace(@tiles, members, previous, gallery.grid.capacity(), @seat_count())
 }
 
 // No other way to seat the members on this grid would take fewer of them out of their seats.
@@ -311,14 +310,18 @@ spec fn are_in_their_seats<Id: Key + Copy + Owned>(
   tiles: [Tile<Id>],
   gallery: Frame,
   seats: Int,
+  page_size: Int,
 ) -> Bool {
-  seats <= tiles.size and tiles.size <= 1 << 56 and every tile in tiles {
-    if tile.seat is some(seat) {
-      seat < seats
-        and tile.page == gallery.place(seat, seats).page
-        and tile.rect == gallery.place(seat, seats).rect
+  0 < page_size <= gallery.grid.capacity()
+    and seats <= tiles.size
+    and tiles.size <= 1 << 56
+    and every tile in tiles {
+      if tile.seat is some(seat) {
+        seat < seats
+          and tile.page == gallery.place(seat, seats, page_size).page
+          and tile.rect == gallery.place(seat, seats, page_size).rect
+      }
     }
-  }
 }
 
 // A later seat is further along the same row, in a lower row, or on a later page.
@@ -351,10 +354,9 @@ spec fn position<Id: Key + Copy + Owned>(tile: Tile<Id>) -> Int { tile.seat else
 spec fn move_only_when_needed<Id: Key + Copy + Owned>(
   tiles: [Tile<Id>],
   previous: Layout<Id>,
-  gallery: Frame,
+  page_size: Int,
   seats: Int,
 ) -> Bool {
-  page_size = gallery.grid.columns * gallery.grid.rows
   every tile in tiles {
     if tile.seat is some(now) and previous.seat_of(tile.id) is some(before) and before < seats {
       now == before or (now < page_size) != (before < page_size)
@@ -389,10 +391,9 @@ spec fn equals_never_displace<Id: Key + Copy + Owned>(
   tiles: [Tile<Id>],
   members: [Member<Id>],
   previous: Layout<Id>,
-  gallery: Frame,
+  page_size: Int,
   seats: Int,
 ) -> Bool {
-  page_size = gallery.grid.columns * gallery.grid.rows
   tiles.size == members.size and every i, first in tiles {
     every j, later in tiles {
       if is_in(first.seat, 0, page_size)

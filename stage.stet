@@ -193,9 +193,10 @@ pub fn arrange_featuring<Id: Key + Copy + Owned>(
   columns = previous.frame?.grid.columns
   if lineup.size == 0 {
     whole = Frame.best(window.at_origin(), rules, members.size, columns) else fail :window_too_small
+    page_size = whole.grid.capacity()
     return Layout {
-      tiles: ordinary_tiles(members, whole, previous),
-      page_count: whole.page_count(members.size),
+      tiles: ordinary_tiles(members, whole, page_size, previous),
+      page_count: frame.count_pages(members.size, page_size),
       frame: whole,
       strip_side: none,
       featured_frame: none,
@@ -215,13 +216,16 @@ pub fn arrange_featuring<Id: Key + Copy + Owned>(
   others = lineup.others(members)
   split = strip.best_split(window, rules, panel, others.size, previous.strip_side, columns)
     else fail :no_room_for_strip
-  seated = ordinary_tiles(others, split.strip, previous)
+  page_size = split.strip.grid.capacity()
+  seated = ordinary_tiles(others, split.strip, page_size, previous)
   tiles = lineup.tiles(members, split.featured, seated)
   proof featured_tiles_keep_the_rules(tiles, lineup, members, featured, split.featured, seated)
-  proof ordinary_tiles_keep_the_rules(tiles, lineup, members, seated, others, previous, split.strip)
+  proof ordinary_tiles_keep_the_rules(
+    tiles, lineup, members, seated, others, previous, split.strip, page_size,
+  )
   Layout {
     tiles,
-    page_count: split.strip.page_count(others.size),
+    page_count: frame.count_pages(others.size, page_size),
     frame: split.strip,
     strip_side: split.side,
     featured_frame: split.featured,
@@ -231,33 +235,34 @@ pub fn arrange_featuring<Id: Key + Copy + Owned>(
 fn ordinary_tiles<Id: Key + Copy + Owned>(
   members: [Member<Id>],
   gallery: Frame,
+  page_size: Int,
   previous: Layout<Id>,
 ) -> List<Tile<Id>> {
-  proved require members.all_distinct(member => member.id)
+  proved require members.all_distinct(member => member.id), 0 < page_size <= gallery.grid.capacity()
 
   claim result.size == members.size and result.all_distinct(tile => tile.seat)
   claim every i, tile in result {
     tile.id == members[i].id
       and tile.seat is not none
-      and tile.page < gallery.page_count(members.size)
+      and tile.page < frame.count_pages(members.size, page_size)
       and tile.rect.extent() == gallery.grid.tile
       and tile.rect.is_inside(gallery.room)
   }
 
   claim are_apart(result, gallery.gap)
   claim are_by_importance(result, members)
-  claim are_in_their_seats(result, gallery, members.size)
+  claim are_in_their_seats(result, gallery, members.size, page_size)
   claim are_seated_in_reading_order(result) by {
-    seats_are_in_reading_order(result, gallery, members.size)
+    seats_are_in_reading_order(result, gallery, members.size, page_size)
   }
 
-  claim move_only_when_needed(result, previous, gallery, members.size)
+  claim move_only_when_needed(result, previous, page_size, members.size)
   claim move_only_by_trades(result, members, previous, members.size)
-  claim equals_never_displace(result, members, previous, gallery, members.size)
+  claim equals_never_displace(result, members, previous, page_size, members.size)
 
-  seats = seating.assign(seat_requests(members, previous), gallery.grid.capacity())
+  seats = seating.assign(seat_requests(members, previous), page_size)
   tiles = List.filled_by(members.size, i => {
-    place = gallery.place(seats[i], members.size)
+    place = gallery.place(seats[i], members.size, page_size)
     Tile { id: members[i].id, page: place.page, rect: place.rect, seat: seats[i] }
   })
 
@@ -269,7 +274,7 @@ fn ordinary_tiles<Id: Key + Copy + Owned>(
     }
   } by {
     if i != j {
-      frame.places_are_apart_and_in_order(gallery, seats[i], seats[j], members.size)
+      frame.places_are_apart_and_in_order(gallery, seats[i], seats[j], members.size, page_size)
     }
   }
 

@@ -14,7 +14,7 @@ fn split_of(
 }
 
 fn Split.featured_rects(self, count: Size = 1) -> List<Rect> {
-  List.filled_by(count, rank => @featured.place(rank, count).rect)
+  List.filled_by(count, rank => @featured.rect(rank, count))
 }
 
 test "a wide window has the strip on the right, and gives it what the featured tile can't use" {

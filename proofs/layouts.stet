@@ -81,7 +81,7 @@ proof fn featured_tiles_keep_the_rules<Id: Key + Copy + Owned>(
     }
   } by {
     if lineup.ranks[i] is some(one) and lineup.ranks[j] is some(other) {
-      frame.places_are_apart_and_in_order(front, one, other, lineup.size)
+      frame.seats_are_apart_and_in_order(front, min(one, other), max(one, other), lineup.size)
     }
   }
 }
@@ -96,6 +96,7 @@ proof fn ordinary_tiles_keep_the_rules<Id: Key + Copy + Owned>(
   others: [Member<Id>],
   previous: Layout<Id>,
   gallery: Frame,
+  page_size: Int,
 ) {
   require tiles.size == members.size, tiles.size == lineup.ranks.size, seated.size == others.size
   require tiles.all_distinct(tile => tile.id), seated.all_distinct(tile => tile.seat)
@@ -117,7 +118,7 @@ proof fn ordinary_tiles_keep_the_rules<Id: Key + Copy + Owned>(
   require are_apart(seated, gallery.gap), are_by_importance(seated, others)
   require are_seated_in_reading_order(seated)
   require move_only_by_trades(seated, others, previous, others.size)
-  require equals_never_displace(seated, others, previous, gallery, others.size)
+  require equals_never_displace(seated, others, previous, page_size, others.size)
 
   claim have_their_own_seats(tiles)
   claim every i, one in tiles {
@@ -130,15 +131,16 @@ proof fn ordinary_tiles_keep_the_rules<Id: Key + Copy + Owned>(
 
   claim are_seated_in_reading_order(tiles)
   claim move_only_by_trades(tiles, members, previous, others.size)
-  claim equals_never_displace(tiles, members, previous, gallery, others.size)
+  claim equals_never_displace(tiles, members, previous, page_size, others.size)
 }
 
 proof fn seats_are_in_reading_order<Id: Key + Copy + Owned>(
   tiles: [Tile<Id>],
   gallery: Frame,
   seats: Size,
+  page_size: Int,
 ) {
-  require are_in_their_seats(tiles, gallery, seats)
+  require are_in_their_seats(tiles, gallery, seats, page_size)
 
   claim are_seated_in_reading_order(tiles)
 
@@ -149,7 +151,7 @@ proof fn seats_are_in_reading_order<Id: Key + Copy + Owned>(
       }
     }
   } by {
-    frame.places_are_apart_and_in_order(gallery, position(one), position(other), seats)
+    frame.places_are_apart_and_in_order(gallery, position(one), position(other), seats, page_size)
   }
 }
 

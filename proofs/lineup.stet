@@ -48,6 +48,6 @@ spec fn Lineup.gives<Id: Key + Copy + Owned>(
   tile.id == members[at].id
     and tile.page == 0
     and tile.seat is none
-    and rank < @size
-    and tile.rect == front.place(rank, @size).rect
+    and rank < @size <= front.grid.capacity()
+    and tile.rect == front.rect(rank, @size)
 }
