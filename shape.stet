@@ -63,6 +63,8 @@ pub data Ratio { width: Length, height: Length }
 // Past a half, the tiles in the strip could be larger than the featured one.
 pub type StripPercent = Int where 0 <= it <= 50
 
+pub type TileCap = Int where it >= 1
+
 pub data Rules {
   // The range of proportions. To allow only one, give it for both.
   narrowest: Ratio,
@@ -74,6 +76,8 @@ pub data Rules {
   // How much of the window a featured tile has to leave for the strip beside it. The strip gets
   // more if a tile of the minimum size needs it, or if the featured tile can't use the rest.
   strip_percent: StripPercent = 25,
+  // The most tiles that may be in view at once, featured ones included.
+  tile_cap: TileCap? = none,
 } where narrowest.width * widest.height <= widest.width * narrowest.height
 
 // A tile is in proportion if taking less than a pixel off one side would put it in the range.

@@ -21,6 +21,7 @@ pub type Extent = shape.Extent
 pub type Rect = shape.Rect
 pub type Ratio = shape.Ratio
 pub type StripPercent = shape.StripPercent
+pub type TileCap = shape.TileCap
 pub type Rules = shape.Rules
 pub type Grid = grid.Grid
 pub type Frame = frame.Frame
@@ -59,6 +60,8 @@ pub type Problem =
   | window_too_small
   | no_room_for_featured
   | no_room_for_strip
+  // The featured tiles would go over the cap, or leave none of it for those who need a strip.
+  | cap_too_low
 
 Problem is Shown {
   fn text(self) -> Text {
@@ -67,6 +70,7 @@ Problem is Shown {
       :window_too_small => "the window has no room for a tile of the minimum size"
       :no_room_for_featured => "the window has no room for the featured tiles"
       :no_room_for_strip => "the window has no room for a strip beside the featured tile"
+      :cap_too_low => "the cap on tiles in view is too low to feature that many members"
     }
   }
 }
@@ -192,8 +196,9 @@ pub fn arrange_featuring<Id: Key + Copy + Owned>(
 
   columns = previous.frame?.grid.columns
   if lineup.size == 0 {
-    whole = Frame.best(window.at_origin(), rules, members.size, columns) else fail :window_too_small
-    page_size = whole.grid.capacity()
+    most = most_on_a_page(rules, members.size, featured: 0)
+    whole = Frame.best(window.at_origin(), rules, most, columns) else fail :window_too_small
+    page_size = min(most, whole.grid.capacity())
     return Layout {
       tiles: ordinary_tiles(members, whole, page_size, previous),
       page_count: frame.count_pages(members.size, page_size),
@@ -207,6 +212,7 @@ pub fn arrange_featuring<Id: Key + Copy + Owned>(
   panel = Panel { size: lineup.size, shape }
   roomiest = panel.best_grid(window, rules) else fail :no_room_for_featured
   if lineup.size == members.size {
+    if rules.tile_cap is some(cap) and lineup.size > cap { fail :cap_too_low }
     front = Frame { grid: roomiest, room: window.at_origin(), gap: rules.gap }
     tiles = lineup.tiles(members, front, [])
     proof featured_tiles_keep_the_rules(tiles, lineup, members, featured, front, [])
@@ -214,9 +220,14 @@ pub fn arrange_featuring<Id: Key + Copy + Owned>(
   }
 
   others = lineup.others(members)
-  split = strip.best_split(window, rules, panel, others.size, previous.strip_side, columns)
+  most = most_on_a_page(rules, others.size, featured: lineup.size)
+
+  // A lack of room is reported first, so a strip is looked for even if the cap leaves it no tile.
+  split = strip.best_split(window, rules, panel, max(1, most), previous.strip_side, columns)
     else fail :no_room_for_strip
-  page_size = split.strip.grid.capacity()
+  if most == 0 { fail :cap_too_low }
+
+  page_size = min(most, split.strip.grid.capacity())
   seated = ordinary_tiles(others, split.strip, page_size, previous)
   tiles = lineup.tiles(members, split.featured, seated)
   proof featured_tiles_keep_the_rules(tiles, lineup, members, featured, split.featured, seated)
@@ -230,6 +241,12 @@ pub fn arrange_featuring<Id: Key + Copy + Owned>(
     strip_side: split.side,
     featured_frame: split.featured,
   }
+}
+
+// Returns how many of the ordinary members the cap lets a page hold, beside the featured ones.
+fn most_on_a_page(rules: Rules, ordinary: Size, featured: Size) -> Size {
+  cap = rules.tile_cap else return ordinary
+  if cap <= featured { 0 } else { min(ordinary, cap - featured) }
 }
 
 fn ordinary_tiles<Id: Key + Copy + Owned>(

@@ -85,6 +85,8 @@ test "each problem has its message" {
   expect "{Problem.no_room_for_featured}" == "the window has no room for the featured tiles"
   expect "{Problem.no_room_for_strip}"
     == "the window has no room for a strip beside the featured tile"
+  expect "{Problem.cap_too_low}"
+    == "the cap on tiles in view is too low to feature that many members"
 }
 
 test "a window that's smaller than a tile is refused" {

@@ -1,0 +1,196 @@
+// Caps the tiles in view, at the sizes of real windows.
+import stage {
+  Extent, Layout, Member, Ratio, Rect, Rules, Side, TileCap, arrange, arrange_featuring,
+}
+import ../helpers { video }
+
+const readme_rules = Rules { ..video, narrowest: Ratio { width: 4, height: 3 }, gap: 8 }
+const full_hd = Extent { width: 1920, height: 1080 }
+
+// The members include the featured ones.
+data Meeting {
+  members: List<Member<Int>>,
+  cap: TileCap?,
+  window: Extent = full_hd,
+  rules: Rules = readme_rules,
+  layout: Layout<Int> = Layout.new(),
+}
+
+fn one_to(last: Size) -> List<Member<Int>> { List.filled_by(last, at => Member { id: at + 1 }) }
+
+fn Meeting.update(edit self, featured: [Int] = [], shape: Ratio? = none) {
+  rules = Rules { ..@rules, tile_cap: @cap }
+  @layout = arrange_featuring(@window, rules, @members, @layout, featured, shape)
+}
+
+// Returns the number of pages, the columns and rows, and the width and height of an ordinary tile.
+fn Meeting.pages(self) -> (Int, Int, Int, Int, Int)? {
+  grid = try @layout.frame?.grid
+  (@layout.page_count, grid.columns, grid.rows, grid.tile.width, grid.tile.height)
+}
+
+// Returns a member's page, and the corner of its tile.
+fn Meeting.place(self, id: Int) -> (Int, Int, Int) {
+  tile = @layout.tiles[id - 1]
+  (tile.page, tile.rect.x, tile.rect.y)
+}
+
+fn Meeting.in_view(self, page: Int) -> List<Int> { @layout.visible(page).map(tile => tile.id) }
+
+test "a cap gives more pages of larger tiles" {
+  var meeting = Meeting { members: one_to(200), cap: none }
+  meeting.update()
+  uncapped = copy meeting.layout
+  expect meeting.pages() == (2, 11, 11, 160, 90)
+
+  meeting.cap = 25
+  meeting.update()
+  expect meeting.pages() == (8, 5, 5, 372, 209) and meeting.place(1) == (0, 14, 1)
+
+  meeting.cap = 121
+  meeting.update()
+  expect meeting.layout == uncapped
+
+  meeting.cap = 1
+  meeting.update()
+  expect meeting.layout.page_count == 200
+  expect meeting.layout.tiles.all(tile => tile.rect == full_hd.at_origin())
+}
+
+test "a cap needn't fill its grid" {
+  var meeting = Meeting { members: one_to(7), cap: 7 }
+  meeting.update()
+  seven = copy meeting.layout
+  expect meeting.pages() == (1, 3, 3, 630, 354)
+  expect meeting.place(1) == (0, 7, 1) and meeting.place(7) == (0, 645, 725)
+
+  meeting.members = one_to(8)
+  meeting.update()
+  expect meeting.layout.tiles[..7] == seven.tiles
+  expect meeting.in_view(1) == [8] and meeting.place(8) == (1, 645, 1)
+
+  meeting.members = one_to(16)
+  meeting.update()
+  expect meeting.layout.page_count == 3
+  expect meeting.place(8) == (1, 7, 1) and meeting.place(14) == (1, 645, 725)
+  expect meeting.place(15) == (2, 326, 1) and meeting.place(16) == (2, 964, 1)
+}
+
+test "a promotion and a lower cap both trade across the edge of the capped page" {
+  var meeting = Meeting { members: one_to(16), cap: 7 }
+  meeting.update()
+  before = copy meeting.layout
+
+  meeting.members[7].priority = 1
+  meeting.update()
+  expect meeting.place(8) == (0, 645, 725) and meeting.place(7) == (1, 7, 1)
+  expect meeting.layout.tiles[..6] == before.tiles[..6]
+  expect meeting.layout.tiles[8..] == before.tiles[8..]
+
+  meeting.cap = 4
+  meeting.update()
+  expect meeting.pages() == (4, 2, 2, 953, 536)
+  expect meeting.in_view(0) == [1, 2, 3, 8] and meeting.in_view(1) == [5, 6, 4, 7]
+}
+
+test "featured tiles count toward the cap, and skipped or repeated ids don't" {
+  var meeting = Meeting { members: one_to(49), cap: 6 }
+  meeting.update([1])
+  expect meeting.layout.tiles[0].rect == Rect { x: 0, y: 2, width: 1434, height: 1076 }
+  expect meeting.layout.tiles[0]
+    == arrange(full_hd, readme_rules, one_to(49), Layout.new(), 1).tiles[0]
+  expect meeting.pages() == (10, 1, 5, 372, 209) and meeting.place(2) == (0, 1495, 1)
+
+  meeting.update([1, 2])
+  expect meeting.layout.tiles[..2].all(
+    tile => tile.rect.extent() == Extent { width: 956, height: 717 }
+  )
+  expect meeting.layout.strip_side == :below and meeting.pages() == (12, 4, 1, 474, 355)
+  expect meeting.place(meeting.in_view(0)[2]) == (0, 0, 725)
+
+  meeting.update([1, 99, 1])
+  expect meeting.pages() == (10, 1, 5, 372, 209) and meeting.in_view(8).size == 6
+}
+
+test "a page holds only as many as fit, if that's fewer than the cap" {
+  phone = Extent { width: 390, height: 844 }
+  var meeting = Meeting { members: one_to(49), cap: 25, window: phone }
+  meeting.update()
+  expect meeting.pages() == (4, 2, 8, 175, 98)
+  expect meeting.layout == arrange(phone, readme_rules, one_to(49), Layout.new())
+
+  meeting.window = Extent { width: 1366, height: 768 }
+  meeting.update()
+  expect meeting.pages() == (2, 5, 5, 262, 147) and meeting.place(1) == (0, 12, 0)
+}
+
+test "a capped strip beside a shared screen" {
+  var meeting = Meeting { members: one_to(49), cap: 9 }
+  meeting.update([1], Ratio { width: 9, height: 16 })
+  expect meeting.layout.tiles[0].rect == Rect { x: 0, y: 0, width: 608, height: 1080 }
+  expect meeting.pages() == (6, 3, 3, 429, 322) and meeting.place(2) == (0, 616, 49)
+  expect meeting.layout.tiles[1..].all(tile => tile.page == (tile.id - 2) / 8)
+  expect meeting.place(48) == (5, 835, 709) and meeting.place(49) == (5, 1272, 709)
+}
+
+test "only the tiles that a page may hold count when a new strip's sides are compared" {
+  // The featured tile is 300 by 400 or 400 by 300. The strip holds 18 below and 13 on the right,
+  // but one tile can be larger on the right.
+  rules = Rules {
+    narrowest: Ratio { width: 1, height: 2 },
+    widest: Ratio { width: 3, height: 2 },
+    min_width: 60,
+    min_height: 30,
+  }
+
+  (cap, side) = each((21, Side.below), (2, Side.right))
+  var meeting = Meeting {
+    members: one_to(21),
+    cap,
+    window: Extent { width: 400, height: 400 },
+    rules,
+  }
+
+  meeting.update([1])
+  expect meeting.layout.strip_side == side
+}
+
+test "a cap that's just reached, or is huge, changes nothing" {
+  // Seven tiles leave two of their grid's places empty.
+  rules = Rules { ..readme_rules, tile_cap: each(7, 8, Int.max_value()) }
+  featured: Int? = each(none, 1)
+  expect arrange(full_hd, rules, one_to(7), Layout.new(), featured)
+    == arrange(full_hd, readme_rules, one_to(7), Layout.new(), featured)
+}
+
+test "the cap has to cover the featured tiles, and one more if there's a strip" {
+  var meeting = Meeting { members: one_to(4), cap: 3 }
+  expect meeting.update([1, 2, 3, 4]) fails :cap_too_low
+  expect meeting.update([1, 2, 3]) fails :cap_too_low
+  meeting.update([1, 2])
+  expect meeting.in_view(0) == [1, 2, 3] and meeting.in_view(1) == [1, 2, 4]
+
+  meeting.members = one_to(3)
+  meeting.update([1, 2, 3])
+  expect meeting.in_view(0) == [1, 2, 3]
+}
+
+test "with a cap of 1, only a member who's alone can be featured" {
+  rules = Rules { ..readme_rules, tile_cap: 1 }
+  expect arrange(full_hd, rules, one_to(2), Layout.new(), featured: 1) fails :cap_too_low
+  expect arrange(full_hd, rules, one_to(1), Layout.new(), featured: 1).tiles[0].is_featured()
+  expect arrange(full_hd, rules, one_to(2), Layout.new(), featured: 99).page_count == 2
+}
+
+test "a lack of room is reported before a cap that's too low" {
+  // This window has room for two tiles.
+  var meeting = Meeting { members: one_to(3), cap: 1, window: Extent { width: 328, height: 90 } }
+  expect meeting.update([1, 2, 3]) fails :no_room_for_featured
+  expect meeting.update([1, 2]) fails :no_room_for_strip
+  expect meeting.update([1]) fails :cap_too_low
+}
+
+test "a cap is 1 or more" {
+  expect TileCap.of(each(0, -1)) is none
+  expect TileCap.of(1) == 1
+}
