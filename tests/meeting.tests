@@ -1,6 +1,6 @@
 // Runs generated meetings through the package as a user would, and checks every layout.
 import stage {
-  Extent, Layout, Member, Problem, Ratio, Rect, Rules, Tile, arrange, arrange_featuring,
+  Extent, Layout, Member, Problem, Ratio, Rect, Rules, Tile, TileCap, arrange, arrange_featuring,
 }
 import ../helpers {
   SmallRules, SmallShape, SmallSide, allowed_tiles, is_allowed, is_featured_size, ratio_of,
@@ -9,6 +9,7 @@ import ./model
 
 type Id = Int where 0 <= it <= 11
 type Level = Int where 0 <= it <= 3
+type SmallCap = Int where 1 <= it <= 13
 
 type Event =
   | join(Id, Level)
@@ -18,6 +19,7 @@ type Event =
   | feature_all(List<Id>)
   | reshape(SmallShape?)
   | resize(SmallSide, SmallSide)
+  | set_cap(SmallCap?)
 
 data Meeting {
   window: Extent,
@@ -40,6 +42,7 @@ fn Meeting.apply(edit self, event: Event) {
     :feature_all(ids) => @featured = ids.map(id => Int(id))
     :reshape(sides) => @shape = sides.map(ratio_of)
     :resize(width, height) => @window = Extent { width, height }
+    :set_cap(cap) => @rules.tile_cap = cap
   }
 }
 
@@ -68,7 +71,8 @@ fn Meeting.problem(self) -> Problem? {
   most = allowed_tiles(@rules, @window).map(tile => @capacity(@window, tile)).max()
     else return :window_too_small
   needs_strip = @members.size > 1 and @members.any(member => @featured.has(member.id))
-  if needs_strip and most < 2 { :no_room_for_strip } else { none }
+  if needs_strip and most < 2 { return :no_room_for_strip }
+  if needs_strip and @rules.tile_cap == 1 { :cap_too_low } else { none }
 }
 
 fn Meeting.check_places(self, layout: Layout<Int>) {
@@ -121,9 +125,10 @@ fn Meeting.check_sizes(self, layout: Layout<Int>) {
     else => @window
   }
 
+  most = min(ordinary.size, (@rules.tile_cap else layout.tiles.size) - featured.size)
   best = allowed_tiles(@rules, room)
     .filter(tile => featured.all(rect => tile.width <= rect.width and tile.height <= rect.height))
-    .map(tile => (min(ordinary.size, @capacity(room, tile)), tile.width * tile.height))
+    .map(tile => (min(most, @capacity(room, tile)), tile.width * tile.height))
     .max()
   expect best == (ordinary.count(tile => tile.page == 0), size.width * size.height)
 }
@@ -141,6 +146,18 @@ fn Meeting.check_priorities(self, layout: Layout<Int>) {
 fn Meeting.check_against_model(self, previous: Layout<Int>, layout: Layout<Int>) {
   expect List.filled_by(layout.page_count, number => layout.page(number))
     == model.expected_pages(@window, @rules, @members, previous, @featured, @shape)
+}
+
+fn most_in_view(layout: Layout<Int>) -> Int {
+  List.filled_by(layout.page_count, number => layout.visible(number).size).max() else 0
+}
+
+// No page goes over the cap, and a cap that wouldn't be gone over changes nothing.
+fn Meeting.check_cap(self, previous: Layout<Int>, layout: Layout<Int>) {
+  cap = @rules.tile_cap else return
+  expect most_in_view(layout) <= cap
+  uncapped = Meeting { ..self, rules: Rules { ..@rules, tile_cap: none } }.arranged(previous)
+  expect (layout == uncapped) == (most_in_view(uncapped) <= cap)
 }
 
 // Neither asking again nor listing the members in another order moves anyone.
@@ -202,6 +219,7 @@ fn play(small: SmallRules, window: Extent, founders: [Level], events: [Event]) {
     meeting.check_places(next)
     meeting.check_sizes(next)
     meeting.check_priorities(next)
+    meeting.check_cap(layout, next)
     meeting.check_against_model(layout, next)
     meeting.check_is_settled(next)
     if is_current { check_moves(event, layout, next) }
@@ -235,8 +253,21 @@ test "so does a meeting that opens with a panel and a shape" (
   play(small, Extent { width, height }, founders, opening + events)
 }
 
+test "and one that opens with a cap" (
+  small: SmallRules,
+  width: SmallSide,
+  height: SmallSide,
+  founders: [Level; 12],
+  cap: SmallCap,
+  featured: Id?,
+  events: List<Event>,
+) {
+  opening: List<Event> = [:set_cap(cap), :feature(featured)]
+  play(small, Extent { width, height }, founders, opening + events)
+}
+
 // Generated meetings seldom meet a tie between grids or between sides, and this meets many.
-fn drag(members: Size, featured: [Int], shape: Ratio?) {
+fn drag(members: Size, featured: [Int], shape: Ratio?, tile_cap: TileCap? = none) {
   (narrowest, widest) = each(((1, 1), (1, 1)), ((1, 2), (2, 1)), ((1, 3), (3, 2)))
   (min_width, min_height, gap) = each((1, 1, 0), (2, 1, 1), (2, 3, 0))
   var meeting = Meeting {
@@ -247,6 +278,7 @@ fn drag(members: Size, featured: [Int], shape: Ratio?) {
       min_width,
       min_height,
       gap,
+      tile_cap,
     },
     members: List.filled_by(members, id => Member<Int> { id, priority: id % 3 }),
     featured,
@@ -265,6 +297,7 @@ fn drag(members: Size, featured: [Int], shape: Ratio?) {
       expect meeting.problem() is none
       meeting.check_against_model(Layout.new(), meeting.arranged(Layout.new()))
       meeting.check_against_model(layout, next)
+      meeting.check_cap(layout, next)
       layout = next
     }
   }
@@ -278,4 +311,9 @@ test "so does one with a panel or a shape" {
   shape: Ratio? = each(none, Ratio { width: 1, height: 2 }, Ratio { width: 3, height: 1 })
   featured: List<Int> = each([0], [2, 0], [1, 2, 1, 0], [4, 0, 3, 1, 2])
   drag(each(3, 8), featured, shape)
+}
+
+test "and one with a cap" {
+  featured: List<Int> = each([], [0], [2, 0])
+  drag(8, featured, none, tile_cap: each(2, 3, 5, 7))
 }

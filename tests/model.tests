@@ -49,21 +49,21 @@ fn Panel.plan(self, size: Extent, rules: Rules) -> Plan? {
 }
 
 fn Panel.tiles(self, plan: Plan, rules: Rules) -> List<Tile<Int>> {
-  rects = plan.pages(@ids.size, rules.gap)[0]
+  rects = plan.pages(@ids.size, @ids.size, rules.gap)[0]
   List.filled_by(@ids.size, at => Tile { id: @ids[at], page: 0, rect: rects[at], seat: none })
 }
 
 fn rect_of(size: Extent) -> Rect { Rect { x: 0, y: 0, width: size.width, height: size.height } }
 
 // Returns the rectangles of each page, in reading order.
-fn Plan.pages(self, count: Int, gap: Int) -> List<List<Rect>> {
+fn Plan.pages(self, count: Int, page_size: Int, gap: Int) -> List<List<Rect>> {
   Extent { width, height } = @tile
   var pages = List<List<Rect>>(), left = count
   while left > 0 {
     var page = List<Rect>()
     var y = @room.y + (@room.height - @rows * height - (@rows - 1) * gap) / 2
     for _ in 0..@rows {
-      in_row = min(left, @columns)
+      in_row = min(min(left, @columns), page_size - page.size)
       var x = @room.x + (@room.width - in_row * width - (in_row - 1) * gap) / 2
       for _ in 0..in_row {
         page.push(Rect { x, y, width, height })
@@ -178,6 +178,17 @@ fn seating(members: [Member<Int>], previous: Layout<Int>, page_size: Int) -> Lis
   sitters.map(one => one.id)
 }
 
+fn is_within_the_cap(rules: Rules, in_view: Int) -> Bool {
+  in_view <= (rules.tile_cap else in_view)
+}
+
+// Returns how many of the others can be added to the featured tiles without going over the cap.
+fn allowance(rules: Rules, featured: Int, others: Int) -> Int {
+  var added = 0
+  while added < others and is_within_the_cap(rules, featured + added + 1) { added += 1 }
+  added
+}
+
 // Returns the problem with a crowd whose ids differ, if there is one.
 pub fn expected_problem(
   window: Extent,
@@ -196,6 +207,7 @@ pub fn expected_problem(
     return :no_room_for_strip
   }
 
+  if not is_within_the_cap(rules, panel.ids.size + min(others, 1)) { return :cap_too_low }
   none
 }
 
@@ -211,10 +223,10 @@ pub fn expected_pages(
   if members.is_empty() { return [] }
   columns = previous.frame?.grid.columns
   panel = panel_of(members, featured, shape)
+  allowed = allowance(rules, panel.ids.size, members.size - panel.ids.size)
   if panel.ids.is_empty() {
-    plan =
-      best_plan(rect_of(window), window, rules, members.size, columns) else panic("there's room")
-    return ordinary_pages(plan, rules, members, previous)
+    plan = best_plan(rect_of(window), window, rules, allowed, columns) else panic("there's room")
+    return ordinary_pages(plan, allowed, rules, members, previous)
   }
 
   others = members.filter(member => not featured.has(member.id))
@@ -222,22 +234,24 @@ pub fn expected_pages(
     return [panel.tiles(panel.plan(window, rules) else panic("there's room"), rules)]
   }
 
-  division = best_division(window, rules, panel, others.size, previous.strip_side, columns)
+  division = best_division(window, rules, panel, allowed, previous.strip_side, columns)
     else panic("there's room")
-  var pages = ordinary_pages(division.plan, rules, others, previous)
+  var pages = ordinary_pages(division.plan, allowed, rules, others, previous)
   pages[0] = panel.tiles(division.featured, rules) + pages[0]
   pages
 }
 
 fn ordinary_pages(
   plan: Plan,
+  allowed: Int,
   rules: Rules,
   members: [Member<Int>],
   previous: Layout<Int>,
 ) -> List<List<Tile<Int>>> {
-  ids = seating(members, previous, plan.columns * plan.rows)
+  page_size = min(allowed, plan.columns * plan.rows)
+  ids = seating(members, previous, page_size)
   var pages = List<List<Tile<Int>>>(), seat = 0
-  for page, rects in plan.pages(members.size, rules.gap) {
+  for page, rects in plan.pages(members.size, page_size, rules.gap) {
     pages.push([])
     for rect in rects {
       pages[page].push(Tile { id: ids[seat], page, rect, seat })
