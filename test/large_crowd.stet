@@ -1,5 +1,5 @@
 // Arranges a million members in the built package, and prints how long each call took.
-import stage { Extent, Layout, Member, Ratio, Rules, arrange_featuring }
+import stage { Extent, Layout, Member, Ratio, Rules, TileCap, arrange_featuring }
 
 const crowd = 1_000_000
 const wide = Ratio { width: 16, height: 9 }
@@ -13,9 +13,11 @@ fn timed(
   previous: Layout<Int>,
   featured: [Int] = [],
   shape: Ratio? = none,
+  tile_cap: TileCap? = none,
 ) -> Layout<Int> {
   start = Clock.monotonic()
-  layout = arrange_featuring(window, rules, members, previous, featured, shape)
+  layout =
+    arrange_featuring(window, Rules { ..rules, tile_cap }, members, previous, featured, shape)
   Console.print("{label}: {Clock.monotonic() - start}")
   layout
 }
@@ -64,4 +66,17 @@ fn main() {
 
   all = timed("everyone featured, twice over", largest, members, half, everyone + everyone)
   if all.visible(0).map(tile => tile.id) != everyone { panic("they should be in the list's order") }
+
+  single = timed("a cap of 1", largest, members, roomy, tile_cap: 1)
+  if single.page_count != crowd { panic("everyone should have a page") }
+
+  capped = timed(
+    "half featured, under a cap",
+    largest,
+    members,
+    single,
+    everyone[..crowd / 2],
+    tile_cap: crowd / 2 + 7,
+  )
+  if capped.visible(1).size != crowd / 2 + 7 { panic("a full page should reach the cap") }
 }
