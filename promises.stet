@@ -11,12 +11,33 @@ pub spec fn Layout.has_one_place_each(self, members: [Member<Id>], featured: [Id
   }
 }
 
-// Every ordinary tile has the size of the best grid for its room, which is the whole window unless
-// a tile is featured. None is wider or taller than a featured tile.
+// Whichever page is open, no more tiles are in view than the cap.
+pub spec fn Layout.keeps_within(self, cap: Int) -> Bool {
+  every number: Int { @in_view(number) <= cap }
+}
+
+pub spec fn Layout.in_view(self, number: Int) -> Int {
+  @tiles.count(tile => tile.page == number or tile.seat is none)
+}
+
+// How many of the ordinary tiles the cap lets a page hold.
+pub spec fn Layout.allowance(self, rules: Rules) -> Int {
+  cap = rules.tile_cap else return @seat_count()
+  min(@seat_count(), cap - @featured_count())
+}
+
+// The number of ordinary tiles on a full page.
+pub spec fn Layout.page_size(self, rules: Rules) -> Int {
+  gallery = @frame else return 0
+  min(@allowance(rules), gallery.grid.columns * gallery.grid.rows)
+}
+
+// Every ordinary tile has the size of the best grid for as many as the cap allows. Its room is the
+// whole window unless a tile is featured. None is wider or taller than a featured tile.
 pub spec fn Layout.has_the_largest_equal_tiles(self, window: Extent, rules: Rules) -> Bool {
   gallery = @frame else return @tiles.all(tile => tile.seat is none)
   has_featured = @tiles.any(tile => tile.seat is none)
-  gallery.is_best(rules, @seat_count(), @limit())
+  gallery.is_best(rules, @allowance(rules), @limit())
     and (has_featured or gallery.room == window.at_origin())
     and every tile in @tiles {
       if tile.seat is none {
@@ -46,20 +67,21 @@ pub spec fn Layout.shows_the_most_important_first(self, members: [Member<Id>]) -
   are_by_importance(@tiles, members)
 }
 
-// A tile's page and rectangle depend only on its seat and the frame, so whoever keeps a seat in
-// the same frame stays still.
-pub spec fn Layout.follows_from_its_seats(self) -> Bool {
+// A tile's page and rectangle depend only on its seat, the frame and the page size, so whoever
+// keeps all three stays still.
+pub spec fn Layout.follows_from_its_seats(self, rules: Rules) -> Bool {
   gallery = @frame else return @tiles.all(tile => tile.seat is none)
-  are_in_their_seats(@tiles, gallery, @seat_count(), gallery.grid.capacity())
+  are_in_their_seats(@tiles, gallery, @seat_count(), @page_size(rules))
 }
 
 // Every seat is taken, each page is full before the next begins, and no page is empty.
-pub spec fn Layout.fills_its_pages(self) -> Bool {
-  gallery = @frame else return @page_count == min(1, @tiles.size)
-  page_size = gallery.grid.columns * gallery.grid.rows
-  (every seat in 0..@seat_count() {
-    any tile in @tiles { tile.seat == seat and tile.page == seat / page_size }
-  })
+pub spec fn Layout.fills_its_pages(self, rules: Rules) -> Bool {
+  if @frame is none { return @page_count == min(1, @tiles.size) }
+  page_size = @page_size(rules)
+  page_size > 0
+    and (every seat in 0..@seat_count() {
+      any tile in @tiles { tile.seat == seat and tile.page == seat / page_size }
+    })
     and every number in 0..@page_count {
       any tile in @tiles { tile.seat is not none and tile.page == number }
     }
@@ -122,7 +144,7 @@ spec fn rank_in<Id: Key + Copy + Owned>(ids: [Id], members: [Member<Id>], id: Id
 pub spec fn Layout.divides_the_window(self, window: Extent, rules: Rules, shape: Ratio?) -> Bool {
   panel = @panel(shape) else return @featured_frame is none and @strip_side is none
   if @seat_count() > 0 {
-    return @split() is some(split) and split.is_sound(window, rules, panel, @seat_count())
+    return @split() is some(split) and split.is_sound(window, rules, panel, @allowance(rules))
   }
 
   @strip_side is none
@@ -153,7 +175,7 @@ pub spec fn Layout.has_the_best_side(self, window: Extent, rules: Rules, shape: 
   split = @split() else return true
   @panel(shape) is some(panel)
     and split.has_no_larger_rival(window, rules, panel)
-    and split.is_on_the_best_side(window, rules, panel, @seat_count())
+    and split.is_on_the_best_side(window, rules, panel, @allowance(rules))
 }
 
 spec fn Layout.split(self) -> Split? {
@@ -170,40 +192,46 @@ spec fn Layout.limit(self) -> Extent { @featured_frame?.grid.tile else no_limit 
 // Of equally good grids, it has the previous layout's.
 pub spec fn Layout.breaks_ties_by(self, previous: Layout<Id>, rules: Rules) -> Bool {
   gallery = @frame else return true
-  gallery.wins_every_tie(rules, @seat_count(), previous.frame?.grid.columns, @limit())
+  gallery.wins_every_tie(rules, @allowance(rules), previous.frame?.grid.columns, @limit())
 }
 
 // The ordinary tiles would have the same grid if they could be larger than a featured tile.
 pub spec fn Layout.is_not_held_back(self, previous: Layout<Id>, rules: Rules) -> Bool {
   gallery = @frame else return true
-  gallery.is_best(rules, @seat_count(), no_limit)
-    and gallery.wins_every_tie(rules, @seat_count(), previous.frame?.grid.columns, no_limit)
+  gallery.is_best(rules, @allowance(rules), no_limit)
+    and gallery.wins_every_tie(rules, @allowance(rules), previous.frame?.grid.columns, no_limit)
 }
 
-pub spec fn Layout.moves_few(self, members: [Member<Id>], previous: Layout<Id>) -> Bool {
-  gallery = @frame else return true
-  move_only_when_needed(@tiles, previous, gallery.grid.capacity(), @seat_count())
+pub spec fn Layout.moves_few(
+  self,
+  members: [Member<Id>],
+  previous: Layout<Id>,
+  rules: Rules,
+) -> Bool {
+  if @frame is none { return true }
+  move_only_when_needed(@tiles, previous, @page_size(rules), @seat_count())
     and move_only_by_trades(@tiles, members, previous, @seat_count())
-    and equals_never_displace(@tiles, members, previous, gallery.grid.capacity(), @seat_count())
+    and equals_never_displace(@tiles, members, previous, @page_size(rules), @seat_count())
 }
 
-// No other way to seat the members on this grid would take fewer of them out of their seats.
+// No other way to seat the members on these pages would take fewer of them out of their seats.
 pub spec fn Layout.moves_the_fewest(
   self,
   members: [Member<Id>],
   previous: Layout<Id>,
   featured: [Id],
+  rules: Rules,
 ) -> Bool {
   every rival: Layout<Id> {
-    if rival.frame == @frame and rival.is_a_way_to_seat(members, featured) {
+    if rival.frame == @frame and rival.is_a_way_to_seat(members, featured, rules) {
       @moves_from(previous) <= rival.moves_from(previous)
     }
   }
 }
 
-spec fn Layout.is_a_way_to_seat(self, members: [Member<Id>], featured: [Id]) -> Bool {
+spec fn Layout.is_a_way_to_seat(self, members: [Member<Id>], featured: [Id], rules: Rules) -> Bool {
   @has_one_place_each(members, featured)
-    and @follows_from_its_seats()
+    and @follows_from_its_seats(rules)
     and @shows_the_most_important_first(members)
 }
 
@@ -224,9 +252,26 @@ pub spec fn Layout.seat_of(self, id: Id) -> Size? {
   @tiles[try @tiles.find_where(tile => tile.id == id)].seat
 }
 
+pub spec fn can_be_arranged<Id: Key + Copy + Owned>(
+  window: Extent,
+  rules: Rules,
+  members: [Member<Id>],
+  featured: [Id],
+  shape: Ratio?,
+) -> Bool {
+  can_be_arranged_but_for_the_cap(window, rules, members, featured, shape)
+    and cap_is_enough(rules, members.size, count_named(members, featured))
+}
+
+// It covers the featured tiles, and one more if anyone isn't featured.
+pub spec fn cap_is_enough(rules: Rules, members: Int, featured: Int) -> Bool {
+  cap = rules.tile_cap else return true
+  featured + Int(members > featured) <= cap
+}
+
 // The ids differ, and the window has room for an ordinary tile, for the featured ones, and for a
 // strip if there's to be one.
-pub spec fn can_be_arranged<Id: Key + Copy + Owned>(
+pub spec fn can_be_arranged_but_for_the_cap<Id: Key + Copy + Owned>(
   window: Extent,
   rules: Rules,
   members: [Member<Id>],
@@ -253,7 +298,8 @@ pub spec fn has_room_to_feature(window: Extent, rules: Rules, size: Int, shape: 
       and any grid: Grid { Panel { size, shape }.is_shown_by(grid, window, rules) })
 }
 
-// The ids differ, and the window has room for one tile, or for two if there's to be a strip.
+// The ids differ, and the window has room for one tile. If there's to be a strip, both the window
+// and the cap have room for two.
 pub spec fn can_feature_one<Id: Key + Copy + Owned>(
   window: Extent,
   rules: Rules,
@@ -263,7 +309,7 @@ pub spec fn can_feature_one<Id: Key + Copy + Owned>(
   if not members.all_distinct(member => member.id) { return false }
   if members.size == 0 { return true }
   if members.size > 1 and members.any(member => featured == member.id) {
-    return any tile: Extent { strip.fits_twice(tile, window, rules) }
+    return rules.tile_cap != 1 and any tile: Extent { strip.fits_twice(tile, window, rules) }
   }
 
   has_room_for_a_tile(window, rules)

@@ -41,7 +41,7 @@ fn change_priority<Id: Key + Copy + Owned>(
   updated[changed].priority = priority
   after = arrange_featuring(window, rules, updated, before, featured, shape)
   proof the_frame_stays(before, after, earlier, window, rules, shape)
-  proof only_two_trade(before, after, members, updated, changed)
+  proof only_two_trade(before, after, rules, members, updated, changed)
   (before, after)
 }
 
@@ -129,15 +129,16 @@ proof fn the_split_stays<Id: Key + Copy + Owned>(
 proof fn only_two_trade<Id: Key + Copy + Owned>(
   before: Layout<Id>,
   after: Layout<Id>,
+  rules: Rules,
   members: [Member<Id>],
   updated: [Member<Id>],
   changed: Size,
 ) {
   require changed < members.size, before.frame == after.frame
-  require before.shows_the_most_important_first(members), before.follows_from_its_seats()
-  require after.shows_the_most_important_first(updated), after.follows_from_its_seats()
+  require before.shows_the_most_important_first(members), before.follows_from_its_seats(rules)
+  require after.shows_the_most_important_first(updated), after.follows_from_its_seats(rules)
   require updated.size == members.size, after.seat_count() == before.seat_count()
-  require after.moves_few(updated, before)
+  require after.moves_few(updated, before, rules)
   require every i, tile in before.tiles {
     after.tiles[i].id == tile.id
       and (i == changed or updated[i].priority == members[i].priority)

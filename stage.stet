@@ -158,8 +158,12 @@ pub fn arrange_featuring<Id: Key + Copy + Owned>(
   claim if succeeds { result.has_the_largest_equal_tiles(window, rules) }
   claim if succeeds { result.fits(window, rules, shape) }
   claim if succeeds { result.shows_the_most_important_first(members) }
-  claim if succeeds { result.follows_from_its_seats() }
-  claim if succeeds { result.fills_its_pages() } by { no_page_is_empty(result) }
+  claim if succeeds { result.follows_from_its_seats(rules) }
+  claim if succeeds { result.fills_its_pages(rules) } by { no_page_is_empty(result, rules) }
+  claim if succeeds and rules.tile_cap is some(cap) { result.keeps_within(cap) } by {
+    no_page_is_too_full(result, rules)
+  }
+
   claim if succeeds { are_seated_in_reading_order(result.tiles) }
   claim if succeeds { result.features_in_order(members, featured) }
   claim if succeeds { result.fills_its_featured_frame() }
@@ -174,9 +178,9 @@ pub fn arrange_featuring<Id: Key + Copy + Owned>(
   }
 
   claim if succeeds { result.breaks_ties_by(previous, rules) }
-  claim if succeeds { result.moves_few(members, previous) }
-  claim if succeeds { result.moves_the_fewest(members, previous, featured) } by {
-    no_seating_moves_fewer(result, members, previous, featured)
+  claim if succeeds { result.moves_few(members, previous, rules) }
+  claim if succeeds { result.moves_the_fewest(members, previous, featured, rules) } by {
+    no_seating_moves_fewer(result, members, previous, featured, rules)
   }
 
   spec ids_differ = members.all_distinct(member => member.id)
@@ -189,6 +193,9 @@ pub fn arrange_featuring<Id: Key + Copy + Owned>(
     == (ids_differ
       and fits_one
       and not has_room_to_feature(window, rules, count_named(members, featured), shape))
+  claim (fails :cap_too_low)
+    == (can_be_arranged_but_for_the_cap(window, rules, members, featured, shape)
+      and not cap_is_enough(rules, members.size, count_named(members, featured)))
   claim terminates
 
   lineup = line_up(members, featured)

@@ -41,7 +41,7 @@ proof fn one_holds_nobody_back<Id: Key + Copy + Owned>(
   claim layout.is_not_held_back(previous, rules)
 
   if layout.split() is some(split) {
-    strip.one_tile_limits_nothing(split, window, rules, layout.seat_count())
+    strip.one_tile_limits_nothing(split, window, rules, layout.allowance(rules))
     spec room = split.strip.room.extent()
     prove every other: Grid {
       if other.fits_in(room, rules, no_limit) { other.fits_in(room, rules, layout.limit()) }
@@ -155,19 +155,39 @@ proof fn seats_are_in_reading_order<Id: Key + Copy + Owned>(
   }
 }
 
-proof fn no_page_is_empty<Id: Key + Copy + Owned>(layout: Layout<Id>) {
-  require layout.follows_from_its_seats()
-  require if layout.frame is some(gallery) {
-    (layout.page_count - 1) * gallery.grid.capacity() < layout.seat_count()
+// The tiles of a page have different seats, and a page has only so many.
+proof fn no_page_is_too_full<Id: Key + Copy + Owned>(layout: Layout<Id>, rules: Rules) {
+  require layout.follows_from_its_seats(rules)
+
+  claim layout.keeps_within(layout.featured_count() + layout.page_size(rules))
+
+  spec page_size = layout.page_size(rules)
+  prove every number: Int {
+    layout.in_view(number) <= layout.featured_count() + page_size
+  } by {
+    spec seated = layout.tiles.filter(tile => tile.seat is not none and tile.page == number)
+    pigeonhole_in_range(
+      seated,
+      tile => position(tile),
+      number * page_size,
+      number * page_size + page_size,
+    )
+  }
+}
+
+proof fn no_page_is_empty<Id: Key + Copy + Owned>(layout: Layout<Id>, rules: Rules) {
+  require layout.follows_from_its_seats(rules)
+  require if layout.frame is not none {
+    (layout.page_count - 1) * layout.page_size(rules) < layout.seat_count()
   } else {
     layout.page_count == min(1, layout.tiles.size)
   }
 
-  claim layout.fills_its_pages()
+  claim layout.fills_its_pages(rules)
 
-  if layout.frame is some(gallery) {
+  if layout.frame is not none {
     spec seats = layout.seat_count()
-    spec page_size = gallery.grid.columns * gallery.grid.rows
+    spec page_size = layout.page_size(rules)
     spec seated = layout.tiles.filter(tile => tile.seat is not none)
     prove seated.size == seats
     pigeonhole_in_range(seated, tile => position(tile), 0, seats)
@@ -189,17 +209,19 @@ proof fn no_seating_moves_fewer<Id: Key + Copy + Owned>(
   members: [Member<Id>],
   previous: Layout<Id>,
   featured: [Id],
+  rules: Rules,
 ) {
-  require layout.is_a_way_to_seat(members, featured), layout.moves_few(members, previous)
+  require layout.is_a_way_to_seat(members, featured, rules),
+    layout.moves_few(members, previous, rules)
 
-  claim layout.moves_the_fewest(members, previous, featured)
+  claim layout.moves_the_fewest(members, previous, featured, rules)
 
   prove every rival: Layout<Id> {
-    if rival.frame == layout.frame and rival.is_a_way_to_seat(members, featured) {
+    if rival.frame == layout.frame and rival.is_a_way_to_seat(members, featured, rules) {
       layout.moves_from(previous) <= rival.moves_from(previous)
     }
   } by {
-    no_rival_moves_fewer(layout, rival, members, previous, featured)
+    no_rival_moves_fewer(layout, rival, members, previous, featured, rules)
   }
 }
 
@@ -212,9 +234,11 @@ proof fn no_rival_moves_fewer<Id: Key + Copy + Owned>(
   members: [Member<Id>],
   previous: Layout<Id>,
   featured: [Id],
+  rules: Rules,
 ) {
-  require ours.is_a_way_to_seat(members, featured), rival.is_a_way_to_seat(members, featured)
-  require rival.frame == ours.frame, ours.moves_few(members, previous)
+  require ours.is_a_way_to_seat(members, featured, rules),
+    rival.is_a_way_to_seat(members, featured, rules)
+  require rival.frame == ours.frame, ours.moves_few(members, previous, rules)
 
   claim ours.moves_from(previous) <= rival.moves_from(previous)
 
@@ -224,8 +248,8 @@ proof fn no_rival_moves_fewer<Id: Key + Copy + Owned>(
 
   prove ours.seat_count() == rival.seat_count()
 
-  if ours.frame is some(gallery) {
-    spec page_size = gallery.grid.columns * gallery.grid.rows
+  if ours.frame is not none {
+    spec page_size = ours.page_size(rules)
     spec seats = ours.seat_count()
     the_first_page_is_full(ours, page_size)
     the_first_page_is_full(rival, page_size)
