@@ -178,11 +178,11 @@ pub spec fn Layout.has_the_best_side(self, window: Extent, rules: Rules, shape: 
     and split.is_on_the_best_side(window, rules, panel, @allowance(rules))
 }
 
-spec fn Layout.split(self) -> Split? {
+internal spec fn Layout.split(self) -> Split? {
   Split { side: try @strip_side, featured: try @featured_frame, strip: try @frame }
 }
 
-spec fn Layout.panel(self, shape: Ratio?) -> Panel? {
+internal spec fn Layout.panel(self, shape: Ratio?) -> Panel? {
   if @featured_count() > 0 { Panel { size: @featured_count(), shape } } else { none }
 }
 

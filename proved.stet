@@ -1,6 +1,7 @@
 // Laws about more than one call. This file is only here for its proofs, and users can't import it.
 import ./stage {
-  Extent, Frame, Layout, Member, Ratio, Rules, Tile, arrange, arrange_featuring, can_be_arranged,
+  Extent, Frame, Layout, Member, Ratio, Rules, Tile, TileCap, arrange, arrange_featuring,
+  can_be_arranged,
 }
 import ./strip { Split }
 
@@ -216,6 +217,95 @@ spec fn has_the_featured_rects_of<Id: Key + Copy + Owned>(
   }
 }
 
+// Arranges a crowd with no cap, and then makes the same call with one. The second layout is none if
+// that call fails.
+fn add_a_cap<Id: Key + Copy + Owned>(
+  window: Extent,
+  rules: Rules,
+  members: [Member<Id>],
+  previous: Layout<Id>,
+  featured: [Id],
+  shape: Ratio?,
+  cap: TileCap,
+) -> (Layout<Id>, Layout<Id>?) {
+  require rules.tile_cap is none
+
+  claim fails == not can_be_arranged(window, rules, members, featured, shape)
+  claim if succeeds and result.0.keeps_within(cap) { result.1 == result.0 }
+
+  free = arrange_featuring(window, rules, members, previous, featured, shape)
+  capped_rules = Rules { ..rules, tile_cap: cap }
+  capped = arrange_featuring(window, capped_rules, members, previous, featured, shape) catch _ {
+    return (free, none)
+  }
+
+  proof the_cap_changes_no_frame(free, capped, previous, window, rules, shape, cap)
+  (free, capped)
+}
+
+proof fn the_cap_changes_no_frame<Id: Key + Copy + Owned>(
+  free: Layout<Id>,
+  capped: Layout<Id>,
+  previous: Layout<Id>,
+  window: Extent,
+  rules: Rules,
+  shape: Ratio?,
+  cap: TileCap,
+) {
+  spec capped_rules = Rules { ..rules, tile_cap: cap }
+
+  require rules.tile_cap is none
+  require free.tiles.size == capped.tiles.size, free.featured_count() == capped.featured_count()
+  require has_the_best_frames(free, previous, window, rules, shape)
+  require has_the_best_frames(capped, previous, window, capped_rules, shape)
+
+  claim if free.featured_count() + free.page_size(rules) <= cap {
+    free.frame == capped.frame
+      and free.strip_side == capped.strip_side
+      and free.featured_frame == capped.featured_frame
+  }
+
+  if free.featured_count() + free.page_size(rules) <= cap {
+    spec fewer = capped.allowance(capped_rules)
+    if free.panel(shape) is some(panel) {
+      strip.room_ignores_the_cap(window, rules, capped_rules, panel, fewer)
+    }
+
+    if previous.strip_side is none
+        and fewer < free.seat_count()
+        and free.split() is some(split)
+        and capped.split() is some(other)
+        and free.panel(shape) is some(panel) {
+      strip.fewer_take_the_same_side(split, other, window, rules, panel, free.seat_count(), fewer)
+    }
+
+    prove free.strip_side == capped.strip_side
+    prove free.featured_frame?.grid == capped.featured_frame?.grid
+    prove free.featured_frame == capped.featured_frame
+    if free.frame is some(was) and capped.frame is some(now) {
+      prove was.room == now.room
+      prove was.grid.is_snug(fewer) and now.grid.is_snug(free.seat_count())
+      prove was.grid.is_as_good_as(now.grid, fewer)
+        and now.grid.is_as_good_as(was.grid, free.seat_count())
+      prove was.grid == now.grid
+    }
+  }
+}
+
+spec fn has_the_best_frames<Id: Key + Copy + Owned>(
+  layout: Layout<Id>,
+  previous: Layout<Id>,
+  window: Extent,
+  rules: Rules,
+  shape: Ratio?,
+) -> Bool {
+  layout.has_the_largest_equal_tiles(window, rules)
+    and layout.breaks_ties_by(previous, rules)
+    and layout.divides_the_window(window, rules, shape)
+    and layout.keeps_its_side_until_it_must_move(previous, window, rules, shape)
+    and (previous.strip_side is not none or layout.has_the_best_side(window, rules, shape))
+}
+
 // A generic function is proved only for the types that it's called with, so the rest of this file
 // makes each call with Text ids and with Int ids.
 pub fn change_priority_by_name(
@@ -272,6 +362,34 @@ pub fn change_crowd_by_number(
   next_featured: [Int],
 ) -> (Layout<Int>, Layout<Int>) {
   change_crowd(window, rules, members, earlier, featured, shape, next_members, next_featured)
+}
+
+pub fn add_a_cap_by_name(
+  window: Extent,
+  rules: Rules,
+  members: [Member<Text>],
+  previous: Layout<Text>,
+  featured: [Text],
+  shape: Ratio?,
+  cap: TileCap,
+) -> (Layout<Text>, Layout<Text>?) {
+  require rules.tile_cap is none
+
+  add_a_cap(window, rules, members, previous, featured, shape, cap)
+}
+
+pub fn add_a_cap_by_number(
+  window: Extent,
+  rules: Rules,
+  members: [Member<Int>],
+  previous: Layout<Int>,
+  featured: [Int],
+  shape: Ratio?,
+  cap: TileCap,
+) -> (Layout<Int>, Layout<Int>?) {
+  require rules.tile_cap is none
+
+  add_a_cap(window, rules, members, previous, featured, shape, cap)
 }
 
 pub fn feature_one_by_name(

@@ -160,6 +160,12 @@ pub fn arrange_featuring<Id: Key + Copy + Owned>(
   claim if succeeds { result.shows_the_most_important_first(members) }
   claim if succeeds { result.follows_from_its_seats(rules) }
   claim if succeeds { result.fills_its_pages(rules) } by { no_page_is_empty(result, rules) }
+  claim if succeeds {
+    result.in_view(0) == result.featured_count() + result.page_size(rules)
+  } by {
+    the_first_page_shows_a_page_of_seats(result, rules)
+  }
+
   claim if succeeds and rules.tile_cap is some(cap) { result.keeps_within(cap) } by {
     no_page_is_too_full(result, rules)
   }
@@ -181,6 +187,18 @@ pub fn arrange_featuring<Id: Key + Copy + Owned>(
   claim if succeeds { result.moves_few(members, previous, rules) }
   claim if succeeds { result.moves_the_fewest(members, previous, featured, rules) } by {
     no_seating_moves_fewer(result, members, previous, featured, rules)
+  }
+
+  // The rules reach the ordinary tiles only through the frames and the page size.
+  claim if succeeds and result.frame is some(gallery) {
+    size = result.page_size(rules)
+    named = line_up(members, featured)
+    result.tiles
+      == if result.featured_frame is some(front) {
+        named.tiles(members, front, ordinary_tiles(named.others(members), gallery, size, previous))
+      } else {
+        ordinary_tiles(members, gallery, size, previous)
+      }
   }
 
   spec ids_differ = members.all_distinct(member => member.id)

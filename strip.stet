@@ -210,6 +210,59 @@ pub proof fn one_tile_limits_nothing(split: Split, window: Extent, rules: Rules,
   }
 }
 
+// The cap plays no part in what fits where.
+pub proof fn room_ignores_the_cap(
+  window: Extent,
+  rules: Rules,
+  capped: Rules,
+  panel: Panel,
+  members: Int,
+) {
+  require rules == Rules { ..capped, tile_cap: rules.tile_cap }
+
+  claim every side: Side {
+    every grid: Grid {
+      leaves_a_strip(grid, side, window, rules, panel)
+        == leaves_a_strip(grid, side, window, capped, panel)
+    }
+  }
+
+  claim every split: Split {
+    split.is_sound(window, rules, panel, members) == split.is_sound(window, capped, panel, members)
+  }
+}
+
+// If a new strip shows no more than a smaller crowd, that crowd's strip takes the same side.
+pub proof fn fewer_take_the_same_side(
+  split: Split,
+  other: Split,
+  window: Extent,
+  rules: Rules,
+  panel: Panel,
+  members: Size,
+  fewer: Size,
+) {
+  require split.strip.grid.capacity() <= fewer <= members
+  require split.is_sound(window, rules, panel, members), other.is_sound(window, rules, panel, fewer)
+  require split.is_on_the_best_side(window, rules, panel, members)
+  require other.is_on_the_best_side(window, rules, panel, fewer)
+
+  claim split.side == other.side
+
+  // Each side is a rival that the other call considered.
+  prove split.is_sound(window, rules, panel, fewer)
+
+  spec strip = Frame.best(other.strip.room, rules, members, none, other.featured.grid.tile)
+  prove strip is not none
+  if strip is some(fullest) {
+    spec rival = Split { ..other, strip: fullest }
+    prove rival.is_sound(window, rules, panel, members)
+    prove fullest.grid.is_as_good_as(other.strip.grid, members)
+    prove split.is_as_good_as(rival, members) and other.is_as_good_as(split, fewer)
+    prove rival.is_as_good_as(split, members) and split.is_as_good_as(other, fewer)
+  }
+}
+
 // Keeps the previous side, unless it has no room or the other is worth moving to. A new strip takes
 // the side that leaves the featured tiles larger, and a tie goes to the side with the better grid,
 // and then below. Returns none if neither side has room.

@@ -155,6 +155,25 @@ proof fn seats_are_in_reading_order<Id: Key + Copy + Owned>(
   }
 }
 
+proof fn the_first_page_shows_a_page_of_seats<Id: Key + Copy + Owned>(
+  layout: Layout<Id>,
+  rules: Rules,
+) {
+  require layout.follows_from_its_seats(rules)
+
+  claim layout.in_view(0) == layout.featured_count() + layout.page_size(rules)
+
+  if layout.frame is not none {
+    spec page_size = layout.page_size(rules)
+    the_first_page_is_full(layout, page_size)
+    count_same(
+      layout.tiles,
+      tile => tile.page == 0 or tile.seat is none,
+      tile => is_first(tile, page_size),
+    )
+  }
+}
+
 // The tiles of a page have different seats, and a page has only so many.
 proof fn no_page_is_too_full<Id: Key + Copy + Owned>(layout: Layout<Id>, rules: Rules) {
   require layout.follows_from_its_seats(rules)
