@@ -166,11 +166,6 @@ proof fn the_first_page_shows_a_page_of_seats<Id: Key + Copy + Owned>(
   if layout.frame is not none {
     spec page_size = layout.page_size(rules)
     the_first_page_is_full(layout, page_size)
-    count_same(
-      layout.tiles,
-      tile => tile.page == 0 or tile.seat is none,
-      tile => is_first(tile, page_size),
-    )
   }
 }
 
@@ -217,7 +212,6 @@ proof fn no_page_is_empty<Id: Key + Copy + Owned>(layout: Layout<Id>, rules: Rul
     prove every number in 0..layout.page_count {
       any tile in layout.tiles { tile.seat is not none and tile.page == number }
     } by {
-      prove 0 <= number * page_size < seats and number * page_size / page_size == number
       prove any tile in layout.tiles { position(tile) == number * page_size }
     }
   }
