@@ -1,6 +1,6 @@
 # stage
 
-A Stet package that sizes a gallery of equal tiles to fill a window, for a video meeting or a wall of live charts. It chooses the rows and columns, puts a strip beside a featured speaker, panel or shared screen, and spreads the members who don't fit over more pages. As members come and go, it moves as few as it can.
+A Stet package that sizes a gallery of equal tiles to fill a window, for a video meeting or a wall of live charts. It chooses the rows and columns, puts a strip beside a featured speaker, panel or shared screen, and spreads the members who don't fit, or who would go over a cap on the tiles in view, over more pages. As members come and go, it moves as few as it can.
 
 ## Using it
 Add it to your project with `stet add DIR ui/stage`, where DIR is this folder. Call `arrange` whenever anything changes, and pass it the last layout. To feature several members, or give them a shape, call `arrange_featuring` in its place.
@@ -44,6 +44,11 @@ fn main() {
   phone = Ratio { width: 9, height: 16 }
   layout = arrange_featuring(window, rules, members, layout, ["Cy"], shape: phone)
   draw(layout, 0)
+
+  // The connection slows down, so at most three tiles may be in view.
+  slow = Rules { ..rules, tile_cap: 3 }
+  layout = arrange_featuring(window, slow, members, layout, ["Cy"], shape: phone)
+  draw(layout, 0)
 }
 ```
 ```text
@@ -69,6 +74,10 @@ page 1 of 1
   Ada: 169x127 at 354,19
   Eli: 169x127 at 531,19
   Ben: 169x127 at 354,154
+page 1 of 2
+  Cy: 169x300 at 0,0
+  Dee: 169x127 at 265,86
+  Eli: 169x127 at 442,86
 ```
 
 demo/main.stet draws a longer meeting: `stet run demo/main.stet > meeting.svg`.
@@ -76,7 +85,7 @@ demo/main.stet draws a longer meeting: `stet run demo/main.stet > meeting.svg`.
 | You give | |
 |-|-|
 | `window` | Its width and height, in whole pixels from 0 to 2^31 - 1. |
-| `rules` | The range of proportions, the minimum size, the `gap` between tiles (0 by default), and the `strip_percent` of the window that featured tiles have to leave (0 to 50, and 25 by default). |
+| `rules` | The range of proportions, the minimum size, the `gap` between tiles (0 by default), and the `strip_percent` of the window that featured tiles have to leave (0 to 50, and 25 by default). It can also have a `tile_cap` on the tiles in view at once, featured ones included (1 or more, and none by default). |
 | `members` | Each has an `id`, such as a Text or an Int, and a `priority`. The highest priorities get the first page. |
 | `previous` | The last layout, or `Layout.new()`. |
 | `featured` | For `arrange`, an id, if you want one member large. For `arrange_featuring`, a list of any length, in the order that their tiles should run. An id that isn't a member's is skipped, and a repeat counts only where it first appears. |
@@ -91,11 +100,14 @@ demo/main.stet draws a longer meeting: `stet run demo/main.stet > meeting.svg`.
 | `frame`, `strip_side` | The ordinary tiles' grid and their part of the window, and whether that's `:below` or to the `:right` of the featured tiles. |
 | `featured_frame` | The featured tiles' grid and their part of the window. |
 
-A call fails with the first of these that applies. After either of the last two, you can ask again with nobody featured.
+A call fails with the first of these that applies. After any of the last three, you can ask again with nobody featured.
 1. `:duplicate_id(position)`.
 2. `:window_too_small`, if not one ordinary tile fits.
 3. `:no_room_for_featured`, if the featured tiles wouldn't all fit even with the whole window. `arrange` never fails with this.
 4. `:no_room_for_strip`, if some members aren't featured, and the featured tiles don't fit beside a strip on either side.
+5. `:cap_too_low`, if more members are featured than the cap, or just as many while others aren't featured. So a cap of 1 has no place for a strip.
+
+With a cap, a page holds as many ordinary tiles as the cap leaves, or as many as fit, if that's fewer. They get the grid that just that many members would, so fewer tiles are also larger ones. The cap needn't fill that grid: with a cap of 7 on three columns, every full page has centered rows of 3, 3 and 1, though the grid's `capacity()` is 9. You can change the cap from one call to the next. Seats then keep their numbers, except for the trades that keep the most important members on the first page.
 
 Featured tiles are all the same size, and are never paged. No ordinary tile is wider or taller than they are, so a narrow shape or a large panel can leave part of the strip empty. If everyone is featured, there's no strip.
 
@@ -108,9 +120,14 @@ Rectangles are whole pixels, so a tile may be out of proportion by less than a p
 ## What's proved
 The proofs are checked for ids that are Ints or Texts, and rely on what Stet's standard library claims. promises.stet has their terms, and proved.stet has those about two calls in a row. They're about `arrange_featuring`, and `arrange` is proved to give its answer for a list of at most one id and no shape.
 
+The cap:
+- Whichever page is open, no more tiles are in view than the cap.
+- A full page has as many ordinary tiles as the cap leaves, or as fit, if that's fewer. The grid, and a new strip's side, are chosen as if there were no more ordinary members than the cap leaves.
+- If no page of the layout without a cap would go over it, the call with the cap returns just that layout.
+
 Sizes and places:
 - Each member has one tile, on a page that exists, and there are no other tiles. No seat or page is empty, and each page is full before the next begins.
-- Ordinary tiles are all the same size, and none is wider or taller than a featured tile. Within that limit, no other grid in their part of the window shows more members at once, or shows as many in tiles of a larger area. That part is the whole window, or all of it that's a gap beyond the featured tiles. With `arrange`, the limit never makes a difference.
+- Ordinary tiles are all the same size, and none is wider or taller than a featured tile. Within that limit and the cap, no other grid in their part of the window shows more members at once, or shows as many in tiles of a larger area. That part is the whole window, or all of it that's a gap beyond the featured tiles. With `arrange`, the limit never makes a difference.
 - Just the members that the list names are featured. Their tiles are all the same size, are on page 0, and run in reading order in the order that they're first named.
 - No other grid shows them all in tiles of a larger area, and still leaves the strip, on its side, its share and room for a tile. They're against the edge opposite the strip, and centered along it. If everyone is featured, no grid in the whole window has larger tiles, and theirs is centered.
 - The other side would never give a featured tile more than 5% more area. A strip leaves its previous side exactly when that has no room for it, or the other would give more than 5% more. If there was no strip before, the other side wouldn't give a larger featured tile at all.
@@ -122,19 +139,20 @@ Sizes and places:
 
 Who sits where:
 - Nobody on a later page has a higher priority than an ordinary tile on the first.
-- No other seating on that grid that keeps this rule takes fewer members out of their previous seats, whoever has come or gone. A member whose seat still exists leaves it only to go onto the first page or off it, or to be featured. This counts seats and not pixels: a tile that keeps its seat still shifts when the grid changes, or when its row is centered anew.
+- No other seating on those pages that keeps this rule takes fewer members out of their previous seats, whoever has come or gone. A member whose seat still exists leaves it only to go onto the first page or off it, or to be featured. This counts seats and not pixels: a tile that keeps its seat still shifts when the grid changes, or when its row is centered anew.
 - Raising or lowering one member's priority keeps the grid and the side. It changes nobody else's tile, except for one who trades places with that member. Promoting a member who's on the first page moves nobody, and nor does asking again.
 
 Failures:
-- A call always ends, and never panics. It fails exactly when ids repeat or there's no room, and with the first of the problems above that applies. `:duplicate_id` names the first repeat. `arrange` has room for a strip whenever two tiles fit.
+- A call always ends, and never panics. It fails exactly when ids repeat, there's no room or the cap is too low, and with the first of the problems above that applies. `:duplicate_id` names the first repeat. `arrange` has room for a strip whenever two tiles fit, and then fails only if the cap is 1.
 
 ## What's only tested
 Generated meetings, and a window that's dragged through every size up to 12 by 12, are compared tile for tile with a slow model of NOTES.md (tests/model.tests). They have at most 12 members, and windows of at most 24 by 24. Those and the examples are all that check:
 - Which of several seatings with equally few moves is chosen: which empty seat a newcomer takes, which of two equals gives way, and who trades with whom when several do.
 - That listing the members in another order moves nobody.
+- That changing the cap keeps a strip's side and the featured rectangles.
 - That on an unchanged grid a join reseats at most one other member, a departure two, and featuring one member, in place of one or none, three in all.
 
-The problems' messages and the demo have examples. test/large_crowd.stet arranges a million members, with none, one, half and all of them featured, and prints the time, which nothing limits.
+The problems' messages and the demo have examples. test/large_crowd.stet arranges a million members, with none, one, half and all of them featured, and under a cap, and prints the time, which nothing limits.
 
 ## What's checked at run time
-Building a `Rules`, `Ratio` or `Extent` from a number that's out of range panics, as does a `narrowest` that's wider than `widest`. Check a number from outside with `Pixels.of(n)` or `Length.of(n)`.
+Building a `Rules`, `Ratio` or `Extent` from a number that's out of range panics, as does a `narrowest` that's wider than `widest`. Check a number from outside with `Pixels.of(n)`, `Length.of(n)` or `TileCap.of(n)`. The last gives none for a number below 1, so test that before you use it as the `tile_cap`, where none means no cap.
