@@ -71,6 +71,9 @@ internal fn Frame.place(self, seat: Size, members: Size, page_size: Int) -> Plac
   claim result.page == seat / page_size
   claim result.rect.extent() == @grid.tile and result.rect.is_inside(@room)
 
+  // Featured tiles call `rect` directly, and this lets the lemmas below cover them too.
+  claim if members <= page_size { result.rect == @rect(seat, members) }
+
   page = seat / page_size
   Place { page, rect: @rect(seat % page_size, min(page_size, members - page * page_size)) }
 }
