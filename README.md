@@ -118,7 +118,7 @@ A member who stops being featured is seated like a newcomer, which can put it on
 Rectangles are whole pixels, so a tile may be out of proportion by less than a pixel: 200 by 113 counts as 16 by 9. A call takes O(n log n) time, which is about half a second for a million members, however many are featured. `visible` and `page` look through all the tiles, so to go through every page of a huge crowd, use `tiles`. NOTES.md has the finer rules, such as how ties are broken.
 
 ## What's proved
-The proofs are checked for ids that are Ints or Texts, and rely on what Stet's standard library claims. promises.stet has their terms, and proved.stet has those about two calls in a row. They're about `arrange_featuring`, and `arrange` is proved to give its answer for a list of at most one id and no shape.
+The proofs are checked for ids that are Ints or Texts, and rely on what Stet's standard library claims. promises.stet has their terms, and proved.stet has those about two calls in a row. They're about `arrange_featuring`. Any layout that `arrange` returns is proved to be the one that `arrange_featuring` would, for a list of at most one id and no shape.
 
 The cap:
 - Whichever page is open, no more tiles are in view than the cap.
@@ -127,30 +127,34 @@ The cap:
 
 Sizes and places:
 - Each member has one tile, on a page that exists, and there are no other tiles. No seat or page is empty, and each page is full before the next begins.
-- Ordinary tiles are all the same size, and none is wider or taller than a featured tile. Within that limit and the cap, no other grid in their part of the window shows more members at once, or shows as many in tiles of a larger area. That part is the whole window, or all of it that's a gap beyond the featured tiles. With `arrange`, the limit never makes a difference.
+- Ordinary tiles are all the same size. They have the whole window, or else the strip, which is all of it that's a gap beyond the featured tiles.
+- No ordinary tile is wider or taller than a featured tile. With `arrange`, that limit never makes a difference.
+- Within that limit and the cap, no other grid in the ordinary tiles' part of the window shows more members at once, or shows as many in tiles of a larger area.
 - Just the members that the list names are featured. Their tiles are all the same size, are on page 0, and run in reading order in the order that they're first named.
-- No other grid shows them all in tiles of a larger area, and still leaves the strip, on its side, its share and room for a tile. They're against the edge opposite the strip, and centered along it. If everyone is featured, no grid in the whole window has larger tiles, and theirs is centered.
-- The other side would never give a featured tile more than 5% more area. A strip leaves its previous side exactly when that has no room for it, or the other would give more than 5% more. If there was no strip before, the other side wouldn't give a larger featured tile at all.
+- Featured tiles are as large as any grid could make them with the strip on that side, while leaving the strip its share and room for a tile. Their grid is against the edge opposite the strip, and centered along it. If everyone is featured, they're as large as the whole window allows, and are centered in it.
+- Putting the strip on the other side would never give a featured tile more than 5% more area. A strip leaves its previous side exactly when that has no room for it, or the other would give more than 5% more. If there was no strip before, the other side wouldn't give a larger featured tile at all.
 - From one layout with a strip to the next, with the same window, rules, shape and number of featured members, the strip keeps its side and the featured rectangles stay the same, whoever joins, leaves, changes priority or is featured.
 - Ties between grids, and between sides for a new strip, are broken as NOTES.md says. So the ordinary tiles keep the previous columns while those are as good as any, and the featured tiles' grid owes nothing to the previous one.
-- Every tile is in proportion, at least the minimum size, inside the window, and at least the gap away from any that's visible with it. A featured tile with a shape is in that shape's proportions, and could contain an allowed ordinary tile.
+- Every tile is at least the minimum size, inside the window, and at least the gap away from any that's visible with it.
+- Every tile is in proportion, to within a pixel. For a featured tile with a shape, that means the shape's proportions, and it's large enough to contain an allowed ordinary tile.
 - Neighbors in either grid are exactly the gap apart. Every row is centered across its part of the window, and the first page is centered down it, to within a pixel. Later pages start on the same top row.
 - Seats run in reading order. `page` and `visible` return just the tiles that they should, in that order, with any featured tiles first. `visible` has all of those on every page.
 
 Who sits where:
 - Nobody on a later page has a higher priority than an ordinary tile on the first.
-- No other seating on those pages that keeps this rule takes fewer members out of their previous seats, whoever has come or gone. A member whose seat still exists leaves it only to go onto the first page or off it, or to be featured. This counts seats and not pixels: a tile that keeps its seat still shifts when the grid changes, or when its row is centered anew.
+- As few members leave their previous seats as that rule allows, for this grid and page size, whoever has come or gone. A member whose seat still exists leaves it only to go onto the first page or off it, or to be featured. This counts seats and not pixels: a tile that keeps its seat still shifts when the grid changes, or when its row is centered anew.
 - Raising or lowering one member's priority keeps the grid and the side. It changes nobody else's tile, except for one who trades places with that member. Promoting a member who's on the first page moves nobody, and nor does asking again.
 
 Failures:
-- A call always ends, and never panics. It fails exactly when ids repeat, there's no room or the cap is too low, and with the first of the problems above that applies. `:duplicate_id` names the first repeat. `arrange` has room for a strip whenever two tiles fit, and then fails only if the cap is 1.
+- A call always ends, and never panics. It fails exactly when ids repeat, there's no room or the cap is too low, and with the first of the problems above that applies. `:duplicate_id` names the first repeat.
+- `arrange` fails exactly when ids repeat, no tile fits, or it needs a strip and the window or the cap doesn't allow two tiles. Whether it reports that last case as `:no_room_for_strip` or `:cap_too_low` is only tested.
 
 ## What's only tested
 Generated meetings, and a window that's dragged through every size up to 12 by 12, are compared tile for tile with a slow model of NOTES.md (tests/model.tests). They have at most 12 members, and windows of at most 24 by 24. Those and the examples are all that check:
 - Which of several seatings with equally few moves is chosen: which empty seat a newcomer takes, which of two equals gives way, and who trades with whom when several do.
 - That listing the members in another order moves nobody.
 - That changing the cap keeps a strip's side and the featured rectangles.
-- That on an unchanged grid a join reseats at most one other member, a departure two, and featuring one member, in place of one or none, three in all.
+- That on an unchanged grid a join reseats at most one other member, a departure two, and replacing a single featured member three in all. Featuring someone when nobody was featured can reseat more, since a page may then hold fewer.
 
 The problems' messages and the demo have examples. test/large_crowd.stet arranges a million members, with none, one, half and all of them featured, and under a cap, and prints the time, which nothing limits.
 
