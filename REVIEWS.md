@@ -24,3 +24,32 @@ README.md or NOTES.md names each of these, and the package does as they say.
 4. **Should callers be given the page size?** With a cap of 7, the grid's `capacity()` is 9, and no field says 7. A caller that prefetches videos by the capacity would go over the cap.
 
 A speaker who steps down still lands on the last page among equals (16 members, a cap of 7, feature 1 and then nobody). The owner has already settled that.
+
+## 2027-01-07, at ecb0abd
+This one looked where the review above didn't. **A program that calls the package can't be released.** No wrong layout or panic was found. The window, rules and members are as above, unless said otherwise.
+
+### What was tried
+All of it was from separate programs that added the package with `stet add`.
+- Releasing callers, with Int, Text and record ids, and against earlier commits of the package.
+- A million calls in 20,000 random meetings at real screen sizes, which changed one thing at a time and counted who moved, with no model. Asking again or shuffling the members moved nobody, and a change of priority at most two. A new cap kept the side and the featured tiles. Neither a lower cap nor an ordinary member's departure made the tiles smaller. After a failure, asking with nobody featured always worked.
+- The same 9,000 calls in a native, a JavaScript and a WebAssembly build, with windows up to 2^31 - 1 and extreme priorities. Their first two pages and their failures were identical.
+- Optional, variant, list and array ids. A million Int ids that differ only in their high bits, and priorities in patterns that slow a sort, took under 0.5 s a call. A million ids of 400 bytes took about 1.7 s.
+
+### Bugs
+1. **`stet release` rejects a program that calls the package, even the README's example.** This is serious, since no caller that was tried can ship.
+   - Input: run `stet new app tool empty`, and in app run `stet add DIR ui/stage`. Put the README's example in src/main.stet, unchanged. Run `stet release`.
+   - Right answer: it writes out/main. SPEC.md asks for "a package that other programs import", and the README gives these steps.
+   - It prints "FAILED: 7 errors. Nothing was built." Each is an unproved guard under the package's `must not panic`, and says "This is in package `ui/stage`. Its author needs to fix it." They're at lineup.stet 98:8, 124:8, 125:55 and 127:18, and stage.stet 241:13, 307:13 and 307:27.
+   - The same happens to a program that only arranges one member, with an Int, a Text or a record id, and to `stet release --lib js`. Neither `stet prove deps` nor `must not panic` in the caller gets around it.
+   - It came with the cap. That one-member program is released against 1feb430, and is rejected against 98f6818.
+   - The package's own `stet release` passes, and so do the example's `stet check`, `stet prove --thorough` and `stet build`. So try a fix by releasing a separate caller.
+2. **A join can reseat two others on an unchanged grid, where README.md says at most one.** This is minor.
+   - Input: at 3440x1440 with a cap of 5, arrange 6 members, featuring [1, 7] in the shape 9:16. Raise member 5's priority to 1, and arrange again. Then 7 joins. The grid is 2 columns and 2 rows of 810x608 before and after.
+   - README.md says, under "What's only tested": "on an unchanged grid a join reseats at most one other member". Its only exception is for featuring someone when nobody was featured.
+   - The package reseats two: 4 and 5 trade, and 4 goes to page 1.
+   - Right answer: two, since 7 is featured as it joins, the page holds one fewer, and 5 has to stay on it. So the sentence is what's wrong.
+
+### For the owner to decide
+The four questions above are still open.
+1. **Should a caller be able to save a layout?** A `Layout` has no JSON form, and a caller can't build one from saved tiles. So a program that restarts has to begin from `Layout.new()`, and loses the seats and the strip's side. No document mentions this.
+2. **Should going through every page be quick?** With 100,000 members and a cap of 4, calling `visible` for each page takes 8 s. With 10,000 it takes 23 ms. README.md names this and points to `tiles`, but those aren't in reading order, so the caller has to group and sort them.
