@@ -158,5 +158,7 @@ Generated meetings, and a window that's dragged through every size up to 12 by 1
 
 The problems' messages and the demo have examples. test/large_crowd.stet arranges a million members, with none, one, half and all of them featured, and under a cap, and prints the time, which nothing limits.
 
+test/release_example.sh releases the example above from a project of its own, and checks what it prints. slow/release_callers.sh releases programs with eight types of id, and a library for JavaScript. It takes some minutes, so `stet test` doesn't run it. Run it from this folder after changing generic code or its claims.
+
 ## What's checked at run time
 Building a `Rules`, `Ratio` or `Extent` from a number that's out of range panics, as does a `narrowest` that's wider than `widest`. Check a number from outside with `Pixels.of(n)`, `Length.of(n)` or `TileCap.of(n)`. The last gives none for a number below 1, so test that before you use it as the `tile_cap`, where none means no cap.

@@ -6,6 +6,10 @@ pub data Grid { columns: Length, rows: Length, tile: Extent }
 // The number of places in the grid. A cap can hold a page to fewer tiles.
 pub fn Grid.capacity(self) -> Int { @columns * @rows }
 
+// A `proved require` has to use this in place of `capacity`. If it calls ordinary code, its proof
+// assumes that the code returns, and a caller's release then rejects the guards that rely on it.
+internal spec fn Grid.has_places_for(self, tiles: Int) -> Bool { tiles <= @columns * @rows }
+
 // Its tiles are allowed, are no wider or taller than the limit, and all fit in the room.
 pub spec fn Grid.fits_in(self, room: Extent, rules: Rules, limit: Extent) -> Bool {
   rules.allows(@tile)

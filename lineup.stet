@@ -109,7 +109,7 @@ fn Lineup.tiles<Id: Key + Copy + Owned>(
   seated: [Tile<Id>],
 ) -> List<Tile<Id>> {
   proved require @ranks.size == members.size, seated.size == members.size - @size
-  proved require @size <= front.grid.capacity()
+  proved require front.grid.has_places_for(@size)
   proved require every tile in seated { tile.seat is not none }
 
   claim result.size == members.size and result.count(tile => tile.seat is none) == @size

@@ -280,7 +280,8 @@ fn ordinary_tiles<Id: Key + Copy + Owned>(
   page_size: Int,
   previous: Layout<Id>,
 ) -> List<Tile<Id>> {
-  proved require members.all_distinct(member => member.id), 0 < page_size <= gallery.grid.capacity()
+  proved require members.all_distinct(member => member.id)
+  proved require page_size > 0, gallery.grid.has_places_for(page_size)
 
   claim result.size == members.size and result.all_distinct(tile => tile.seat)
   claim every i, tile in result {
