@@ -45,4 +45,6 @@ expect_refusal() {
   done
 }
 
-expect_refusal 'TileCap.of(budget)'
+# The budget may go through any check of a range, or through none.
+for check in TileCap Length Pixels Size; do expect_refusal "$check.of(budget)"; done
+expect_refusal budget
