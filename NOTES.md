@@ -19,6 +19,7 @@ What should happen when the featured tiles use up the cap? Its ticket doesn't sa
 13. Whichever page is open, no more tiles are in view than the cap, featured ones included.
 14. A cap that the layout without one wouldn't go over changes nothing.
 15. A program that uses the package as README.md says can be released.
+16. A number below 1 never turns into no cap unnoticed.
 
 ## Other rules
 - Showing more members on a page comes before showing them larger, so paging starts only when the minimum size or the cap forces it. Larger means by area.

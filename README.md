@@ -85,7 +85,7 @@ demo/main.stet draws a longer meeting: `stet run demo/main.stet > meeting.svg`.
 | You give | |
 |-|-|
 | `window` | Its width and height, in whole pixels from 0 to 2^31 - 1. |
-| `rules` | The range of proportions, the minimum size, the `gap` between tiles (0 by default), and the `strip_percent` of the window that featured tiles have to leave (0 to 50, and 25 by default). It can also have a `tile_cap` on the tiles in view at once, featured ones included (1 or more, and none by default). |
+| `rules` | The range of proportions, the minimum size, the `gap` between tiles (0 by default), and the `strip_percent` of the window that featured tiles have to leave (0 to 50, and 25 by default). It can also have a `tile_cap` on the tiles in view at once, featured ones included (1 or more, and `no_cap` by default). |
 | `members` | Each has an `id`, such as a Text or an Int, and a `priority`. The highest priorities get the first page. |
 | `previous` | The last layout, or `Layout.new()`. |
 | `featured` | For `arrange`, an id, if you want one member large. For `arrange_featuring`, a list of any length, in the order that their tiles should run. An id that isn't a member's is skipped, and a repeat counts only where it first appears. |
@@ -107,7 +107,7 @@ A call fails with the first of these that applies. After any of the last three, 
 4. `:no_room_for_strip`, if some members aren't featured, and the featured tiles don't fit beside a strip on either side.
 5. `:cap_too_low`, if more members are featured than the cap, or just as many while others aren't featured. So a cap of 1 has no place for a strip.
 
-With a cap, a page holds as many ordinary tiles as the cap leaves, or as many as fit, if that's fewer. They get the grid that just that many members would, so fewer tiles are also larger ones. The cap needn't fill that grid: with a cap of 7 on three columns, every full page has centered rows of 3, 3 and 1, though the grid's `capacity()` is 9. You can change the cap from one call to the next. Seats then keep their numbers, except for the trades that keep the most important members on the first page.
+With a cap, a page holds as many ordinary tiles as the cap leaves, or as many as fit, if that's fewer. They get the grid that just that many members would, so fewer tiles are also larger ones. The cap needn't fill that grid: with a cap of 7 on three columns, every full page has centered rows of 3, 3 and 1, though the grid's `capacity()` is 9. You can change the cap from one call to the next, or lift it by importing `no_cap` and writing `Rules { ..slow, tile_cap: no_cap }`. Seats then keep their numbers, except for the trades that keep the most important members on the first page.
 
 Featured tiles are all the same size, and are never paged. No ordinary tile is wider or taller than they are, so a narrow shape or a large panel can leave part of the strip empty. If everyone is featured, there's no strip.
 
@@ -158,7 +158,12 @@ Generated meetings, and a window that's dragged through every size up to 12 by 1
 
 The problems' messages and the demo have examples. test/large_crowd.stet arranges a million members, with none, one, half and all of them featured, and under a cap, and prints the time, which nothing limits.
 
-test/release_example.sh releases the example above from a project of its own, and checks what it prints. slow/release_callers.sh releases programs with eight types of id, and a library for JavaScript. It takes some minutes, so `stet test` doesn't run it. Run it from this folder after changing generic code or its claims.
+test/release_example.sh releases the example above from a project of its own, and checks what it prints. test/tile_budget.sh checks that a budget below 1 is refused, when such a project is built or when it runs. slow/release_callers.sh releases programs with eight types of id, and a library for JavaScript. It takes some minutes, so `stet test` doesn't run it. Run it from this folder after changing generic code or its claims.
 
 ## What's checked at run time
-Building a `Rules`, `Ratio` or `Extent` from a number that's out of range panics, as does a `narrowest` that's wider than `widest`. Check a number from outside with `Pixels.of(n)`, `Length.of(n)` or `TileCap.of(n)`. The last gives none for a number below 1, so test that before you use it as the `tile_cap`, where none means no cap.
+Building a `Rules`, `Ratio` or `Extent` from a number that's out of range panics, as does a `narrowest` that's wider than `widest`. Check a number from outside with `Pixels.of(n)`, `Length.of(n)` or `TileCap.of(n)`. Each gives none for a number that's out of range, and your program doesn't build until it deals with that. So a budget of no tiles never turns into no cap, and what to do about one is up to you:
+
+```
+cap = TileCap.of(budget) else return show_no_video()
+capped = Rules { ..rules, tile_cap: cap }
+```

@@ -22,8 +22,8 @@ pub spec fn Layout.in_view(self, number: Int) -> Int {
 
 // How many of the ordinary tiles the cap lets a page hold.
 pub spec fn Layout.allowance(self, rules: Rules) -> Int {
-  cap = rules.tile_cap else return @seat_count()
-  min(@seat_count(), cap - @featured_count())
+  if rules.tile_cap == no_cap { return @seat_count() }
+  min(@seat_count(), rules.tile_cap - @featured_count())
 }
 
 // The number of ordinary tiles on a full page.
@@ -265,8 +265,7 @@ pub spec fn can_be_arranged<Id: Key + Copy + Owned>(
 
 // It covers the featured tiles, and one more if anyone isn't featured.
 pub spec fn cap_is_enough(rules: Rules, members: Int, featured: Int) -> Bool {
-  cap = rules.tile_cap else return true
-  featured + Int(members > featured) <= cap
+  rules.tile_cap == no_cap or featured + Int(members > featured) <= rules.tile_cap
 }
 
 // The ids differ, and the window has room for an ordinary tile, for the featured ones, and for a

@@ -1,7 +1,7 @@
 // Laws about more than one call. This file is only here for its proofs, and users can't import it.
 import ./stage {
   Extent, Frame, Layout, Member, Ratio, Rules, Tile, TileCap, arrange, arrange_featuring,
-  can_be_arranged,
+  can_be_arranged, no_cap,
 }
 import ./strip { Split }
 
@@ -228,7 +228,7 @@ fn add_a_cap<Id: Key + Copy + Owned>(
   shape: Ratio?,
   cap: TileCap,
 ) -> (Layout<Id>, Layout<Id>?) {
-  require rules.tile_cap is none
+  require rules.tile_cap == no_cap
 
   claim fails == not can_be_arranged(window, rules, members, featured, shape)
   claim if succeeds and result.0.keeps_within(cap) { result.1 == result.0 }
@@ -254,7 +254,7 @@ proof fn the_cap_changes_no_frame<Id: Key + Copy + Owned>(
 ) {
   spec capped_rules = Rules { ..rules, tile_cap: cap }
 
-  require rules.tile_cap is none
+  require rules.tile_cap == no_cap
   require free.tiles.size == capped.tiles.size, free.featured_count() == capped.featured_count()
   require has_the_best_frames(free, previous, window, rules, shape)
   require has_the_best_frames(capped, previous, window, capped_rules, shape)
@@ -373,7 +373,7 @@ pub fn add_a_cap_by_name(
   shape: Ratio?,
   cap: TileCap,
 ) -> (Layout<Text>, Layout<Text>?) {
-  require rules.tile_cap is none
+  require rules.tile_cap == no_cap
 
   add_a_cap(window, rules, members, previous, featured, shape, cap)
 }
@@ -387,7 +387,7 @@ pub fn add_a_cap_by_number(
   shape: Ratio?,
   cap: TileCap,
 ) -> (Layout<Int>, Layout<Int>?) {
-  require rules.tile_cap is none
+  require rules.tile_cap == no_cap
 
   add_a_cap(window, rules, members, previous, featured, shape, cap)
 }

@@ -65,6 +65,9 @@ pub type StripPercent = Int where 0 <= it <= 50
 
 pub type TileCap = Int where it >= 1
 
+// No list is this long. A larger number couldn't be passed to a JavaScript host in its rules.
+pub const no_cap: TileCap = (1 << 53) - 1
+
 pub data Rules {
   // The range of proportions. To allow only one, give it for both.
   narrowest: Ratio,
@@ -76,8 +79,9 @@ pub data Rules {
   // How much of the window a featured tile has to leave for the strip beside it. The strip gets
   // more if a tile of the minimum size needs it, or if the featured tile can't use the rest.
   strip_percent: StripPercent = 25,
-  // The most tiles that may be in view at once, featured ones included.
-  tile_cap: TileCap? = none,
+  // The most tiles that may be in view at once, featured ones included. It isn't optional, since
+  // the none that `TileCap.of` gives for a number below 1 would then lift the cap.
+  tile_cap: TileCap = no_cap,
 } where narrowest.width * widest.height <= widest.width * narrowest.height
 
 // A tile is in proportion if taking less than a pixel off one side would put it in the range.

@@ -27,6 +27,9 @@ pub type Grid = grid.Grid
 pub type Frame = frame.Frame
 pub type Side = strip.Side
 
+// The `tile_cap` of rules that don't give one. Give it to lift a cap.
+pub const no_cap: TileCap = shape.no_cap
+
 // A higher priority is more important.
 pub data Member<Id: Key + Copy + Owned> { id: Id, priority: Int = 0 }
 
@@ -166,7 +169,7 @@ pub fn arrange_featuring<Id: Key + Copy + Owned>(
     the_first_page_shows_a_page_of_seats(result, rules)
   }
 
-  claim if succeeds and rules.tile_cap is some(cap) { result.keeps_within(cap) } by {
+  claim if succeeds { result.keeps_within(rules.tile_cap) } by {
     no_page_is_too_full(result, rules)
   }
 
@@ -237,7 +240,7 @@ pub fn arrange_featuring<Id: Key + Copy + Owned>(
   panel = Panel { size: lineup.size, shape }
   roomiest = panel.best_grid(window, rules) else fail :no_room_for_featured
   if lineup.size == members.size {
-    if rules.tile_cap is some(cap) and lineup.size > cap { fail :cap_too_low }
+    if lineup.size > rules.tile_cap { fail :cap_too_low }
     front = Frame { grid: roomiest, room: window.at_origin(), gap: rules.gap }
     tiles = lineup.tiles(members, front, [])
     proof featured_tiles_keep_the_rules(tiles, lineup, members, featured, front, [])
@@ -270,8 +273,7 @@ pub fn arrange_featuring<Id: Key + Copy + Owned>(
 
 // Returns how many of the ordinary members the cap lets a page hold, beside the featured ones.
 fn most_on_a_page(rules: Rules, ordinary: Size, featured: Size) -> Size {
-  cap = rules.tile_cap else return ordinary
-  if cap <= featured { 0 } else { min(ordinary, cap - featured) }
+  if rules.tile_cap <= featured { 0 } else { min(ordinary, rules.tile_cap - featured) }
 }
 
 fn ordinary_tiles<Id: Key + Copy + Owned>(

@@ -1,5 +1,5 @@
 // Arranges a million members in the built package, and prints how long each call took.
-import stage { Extent, Layout, Member, Ratio, Rules, TileCap, arrange_featuring }
+import stage { Extent, Layout, Member, Ratio, Rules, TileCap, arrange_featuring, no_cap }
 
 const crowd = 1_000_000
 const wide = Ratio { width: 16, height: 9 }
@@ -13,7 +13,7 @@ fn timed(
   previous: Layout<Int>,
   featured: [Int] = [],
   shape: Ratio? = none,
-  tile_cap: TileCap? = none,
+  tile_cap: TileCap = no_cap,
 ) -> Layout<Int> {
   start = Clock.monotonic()
   layout =

@@ -33,18 +33,30 @@ END
 fail() { echo "$1"; cat "$scratch/said"; exit 1; }
 
 expect_one_tile() {
+  build_with_cap "$1" || fail "$1 doesn't build"
   "$scratch/main" 1 > "$scratch/said"
   printf '200 pages, 1 in view\n1920x1080 at 0,0\n' | diff - "$scratch/said"
 }
 
-expect_refusal() {
-  build_with_cap "$1" || return 0
-  expect_one_tile
-  for budget in 0 -1; do
-    if "$scratch/main" "$budget" > "$scratch/said" 2>&1; then fail "$1 accepts $budget"; fi
-  done
+expect_exit() {
+  status=0
+  "$scratch/main" "$1" > "$scratch/said" 2>&1 || status=$?
+  [ "$status" = "$2" ] || fail "a budget of $1 exits with $status, and not $2"
 }
 
-# The budget may go through any check of a range, or through none.
-for check in TileCap Length Pixels Size; do expect_refusal "$check.of(budget)"; done
-expect_refusal budget
+# No check of a range can give its none to the rules.
+for check in TileCap Length Pixels Size; do
+  if build_with_cap "$check.of(budget)"; then fail "$check.of(budget) builds"; fi
+  grep -q 'type-mismatch: .* may be none' "$scratch/said" || fail "$check.of(budget) has another error"
+done
+
+# A budget that isn't checked panics as the rules are built.
+expect_one_tile budget
+for budget in 0 -1; do
+  expect_exit "$budget" 101
+  grep -q 'Where at src/main.stet' "$scratch/said" || fail "a budget of $budget has another panic"
+done
+
+# Written as the README advises, it's the caller's to deal with.
+expect_one_tile 'TileCap.of(budget) else return 3'
+for budget in 0 -1; do expect_exit "$budget" 3; done

@@ -1,6 +1,6 @@
 // Caps the tiles in view, at the sizes of real windows.
 import stage {
-  Extent, Layout, Member, Ratio, Rect, Rules, Side, TileCap, arrange, arrange_featuring,
+  Extent, Layout, Member, Ratio, Rect, Rules, Side, TileCap, arrange, arrange_featuring, no_cap,
 }
 import ../helpers { video }
 
@@ -10,7 +10,7 @@ const full_hd = Extent { width: 1920, height: 1080 }
 // The members include the featured ones.
 data Meeting {
   members: List<Member<Int>>,
-  cap: TileCap?,
+  cap: TileCap,
   window: Extent = full_hd,
   rules: Rules = readme_rules,
   layout: Layout<Int> = Layout.new(),
@@ -38,7 +38,7 @@ fn Meeting.place(self, id: Int) -> (Int, Int, Int) {
 fn Meeting.in_view(self, page: Int) -> List<Int> { @layout.visible(page).map(tile => tile.id) }
 
 test "a cap gives more pages of larger tiles" {
-  var meeting = Meeting { members: one_to(200), cap: none }
+  var meeting = Meeting { members: one_to(200), cap: no_cap }
   meeting.update()
   uncapped = copy meeting.layout
   expect meeting.pages() == (2, 11, 11, 160, 90)
@@ -55,6 +55,18 @@ test "a cap gives more pages of larger tiles" {
   meeting.update()
   expect meeting.layout.page_count == 200
   expect meeting.layout.tiles.all(tile => tile.rect == full_hd.at_origin())
+}
+
+test "lifting a cap brings back the layout of rules that don't mention one" {
+  members = one_to(200)
+  first = arrange(full_hd, readme_rules, members, Layout.new())
+  expect first.page_count == 2 and first.frame?.grid.columns == 11 and first.frame?.grid.rows == 11
+  expect first.tiles[0].rect == Rect { x: 40, y: 5, width: 160, height: 90 }
+
+  slow = Rules { ..readme_rules, tile_cap: 25 }
+  capped = arrange(full_hd, slow, members, first)
+  expect capped.page_count == 8
+  expect arrange(full_hd, Rules { ..slow, tile_cap: no_cap }, members, capped) == first
 }
 
 test "a cap needn't fill its grid" {
@@ -193,4 +205,8 @@ test "a lack of room is reported before a cap that's too low" {
 test "a cap is 1 or more" {
   expect TileCap.of(each(0, -1)) is none
   expect TileCap.of(1) == 1
+}
+
+test "rules with no cap can be passed to JavaScript, which takes no Int from 2^53 up" {
+  expect readme_rules.tile_cap < 1 << 53
 }

@@ -1,6 +1,7 @@
 // Runs generated meetings through the package as a user would, and checks every layout.
 import stage {
   Extent, Layout, Member, Problem, Ratio, Rect, Rules, Tile, TileCap, arrange, arrange_featuring,
+  no_cap,
 }
 import ../helpers {
   SmallRules, SmallShape, SmallSide, allowed_tiles, is_allowed, is_featured_size, ratio_of,
@@ -42,7 +43,7 @@ fn Meeting.apply(edit self, event: Event) {
     :feature_all(ids) => @featured = ids.map(id => Int(id))
     :reshape(sides) => @shape = sides.map(ratio_of)
     :resize(width, height) => @window = Extent { width, height }
-    :set_cap(cap) => @rules.tile_cap = cap
+    :set_cap(cap) => @rules.tile_cap = cap else no_cap
   }
 }
 
@@ -125,7 +126,7 @@ fn Meeting.check_sizes(self, layout: Layout<Int>) {
     else => @window
   }
 
-  most = min(ordinary.size, (@rules.tile_cap else layout.tiles.size) - featured.size)
+  most = min(ordinary.size, @rules.tile_cap - featured.size)
   best = allowed_tiles(@rules, room)
     .filter(tile => featured.all(rect => tile.width <= rect.width and tile.height <= rect.height))
     .map(tile => (min(most, @capacity(room, tile)), tile.width * tile.height))
@@ -154,9 +155,10 @@ fn most_in_view(layout: Layout<Int>) -> Int {
 
 // No page goes over the cap, and a cap that wouldn't be gone over changes nothing.
 fn Meeting.check_cap(self, previous: Layout<Int>, layout: Layout<Int>) {
-  cap = @rules.tile_cap else return
+  cap = @rules.tile_cap
+  if cap == no_cap { return }
   expect most_in_view(layout) <= cap
-  uncapped = Meeting { ..self, rules: Rules { ..@rules, tile_cap: none } }.arranged(previous)
+  uncapped = Meeting { ..self, rules: Rules { ..@rules, tile_cap: no_cap } }.arranged(previous)
   expect (layout == uncapped) == (most_in_view(uncapped) <= cap)
 }
 
@@ -267,7 +269,7 @@ test "and one that opens with a cap" (
 }
 
 // Generated meetings seldom meet a tie between grids or between sides, and this meets many.
-fn drag(members: Size, featured: [Int], shape: Ratio?, tile_cap: TileCap? = none) {
+fn drag(members: Size, featured: [Int], shape: Ratio?, tile_cap: TileCap = no_cap) {
   (narrowest, widest) = each(((1, 1), (1, 1)), ((1, 2), (2, 1)), ((1, 3), (3, 2)))
   (min_width, min_height, gap) = each((1, 1, 0), (2, 1, 1), (2, 3, 0))
   var meeting = Meeting {

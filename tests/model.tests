@@ -1,6 +1,6 @@
 // A slow reading of NOTES.md, which says exactly where every tile goes. It tries each tile size in
 // turn, and calls none of the package's code.
-import stage { Extent, Layout, Member, Problem, Ratio, Rect, Rules, Side, Tile }
+import stage { Extent, Layout, Member, Problem, Ratio, Rect, Rules, Side, Tile, no_cap }
 import ../helpers { allowed_tiles, featured_tiles }
 
 data Plan { columns: Int, rows: Int, tile: Extent, room: Rect }
@@ -179,7 +179,7 @@ fn seating(members: [Member<Int>], previous: Layout<Int>, page_size: Int) -> Lis
 }
 
 fn is_within_the_cap(rules: Rules, in_view: Int) -> Bool {
-  in_view <= (rules.tile_cap else in_view)
+  rules.tile_cap == no_cap or in_view <= rules.tile_cap
 }
 
 // Returns how many of the others can be added to the featured tiles without going over the cap.
