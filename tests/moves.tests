@@ -80,3 +80,66 @@ test "a member who's featured on arrival can make two others trade seats under a
   expect change_between(before, after) == :featured_joins and reseated(before, after) == [4, 5]
   expect reseated(before, after).size <= Change.featured_joins.most_reseated(rules.tile_cap)
 }
+
+data Cast { members: List<Member<Int>>, featured: List<Int> }
+
+// Returns every cast in which one member has joined, left, been featured, stepped down or replaced
+// a featured one.
+fn Cast.neighbors(self) -> List<Cast> {
+  newcomer = Member<Int> { id: 0, priority: 1 }
+  var casts: List<Cast> = [
+    Cast { ..self, members: @members + [newcomer] },
+    Cast { members: @members + [newcomer], featured: @featured + [newcomer.id] },
+  ]
+
+  for member in @members {
+    casts.push(Cast { ..self, members: @members.filter(other => other.id != member.id) })
+    if @featured.has(member.id) {
+      casts.push(Cast { ..self, featured: @featured.filter(id => id != member.id) })
+    } else {
+      casts.push(Cast { ..self, featured: @featured + [member.id] })
+      if not @featured.is_empty() {
+        casts.push(Cast { ..self, featured: @featured[1..] + [member.id] })
+      }
+    }
+  }
+
+  casts
+}
+
+fn Cast.arranged(self, window: Extent, cap: TileCap, previous: Layout<Int>) -> Layout<Int> {
+  rules = Rules { ..readme_rules, tile_cap: cap }
+  arrange_featuring(window, rules, @members, previous, @featured, phone)
+}
+
+// Seats eight members, raises each subset of them in turn, and tries every change from there. Keeps
+// the most that each kind of change has reseated.
+fn note_moves(edit most: Map<Change, Int>, window: Extent, cap: TileCap, featured: [Int]) {
+  var cast = Cast { members: one_to(8), featured }
+  first = cast.arranged(window, cap, Layout.new())
+  for subset in 0..1 << 8 {
+    for at in 0..8 { cast.members[at].priority = (subset >> at) & 1 }
+    before = cast.arranged(window, cap, first)
+    for next in cast.neighbors() {
+      if next.featured.size > 4 { continue }  // A fifth may have no room, or use up the cap.
+      after = next.arranged(window, cap, before)
+      if change_between(before, after) is some(change) {
+        most[change] = max(most.get(change) else 0, reseated(before, after).size)
+      }
+    }
+  }
+}
+
+test "each of the README's counts is reached, and none is gone over" {
+  // In the second window, three and four featured tiles leave the same strip, which holds four.
+  windows = [ultrawide, Extent { width: 340, height: 800 }]
+  caps: List<TileCap> = each([5, 6], [no_cap])
+  var most = Map<Change, Int>()
+  for window in windows {
+    for cap in caps {
+      for size in 0..=4 { note_moves(edit most, window, cap, [1, 2, 3, 4][..size]) }
+    }
+  }
+
+  expect most == Map.of(Change.all, change => (change, change.most_reseated(caps[0])))
+}
