@@ -115,6 +115,20 @@ A strip stays on its side until it has no room there, or the other side would gi
 
 A member who stops being featured is seated like a newcomer, which can put it on the last page. A higher priority than the others' keeps it on the first.
 
+If the ordinary tiles' grid stays the same, and nothing else changes in that call, each of these changes reseats at most this many other members:
+
+| Change | With no cap | With a cap |
+|-|-|-|
+| An ordinary member joins | 1 | 1 |
+| An ordinary member leaves | 2 | 2 |
+| A member joins, and is featured on arrival | 0 | 2 |
+| A featured member leaves | 0 | 2 |
+| An ordinary member is featured, beside any who already are | 2 | 3 |
+| A featured member becomes an ordinary one | 1 | 2 |
+| An ordinary member is featured in place of another, who stays (neither is counted) | 1 | 1 |
+
+Under a cap, one more or one fewer featured tile can change how many a page holds, and two members may then have to trade to keep the most important on the first. The table counts seats and not pixels. A member who keeps its seat can still shift or change pages when a page's size changes, and featured tiles have no seats.
+
 Rectangles are whole pixels, so a tile may be out of proportion by less than a pixel: 200 by 113 counts as 16 by 9. A call takes O(n log n) time, which is about half a second for a million members, however many are featured. `visible` and `page` look through all the tiles, so to go through every page of a huge crowd, use `tiles`. NOTES.md has the finer rules, such as how ties are broken.
 
 ## What's proved
@@ -154,7 +168,7 @@ Generated meetings, and a window that's dragged through every size up to 12 by 1
 - Which of several seatings with equally few moves is chosen: which empty seat a newcomer takes, which of two equals gives way, and who trades with whom when several do.
 - That listing the members in another order moves nobody.
 - That changing the cap keeps a strip's side and the featured rectangles.
-- That on an unchanged grid a join reseats at most one other member, a departure two, and replacing a single featured member three in all. Featuring someone when nobody was featured can reseat more, since a page may then hold fewer.
+- The table of how many others a change reseats. tests/moves.tests also tries each kind of change on nine members, and reaches every count.
 
 The problems' messages and the demo have examples. test/large_crowd.stet arranges a million members, with none, one, half and all of them featured, and under a cap, and prints the time, which nothing limits.
 

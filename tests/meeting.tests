@@ -7,6 +7,7 @@ import ../helpers {
   SmallRules, SmallShape, SmallSide, allowed_tiles, is_allowed, is_featured_size, ratio_of,
 }
 import ./model
+import ./moves
 
 type Id = Int where 0 <= it <= 11
 type Level = Int where 0 <= it <= 3
@@ -178,7 +179,7 @@ fn changes(
   before.tiles.count(was => after.tiles.any(now => now.id == was.id and differs(was, now)))
 }
 
-fn check_moves(event: Event, before: Layout<Int>, after: Layout<Int>) {
+fn check_moves(event: Event, cap: TileCap, before: Layout<Int>, after: Layout<Int>) {
   if event is :set_priority(id, _) {
     expect after.frame == before.frame and after.strip_side == before.strip_side
     moved = changes(before, after, (was, now) => was != now)
@@ -193,11 +194,9 @@ fn check_moves(event: Event, before: Layout<Int>, after: Layout<Int>) {
     expect after.strip_side == before.strip_side and is_featured == was_featured
   }
 
-  if after.frame != before.frame { return }
-  reseated = changes(before, after, (was, now) => was.seat != now.seat)
-  if event is :join(_, _) { expect reseated <= 1 }
-  if event is :leave(_) { expect reseated <= 2 }
-  if event is :feature(_) and was_featured.size <= 1 { expect reseated <= 3 }
+  if moves.change_between(before, after) is some(change) {
+    expect moves.reseated(before, after).size <= change.most_reseated(cap)
+  }
 }
 
 fn play(small: SmallRules, window: Extent, founders: [Level], events: [Event]) {
@@ -224,7 +223,7 @@ fn play(small: SmallRules, window: Extent, founders: [Level], events: [Event]) {
     meeting.check_cap(layout, next)
     meeting.check_against_model(layout, next)
     meeting.check_is_settled(next)
-    if is_current { check_moves(event, layout, next) }
+    if is_current { check_moves(event, meeting.rules.tile_cap, layout, next) }
     layout = next
     is_current = true
   }

@@ -8,8 +8,10 @@ import ../helpers { video }
 pub table Change  | uncapped: Int | capped: Int {
   ordinary_joins  | 1             | 1
   ordinary_leaves | 2             | 2
-  featured_joins  | 1             | 1
-  featured_leaves | 2             | 2
+  featured_joins  | 0             | 2
+  featured_leaves | 0             | 2
+  steps_up        | 2             | 3
+  steps_down      | 1             | 2
   replaced        | 1             | 1
 }
 
@@ -35,6 +37,8 @@ pub fn change_between(before: Layout<Int>, after: Layout<Int>) -> Change? {
     [(:ordinary, :absent)] => :ordinary_leaves
     [(:absent, :featured)] => :featured_joins
     [(:featured, :absent)] => :featured_leaves
+    [(:ordinary, :featured)] => :steps_up
+    [(:featured, :ordinary)] => :steps_down
     [(:ordinary, :featured), (:featured, :ordinary)] => :replaced
     [(:featured, :ordinary), (:ordinary, :featured)] => :replaced
     else => none
@@ -112,13 +116,13 @@ fn Cast.arranged(self, window: Extent, cap: TileCap, previous: Layout<Int>) -> L
   arrange_featuring(window, rules, @members, previous, @featured, phone)
 }
 
-// Seats eight members, raises each subset of them in turn, and tries every change from there. Keeps
+// Seats nine members, raises each subset of them in turn, and tries every change from there. Keeps
 // the most that each kind of change has reseated.
 fn note_moves(edit most: Map<Change, Int>, window: Extent, cap: TileCap, featured: [Int]) {
-  var cast = Cast { members: one_to(8), featured }
+  var cast = Cast { members: one_to(9), featured }
   first = cast.arranged(window, cap, Layout.new())
-  for subset in 0..1 << 8 {
-    for at in 0..8 { cast.members[at].priority = (subset >> at) & 1 }
+  for subset in 0..1 << 9 {
+    for at in 0..9 { cast.members[at].priority = (subset >> at) & 1 }
     before = cast.arranged(window, cap, first)
     for next in cast.neighbors() {
       if next.featured.size > 4 { continue }  // A fifth may have no room, or use up the cap.
