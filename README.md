@@ -129,6 +129,8 @@ If the ordinary tiles' grid stays the same, and nothing else changes in that cal
 
 Under a cap, one more or one fewer featured tile can change how many a page holds, and two members may then have to trade to keep the most important on the first. The table counts seats and not pixels. A member who keeps its seat can still shift or change pages when a page's size changes, and featured tiles have no seats.
 
+A layout can't be saved: it has no JSON or binary form, and you can't build one from its tiles. A program that restarts has to begin from `Layout.new()`, and loses its seats and the strip's side.
+
 Rectangles are whole pixels, so a tile may be out of proportion by less than a pixel: 200 by 113 counts as 16 by 9. A call takes O(n log n) time, which is about half a second for a million members, however many are featured. `visible` and `page` look through all the tiles, so to go through every page of a huge crowd, use `tiles`. NOTES.md has the finer rules, such as how ties are broken.
 
 ## What's proved
