@@ -1,8 +1,5 @@
 # Notes
 
-## Open question
-What should happen when the featured tiles use up the cap? Its ticket doesn't say. If more are featured than the cap, or just as many while others need a strip, no layout keeps rules 2, 11 and 13. For now the call fails with `:cap_too_low`, and the caller can feature fewer. So with a cap of 1, a member can be featured only when alone. The other way would be to feature just the first few of the list, without saying so.
-
 ## Rules that must always hold
 1. All ordinary tiles are exactly the same size, and no other grid would make them larger. Beside featured tiles, that means no other grid in that strip, within rule 12's limit.
 2. Each member has one place on one page, and nobody else has one.
@@ -25,6 +22,7 @@ What should happen when the featured tiles use up the cap? Its ticket doesn't sa
 - Showing more members on a page comes before showing them larger, so paging starts only when the minimum size or the cap forces it. Larger means by area.
 - A page holds as many ordinary tiles as the cap leaves after the featured ones, or as many as fit, if that's fewer. Their grid is the one that just that many members would get with no cap, with the same ties.
 - The cap needn't fill the grid. With a cap of 7 on three columns, every full page has rows of 3, 3 and 1, and each row is centered.
+- If more members are featured than the cap, or just as many while others need a strip, the call fails with `:cap_too_low`. Dropping featured members silently would hide a mistake from the caller. So with a cap of 1, a member can be featured only when alone.
 - Pages fill in order, and aren't evened out: ten members with room for nine are 9 + 1. "No other grid" means one that shows as many members at once.
 - A grid has no empty row or column on its first page. Of equally good grids, the previous number of columns is kept. Otherwise it's the fewest rows, and then the fewest columns.
 - The whole grid is centered down its room. A short last page starts on the top row, so its rows line up with those of the other pages.
@@ -40,7 +38,7 @@ What should happen when the featured tiles use up the cap? Its ticket doesn't sa
 - Every featured member gives up its seat. One who stops being featured is seated like a newcomer, and its old seat isn't remembered.
 - If everyone is featured there's no strip. Their grid may use the whole window, and is centered as an ordinary one is. No members make no pages, in any window.
 - Of several problems, the first of these is reported: a repeated member id, no room for one ordinary tile, no room for the featured tiles even in the whole window, no room for a strip, and a cap that's too low.
-- Seats keep their numbers when the grid or the cap changes, so the reading order survives a resize, except for the trades that keep rule 4 on a page of the new size. Changing back doesn't undo those.
+- Seats keep their numbers when the grid or the cap changes, so the reading order survives a resize, except for the trades that keep rule 4 on a page of the new size. Changing back doesn't undo those, since that would move members without need.
 - No seat is left empty. Empty seats go to newcomers and to those past the new end, by priority and then in the order given.
 - Priority decides who is on the first page, and not the order within it or among the later pages. Lowering a priority can lose a member its seat there, in the same kind of trade.
 - An equal priority never displaces anyone from the first page. Among equals, whoever has to move anyway is the first to go onto that page or off it. After that, the last seat there gives way, and the earliest seat on a later page comes forward.

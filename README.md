@@ -107,7 +107,7 @@ A call fails with the first of these that applies. After any of the last three, 
 4. `:no_room_for_strip`, if some members aren't featured, and the featured tiles don't fit beside a strip on either side.
 5. `:cap_too_low`, if more members are featured than the cap, or just as many while others aren't featured. So a cap of 1 has no place for a strip.
 
-With a cap, a page holds as many ordinary tiles as the cap leaves, or as many as fit, if that's fewer. They get the grid that just that many members would, so fewer tiles are also larger ones. The cap needn't fill that grid: with a cap of 7 on three columns, every full page has centered rows of 3, 3 and 1, though the grid's `capacity()` is 9. You can change the cap from one call to the next, or lift it by importing `no_cap` and writing `Rules { ..slow, tile_cap: no_cap }`. Seats then keep their numbers, except for the trades that keep the most important members on the first page.
+With a cap, a page holds as many ordinary tiles as the cap leaves, or as many as fit, if that's fewer. They get the grid that just that many members would, so fewer tiles are also larger ones. The cap needn't fill that grid: with a cap of 7 on three columns, every full page has centered rows of 3, 3 and 1, though the grid's `capacity()` is 9. To learn how many a page holds, count the first page's tiles. You can change the cap from one call to the next, or lift it by importing `no_cap` and writing `Rules { ..slow, tile_cap: no_cap }`. Seats then keep their numbers, except for the trades that keep the most important members on the first page. Raising the cap again doesn't undo those.
 
 Featured tiles are all the same size, and are never paged. No ordinary tile is wider or taller than they are, so a narrow shape or a large panel can leave part of the strip empty. If everyone is featured, there's no strip.
 

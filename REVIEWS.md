@@ -53,3 +53,6 @@ All of it was from separate programs that added the package with `stet add`.
 The four questions above are still open.
 1. **Should a caller be able to save a layout?** A `Layout` has no JSON form, and a caller can't build one from saved tiles. So a program that restarts has to begin from `Layout.new()`, and loses the seats and the strip's side. No document mentions this.
 2. **Should going through every page be quick?** With 100,000 members and a cap of 4, calling `visible` for each page takes 8 s. With 10,000 it takes 23 ms. README.md names this and points to `tiles`, but those aren't in reading order, so the caller has to group and sort them.
+
+### Since then
+Both bugs are fixed, and the owner has settled all six questions. A budget below 1 is now refused, README.md says that a layout can't be saved, and the rest stay as they were.

@@ -103,6 +103,11 @@ test "a promotion and a lower cap both trade across the edge of the capped page"
   meeting.update()
   expect meeting.pages() == (4, 2, 2, 953, 536)
   expect meeting.in_view(0) == [1, 2, 3, 8] and meeting.in_view(1) == [5, 6, 4, 7]
+
+  // Raising the cap again doesn't undo the trade.
+  meeting.cap = 7
+  meeting.update()
+  expect meeting.in_view(0) == [1, 2, 3, 8, 5, 6, 4]
 }
 
 test "featured tiles count toward the cap, and skipped or repeated ids don't" {
@@ -185,6 +190,25 @@ test "the cap has to cover the featured tiles, and one more if there's a strip" 
   meeting.members = one_to(3)
   meeting.update([1, 2, 3])
   expect meeting.in_view(0) == [1, 2, 3]
+}
+
+test "a cap that falls to the number featured fails the call, until fewer are featured" {
+  var meeting = Meeting { members: one_to(5), cap: 3 }
+  meeting.update([1, 2])
+  expect meeting.layout.tiles[..2].all(
+    tile => tile.rect.extent() == Extent { width: 956, height: 717 }
+  )
+  expect meeting.pages() == (3, 1, 1, 632, 355)
+  expect [3, 4, 5].map(id => meeting.place(id)) == [(0, 644, 725), (1, 644, 725), (2, 644, 725)]
+
+  meeting.cap = 2
+  expect meeting.update([1, 2]) fails :cap_too_low
+
+  meeting.update([1])
+  expect meeting.layout.tiles[0].rect == Rect { x: 0, y: 2, width: 1434, height: 1076 }
+  expect meeting.pages() == (4, 1, 1, 478, 359)
+  expect [3, 4, 5, 2].map(id => meeting.place(id))
+    == List.filled_by(4, page => (Int(page), 1442, 360))
 }
 
 test "with a cap of 1, only a member who's alone can be featured" {
