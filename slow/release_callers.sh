@@ -53,9 +53,9 @@ release_with '[u8; 16]' '[0; 16]'
 
 echo "Releasing a library for JavaScript"
 cat > src/gallery.stet <<'END'
-import ui/stage { Rect }
+import ui/stage { Problem, Rect }
 import ./calls { lone_rects }
 
-export fn rects(id: Int) -> List<Rect> { lone_rects(id) }
+export fn rects(id: Int) -> List<Rect> fails Problem { lone_rects(id) }
 END
 stet release src/gallery.stet --lib js -o out/js
