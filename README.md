@@ -3,7 +3,7 @@
 A Stet package that sizes a gallery of equal tiles to fill a window, for a video meeting or a wall of live charts. It chooses the rows and columns, puts a strip beside a featured speaker, panel or shared screen, and spreads the members who don't fit, or who would go over a cap on the tiles in view, over more pages. As members come and go, it moves as few as it can.
 
 ## Using it
-Add it to your project with `stet add DIR ui/stage`, where DIR is this folder. Call `arrange` whenever anything changes, and pass it the last layout. To feature several members, or give them a shape, call `arrange_featuring` in its place.
+Add it to your project with `stet add DIR ui/stage`, where DIR is this folder. Your first `stet release` takes about a minute, since it proves the package's claims again for your type of id. Call `arrange` whenever anything changes, and pass it the last layout. To feature several members, or give them a shape, call `arrange_featuring` in its place.
 
 ```stet
 import ui/stage { Extent, Layout, Member, Ratio, Rules, arrange, arrange_featuring }
