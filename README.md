@@ -3,7 +3,7 @@
 A Stet package that sizes a gallery of equal tiles to fill a window, for a video meeting or a wall of live charts. It chooses the rows and columns, puts a strip beside a featured speaker, panel or shared screen, and spreads the members who don't fit, or who would go over a cap on the tiles in view, over more pages. As members come and go, it moves as few as it can.
 
 ## Using it
-Add it to your project with `stet add DIR ui/stage`, where DIR is this folder. Your first `stet release` takes about a minute, since it proves the package's claims again for your type of id. Call `arrange` whenever anything changes, and pass it the last layout. To feature several members, or give them a shape, call `arrange_featuring` in its place.
+Add it to your project with `stet add DIR ui/stage`, where DIR is this folder. That and your first `stet release` each take up to a minute or so, since they prove the package's claims again. Call `arrange` whenever anything changes, and pass it the last layout. To feature several members, or give them a shape, call `arrange_featuring` in its place.
 
 ```stet
 import ui/stage { Extent, Layout, Member, Ratio, Rules, arrange, arrange_featuring }
@@ -174,7 +174,9 @@ Generated meetings, and a window that's dragged through every size up to 12 by 1
 
 The problems' messages and the demo have examples. test/large_crowd.stet arranges a million members, with none, one, half and all of them featured, and under a cap, and prints the time, which nothing limits.
 
-test/release_example.sh releases the example above from a project of its own, and checks what it prints. test/tile_budget.sh checks that a budget below 1 is refused, when such a project is built or when it runs. slow/release_callers.sh releases programs with eight types of id, and a library for JavaScript. It takes some minutes, so `stet test` doesn't run it. Run it from this folder after changing generic code or its claims.
+test/tile_budget.sh checks that a budget below 1 is refused, when a program is built or when it runs.
+
+That a caller can be released is only tested, by two scripts that take minutes, so `stet test` doesn't run them. The package's own release doesn't show it, so run both from this folder after changing any code or claim. slow/release_example.sh releases the example above from a project of its own, and checks what it prints. slow/release_callers.sh releases programs with eight types of id, and a library for JavaScript.
 
 ## What's checked at run time
 Building a `Rules`, `Ratio` or `Extent` from a number that's out of range panics, as does a `narrowest` that's wider than `widest`. Check a number from outside with `Pixels.of(n)`, `Length.of(n)` or `TileCap.of(n)`. Each gives none for a number that's out of range, and your program doesn't build until it deals with that. So a budget of no tiles never turns into no cap, and what to do about one is up to you:

@@ -1,7 +1,7 @@
 #!/bin/sh
 # A caller's release proves the package's generic code again for each type of id, so this releases
 # every public function with each kind of id, and a library for JavaScript. It takes some minutes.
-. test/support/caller.sh
+. slow/support/caller.sh
 
 cat > src/calls.stet <<'END'
 import ui/stage { Extent, Layout, Member, Ratio, Rect, Rules, arrange, arrange_featuring }

@@ -1,11 +1,16 @@
 #!/bin/sh
 # A caller's budget of tiles is only known at run time, and one below 1 never means no cap.
-. test/support/caller.sh
+set -eu
+
+# A program in a subfolder sees only what a caller would.
+mkdir -p tmp
+scratch=$(mktemp -d tmp/budget_XXXXXX)
+trap 'rm -rf "$scratch"' EXIT
 
 # Builds a program that arranges 200 members, with this expression as the cap.
 build_with_cap() {
-  cat > src/main.stet <<END
-import ui/stage { Extent, Layout, Length, Member, Pixels, Ratio, Rules, TileCap, arrange }
+  cat > "$scratch/main.stet" <<END
+import stage { Extent, Layout, Length, Member, Pixels, Ratio, Rules, TileCap, arrange }
 
 fn main() -> u8 {
   [argument] = Env.args() else panic("give a budget")
@@ -27,7 +32,7 @@ fn main() -> u8 {
   0
 }
 END
-  stet build src/main.stet --dev -o "$scratch/main" > "$scratch/said" 2>&1
+  stet build "$scratch/main.stet" --dev -o "$scratch/main" > "$scratch/said" 2>&1
 }
 
 fail() { echo "$1"; cat "$scratch/said"; exit 1; }
@@ -54,7 +59,7 @@ done
 expect_one_tile budget
 for budget in 0 -1; do
   expect_exit "$budget" 101
-  grep -q 'Where at src/main.stet' "$scratch/said" || fail "a budget of $budget has another panic"
+  grep -q 'Where at .*main.stet' "$scratch/said" || fail "a budget of $budget has another panic"
 done
 
 # Written as the README advises, it's the caller's to deal with.

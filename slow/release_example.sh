@@ -1,6 +1,6 @@
 #!/bin/sh
 # The README's example is released from a project of its own, and prints what the README shows.
-. test/support/caller.sh
+. slow/support/caller.sh
 
 readme_block() { sed -n '/^```'"$1"'$/,/^```$/p' "$package/README.md" | sed '1d;$d'; }
 
