@@ -88,7 +88,7 @@ demo/main.stet draws a longer meeting: `stet run demo/main.stet > meeting.svg`.
 | `rules` | The range of proportions, the minimum size, the `gap` between tiles (0 by default), and the `strip_percent` of the window that featured tiles have to leave (0 to 50, and 25 by default). It can also have a `tile_cap` on the tiles in view at once, featured ones included (1 or more, and `no_cap` by default). |
 | `members` | Each has an `id`, such as a Text or an Int, and a `priority`. The highest priorities get the first page. |
 | `previous` | The last layout, or `Layout.new()`. |
-| `featured` | For `arrange`, an id, if you want one member large. For `arrange_featuring`, a list of any length, in the order that their tiles should run. An id that isn't a member's is skipped, and a repeat counts only where it first appears. |
+| `featured` | For `arrange`, an id, if you want one member large. For `arrange_featuring`, a list of any length, in the order that their tiles should run. An id that isn't a member's is skipped, and a repeat counts only where it first appears. Neither takes up any of the cap. |
 | `shape` | For `arrange_featuring`, a `Ratio` for the featured tiles, if they shouldn't have the ordinary range. With nobody featured, it's ignored. |
 
 | You get | |
@@ -107,7 +107,7 @@ A call fails with the first of these that applies. After any of the last three, 
 4. `:no_room_for_strip`, if some members aren't featured, and the featured tiles don't fit beside a strip on either side.
 5. `:cap_too_low`, if more members are featured than the cap, or just as many while others aren't featured. So a cap of 1 has no place for a strip.
 
-With a cap, a page holds as many ordinary tiles as the cap leaves, or as many as fit, if that's fewer. They get the grid that just that many members would, so fewer tiles are also larger ones. The cap needn't fill that grid: with a cap of 7 on three columns, every full page has centered rows of 3, 3 and 1, though the grid's `capacity()` is 9. To learn how many a page holds, count the first page's tiles. You can change the cap from one call to the next, or lift it by importing `no_cap` and writing `Rules { ..slow, tile_cap: no_cap }`. Seats then keep their numbers, except for the trades that keep the most important members on the first page. Raising the cap again doesn't undo those.
+With a cap, a page holds as many ordinary tiles as the cap leaves, or as many as fit, if that's fewer. They get the grid that just that many members would, so fewer tiles are also larger ones. The cap needn't fill that grid: with a cap of 7 on three columns, every full page has centered rows of 3, 3 and 1, though the grid's `capacity()` is 9. To learn how many a page holds, count the first page's tiles. You can change the cap from one call to the next, or lift it by importing `no_cap` and writing `Rules { ..slow, tile_cap: no_cap }`. When the cap or the grid changes, seats keep their numbers, except for the trades that keep the most important members on the first page. Changing back doesn't undo those.
 
 Featured tiles are all the same size, and are never paged. No ordinary tile is wider or taller than they are, so a narrow shape or a large panel can leave part of the strip empty. If everyone is featured, there's no strip.
 
@@ -166,7 +166,7 @@ Failures:
 - `arrange` fails exactly when ids repeat, no tile fits, or it needs a strip and the window or the cap doesn't allow two tiles. Whether it reports that last case as `:no_room_for_strip` or `:cap_too_low` is only tested.
 
 ## What's only tested
-Generated meetings, and a window that's dragged through every size up to 12 by 12, are compared tile for tile with a slow model of NOTES.md (tests/model.tests). They have at most 12 members, and windows of at most 24 by 24. Those and the examples are all that check:
+Generated meetings, and a window that's dragged through every size up to 12 by 12, are compared tile for tile with a slow model of the rules here and in NOTES.md (tests/model.tests). They have at most 12 members, and windows of at most 24 by 24. Those and the examples are all that check:
 - Which of several seatings with equally few moves is chosen: which empty seat a newcomer takes, which of two equals gives way, and who trades with whom when several do.
 - That listing the members in another order moves nobody.
 - That changing the cap keeps a strip's side and the featured rectangles.

@@ -1,5 +1,5 @@
-// A slow reading of NOTES.md, which says exactly where every tile goes. It tries each tile size in
-// turn, and calls none of the package's code.
+// A slow reading of README.md and NOTES.md, which together say exactly where every tile goes. It
+// tries each tile size in turn, and calls none of the package's code.
 import stage { Extent, Layout, Member, Problem, Ratio, Rect, Rules, Side, Tile, no_cap }
 import ../helpers { allowed_tiles, featured_tiles }
 
