@@ -1,9 +1,22 @@
-// Rules for the tests to share, and a plain reading of them that calls none of the package's code.
-import ./shape { Extent, Ratio, Rules, StripPercent }
+// Windows and rules for the tests to share, and a plain reading of the rules that calls none of the
+// package's code.
+import ./grid { Grid }
+import ./shape { Extent, Length, Pixels, Ratio, Rect, Rules, StripPercent }
+
+pub const full_hd = Extent { width: 1920, height: 1080 }
 
 pub const wide = Ratio { width: 16, height: 9 }
 pub const square = Ratio { width: 1, height: 1 }
 pub const video = Rules { narrowest: wide, widest: wide, min_width: 160, min_height: 90 }
+pub const readme_rules = Rules { ..video, narrowest: Ratio { width: 4, height: 3 }, gap: 8 }
+
+pub fn rect_at(x: Pixels, y: Pixels, width: Pixels, height: Pixels) -> Rect {
+  Rect { x, y, width, height }
+}
+
+pub fn grid_of(columns: Length, rows: Length, width: Pixels, height: Pixels) -> Grid {
+  Grid { columns, rows, tile: Extent { width, height } }
+}
 
 type Few = Int where 1 <= it <= 4
 type Gap = Int where 0 <= it <= 2
