@@ -145,7 +145,7 @@ pub fn best_grid(
 }
 
 // Returns the grid with the most columns and the most rows that fit.
-fn densest_grid(room: Extent, rules: Rules, limit: Extent) -> Grid? {
+pub fn densest_grid(room: Extent, rules: Rules, limit: Extent = no_limit) -> Grid? {
   claim if result is some(grid) { grid.fits_in(room, rules, limit) }
   claim every other: Grid {
     if other.fits_in(room, rules, limit) {

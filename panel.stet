@@ -41,6 +41,16 @@ pub spec fn Panel.is_best_shown_by(self, grid: Grid, room: Extent, rules: Rules)
   }
 }
 
+// Says whether `best_grid` would find a grid, without its search.
+pub fn Panel.fits_in(self, room: Extent, rules: Rules) -> Bool {
+  claim result == any other: Grid { @is_shown_by(other, room, rules) }
+
+  own_rules = @tile_rules(rules) else return false
+  densest = grid.densest_grid(room, own_rules) else return false
+  prove if densest.capacity() >= @size { @is_shown_by(densest, room, rules) }
+  densest.capacity() >= @size
+}
+
 // Returns none if the tiles don't all fit in the room.
 pub fn Panel.best_grid(self, room: Extent, rules: Rules) -> Grid? {
   claim if result is some(grid) { @is_best_shown_by(grid, room, rules) }

@@ -48,4 +48,5 @@ test "the grid has the largest tile, then the fewest rows, and then the fewest c
 
   expect panel.best_grid(room, rules)
     == grids.max_by(grid => (grid.tile.area(), -grid.rows, -grid.columns))
+  expect panel.fits_in(room, rules) == not grids.is_empty()
 }

@@ -178,6 +178,10 @@ pub spec fn Layout.has_the_best_side(self, window: Extent, rules: Rules, shape: 
     and split.is_on_the_best_side(window, rules, panel, @allowance(rules))
 }
 
+spec fn Layout.plan(self) -> Plan {
+  Plan { featured_frame: @featured_frame, ordinary_frame: @frame, strip_side: @strip_side }
+}
+
 internal spec fn Layout.split(self) -> Split? {
   Split { side: try @strip_side, featured: try @featured_frame, strip: try @frame }
 }
@@ -331,6 +335,17 @@ spec fn are_apart<Id: Key + Copy + Owned>(tiles: [Tile<Id>], gap: Int) -> Bool {
   every i, one in tiles {
     every j, other in tiles {
       if i != j and (one.page == other.page or one.seat is none) {
+        one.rect.is_clear_of(other.rect, gap)
+      }
+    }
+  }
+}
+
+// The ordinary tiles of a page are at least the gap apart.
+spec fn are_seated_apart<Id: Key + Copy + Owned>(tiles: [Tile<Id>], gap: Int) -> Bool {
+  every i, one in tiles {
+    every j, other in tiles {
+      if i != j and one.seat is not none and other.seat is not none and one.page == other.page {
         one.rect.is_clear_of(other.rect, gap)
       }
     }

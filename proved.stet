@@ -240,6 +240,18 @@ fn add_a_cap<Id: Key + Copy + Owned>(
   }
 
   proof the_cap_changes_no_frame(free, capped, previous, window, rules, shape, cap)
+
+  // The frames and the page size settle the rest.
+  prove if free.keeps_within(cap) { free == capped } by {
+    prove free.in_view(0) <= cap
+    prove free.frame == capped.frame
+      and free.featured_frame == capped.featured_frame
+      and free.strip_side == capped.strip_side
+    prove free.page_size(rules) == capped.page_size(capped_rules)
+    prove free.tiles == capped.tiles
+    prove free.page_count == capped.page_count
+  }
+
   (free, capped)
 }
 

@@ -3,7 +3,7 @@
 
 pub module
 
-part lineup, promises, proofs/layouts, proofs/lineup
+part lineup, plan, tiles, promises, proofs/layouts, proofs/lineup
 
 // A layout is worked out on every resize, so no window or crowd may crash the caller.
 must not panic
@@ -193,15 +193,14 @@ pub fn arrange_featuring<Id: Key + Copy + Owned>(
   }
 
   // The rules reach the ordinary tiles only through the frames and the page size.
-  claim if succeeds and result.frame is some(gallery) {
-    size = result.page_size(rules)
-    named = line_up(members, featured)
-    result.tiles
-      == if result.featured_frame is some(front) {
-        named.tiles(members, front, ordinary_tiles(named.others(members), gallery, size, previous))
-      } else {
-        ordinary_tiles(members, gallery, size, previous)
-      }
+  claim if succeeds {
+    result.tiles == all_tiles(
+      members,
+      line_up(members, featured),
+      result.plan(),
+      result.page_size(rules),
+      previous,
+    )
   }
 
   spec ids_differ = members.all_distinct(member => member.id)
@@ -222,125 +221,16 @@ pub fn arrange_featuring<Id: Key + Copy + Owned>(
   lineup = line_up(members, featured)
   if members.is_empty() { return Layout.new() }
 
-  columns = previous.frame?.grid.columns
-  if lineup.size == 0 {
-    most = most_on_a_page(rules, members.size, featured: 0)
-    whole = Frame.best(window.at_origin(), rules, most, columns) else fail :window_too_small
-    page_size = min(most, whole.grid.capacity())
-    return Layout {
-      tiles: ordinary_tiles(members, whole, page_size, previous),
-      page_count: frame.count_pages(members.size, page_size),
-      frame: whole,
-      strip_side: none,
-      featured_frame: none,
-    }
-  }
-
-  if rules.largest_tile(window) is none { fail :window_too_small }
-  panel = Panel { size: lineup.size, shape }
-  roomiest = panel.best_grid(window, rules) else fail :no_room_for_featured
-  if lineup.size == members.size {
-    if lineup.size > rules.tile_cap { fail :cap_too_low }
-    front = Frame { grid: roomiest, room: window.at_origin(), gap: rules.gap }
-    tiles = lineup.tiles(members, front, [])
-    proof featured_tiles_keep_the_rules(tiles, lineup, members, featured, front, [])
-    return Layout { tiles, page_count: 1, frame: none, strip_side: none, featured_frame: front }
-  }
-
-  others = lineup.others(members)
-  most = most_on_a_page(rules, others.size, featured: lineup.size)
-
-  // A lack of room is reported first, so a strip is looked for even if the cap leaves it no tile.
-  split = strip.best_split(window, rules, panel, max(1, most), previous.strip_side, columns)
-    else fail :no_room_for_strip
-  if most == 0 { fail :cap_too_low }
-
-  page_size = min(most, split.strip.grid.capacity())
-  seated = ordinary_tiles(others, split.strip, page_size, previous)
-  tiles = lineup.tiles(members, split.featured, seated)
-  proof featured_tiles_keep_the_rules(tiles, lineup, members, featured, split.featured, seated)
-  proof ordinary_tiles_keep_the_rules(
-    tiles, lineup, members, seated, others, previous, split.strip, page_size,
-  )
+  crowd = Crowd { featured: lineup.size, ordinary: members.size - lineup.size, shape }
+  plan = crowd.plan(window, rules, previous.strip_side, previous.frame?.grid.columns)
+  page_size = min(crowd.most_on_a_page(rules), plan.ordinary_frame?.grid.capacity() else 0)
+  tiles = all_tiles(members, lineup, plan, page_size, previous)
+  proof featured_tiles_keep_the_rules(tiles, lineup, members, featured, plan)
   Layout {
     tiles,
-    page_count: frame.count_pages(others.size, page_size),
-    frame: split.strip,
-    strip_side: split.side,
-    featured_frame: split.featured,
+    page_count: if crowd.ordinary == 0 { 1 } else { frame.count_pages(crowd.ordinary, page_size) },
+    frame: plan.ordinary_frame,
+    strip_side: plan.strip_side,
+    featured_frame: plan.featured_frame,
   }
-}
-
-// Returns how many of the ordinary members the cap lets a page hold, beside the featured ones.
-fn most_on_a_page(rules: Rules, ordinary: Size, featured: Size) -> Size {
-  if rules.tile_cap <= featured { 0 } else { min(ordinary, rules.tile_cap - featured) }
-}
-
-fn ordinary_tiles<Id: Key + Copy + Owned>(
-  members: [Member<Id>],
-  gallery: Frame,
-  page_size: Int,
-  previous: Layout<Id>,
-) -> List<Tile<Id>> {
-  proved require members.all_distinct(member => member.id)
-  proved require page_size > 0, gallery.grid.has_places_for(page_size)
-
-  claim result.size == members.size and result.all_distinct(tile => tile.seat)
-  claim every i, tile in result {
-    tile.id == members[i].id
-      and tile.seat is not none
-      and tile.page < frame.count_pages(members.size, page_size)
-      and tile.rect.extent() == gallery.grid.tile
-      and tile.rect.is_inside(gallery.room)
-  }
-
-  claim are_apart(result, gallery.gap)
-  claim are_by_importance(result, members)
-  claim are_in_their_seats(result, gallery, members.size, page_size)
-  claim are_seated_in_reading_order(result) by {
-    seats_are_in_reading_order(result, gallery, members.size, page_size)
-  }
-
-  claim move_only_when_needed(result, previous, page_size, members.size)
-  claim move_only_by_trades(result, members, previous, members.size)
-  claim equals_never_displace(result, members, previous, page_size, members.size)
-
-  seats = seating.assign(seat_requests(members, previous), page_size)
-  tiles = List.filled_by(members.size, i => {
-    place = gallery.place(seats[i], members.size, page_size)
-    Tile { id: members[i].id, page: place.page, rect: place.rect, seat: seats[i] }
-  })
-
-  prove every i in 0..tiles.size {
-    every j in 0..tiles.size {
-      i == j
-        or tiles[i].page != tiles[j].page
-        or tiles[i].rect.is_clear_of(tiles[j].rect, gallery.gap)
-    }
-  } by {
-    if i != j {
-      frame.places_are_apart_and_in_order(gallery, seats[i], seats[j], members.size, page_size)
-    }
-  }
-
-  tiles
-}
-
-fn seat_requests<Id: Key + Copy + Owned>(
-  members: [Member<Id>],
-  previous: Layout<Id>,
-) -> List<Request> {
-  proved require members.all_distinct(member => member.id)
-
-  claim result.size == members.size and seating.previous_seats_differ(result)
-  claim every i, request in result {
-    request.priority == members[i].priority
-      and request.previous_seat == previous.seat_of(members[i].id)
-  }
-
-  seats = Map.of(previous.tiles, tile => (tile.id, tile.seat))
-  members.map(member => Request {
-    priority: member.priority,
-    previous_seat: seats.get(member.id) else none,
-  })
 }

@@ -263,6 +263,19 @@ pub proof fn fewer_take_the_same_side(
   }
 }
 
+// Says whether `best_split` would find room for a strip, without its search.
+pub fn fits_beside(panel: Panel, window: Extent, rules: Rules) -> Bool {
+  claim result == has_room_for_a_strip(window, rules, panel)
+
+  fits_on(:below, window, rules, panel) or fits_on(:right, window, rules, panel)
+}
+
+fn fits_on(side: Side, window: Extent, rules: Rules, panel: Panel) -> Bool {
+  claim result == any grid: Grid { leaves_a_strip(grid, side, window, rules, panel) }
+
+  room_for_featured(side, window, rules) is some(room) and panel.fits_in(room, rules)
+}
+
 // Keeps the previous side, unless it has no room or the other is worth moving to. A new strip takes
 // the side that leaves the featured tiles larger, and a tie goes to the side with the better grid,
 // and then below. Returns none if neither side has room.
@@ -377,13 +390,18 @@ fn featured_frame(side: Side, window: Extent, rules: Rules, panel: Panel) -> Fra
         <= side.depth(window)
   }
 
-  smallest = try rules.smallest_tile()
-  to_share = side.depth(window) - rules.gap
-  reserved = max(side.depth(smallest), to_share * rules.strip_percent / 100)
-  grid = try panel.best_grid(side.with_depth(window, try Pixels.of(to_share - reserved)), rules)
+  grid = try panel.best_grid(try room_for_featured(side, window, rules), rules)
   lines = if side is :below { grid.rows } else { grid.columns }
   depth = lines * (side.depth(grid.tile) + rules.gap) - rules.gap
   Frame { grid, room: side.with_depth(window, depth).at_origin(), gap: rules.gap }
+}
+
+// Returns what's left of the window beyond the least that a strip on this side needs.
+fn room_for_featured(side: Side, window: Extent, rules: Rules) -> Extent? {
+  smallest = try rules.smallest_tile()
+  to_share = side.depth(window) - rules.gap
+  reserved = max(side.depth(smallest), to_share * rules.strip_percent / 100)
+  side.with_depth(window, try Pixels.of(to_share - reserved))
 }
 
 // The length that a strip on this side takes a share of.

@@ -71,6 +71,11 @@ test "the strip takes the only side that has room" {
   expect best_split(Extent { width: 319, height: 179 }, video, soloist, 1, none, none) is none
 }
 
+test "a strip fits if either side has room" {
+  (width, height, fits) = each((320, 179, true), (319, 180, true), (319, 179, false))
+  expect fits_beside(soloist, Extent { width, height }, video) == fits
+}
+
 test "a panel's rows are centered across the window above a strip" {
   split = split_of(401, 300, 1, panel: Panel { size: 3, shape: none })
   expect split.side == :below

@@ -54,18 +54,16 @@ proof fn featured_tiles_keep_the_rules<Id: Key + Copy + Owned>(
   lineup: Lineup,
   members: [Member<Id>],
   featured: [Id],
-  front: Frame,
-  seated: [Tile<Id>],
+  plan: Plan,
 ) {
-  require follow_the_list(lineup.ranks, members, featured), tiles.size == members.size
-  require lineup.size <= front.grid.capacity(), every tile in seated { tile.seat is not none }
-  require every at, tile in tiles { lineup.gives(at, tile, members, front, seated) }
+  require follow_the_list(lineup.ranks, members, featured), lineup.features(tiles, plan)
+  require every at, tile in tiles { tile.id == members[at].id }
 
   claim are_featured_alike_and_in_order(tiles, featured)
   claim every i, one in tiles {
     every j, other in tiles {
       if i != j and one.seat is none and other.seat is none {
-        one.rect.is_clear_of(other.rect, front.gap)
+        plan.featured_frame is some(front) and one.rect.is_clear_of(other.rect, front.gap)
       }
     }
   }
@@ -73,14 +71,17 @@ proof fn featured_tiles_keep_the_rules<Id: Key + Copy + Owned>(
   prove every i in 0..tiles.size {
     every j in 0..tiles.size {
       if i != j and lineup.ranks[i] is some(one) and lineup.ranks[j] is some(other) {
-        tiles[i].rect.is_clear_of(tiles[j].rect, front.gap)
+        plan.featured_frame is some(front)
+          and tiles[i].rect.is_clear_of(tiles[j].rect, front.gap)
           and (one > other or tiles[i].rect.is_read_before(tiles[j].rect))
           and (one < other
             or (featured.find(tiles[i].id) else 0) >= (featured.find(tiles[j].id) else 0))
       }
     }
   } by {
-    if lineup.ranks[i] is some(one) and lineup.ranks[j] is some(other) {
+    if plan.featured_frame is some(front)
+        and lineup.ranks[i] is some(one)
+        and lineup.ranks[j] is some(other) {
       frame.seats_are_apart_and_in_order(front, min(one, other), max(one, other), lineup.size)
     }
   }
@@ -121,14 +122,7 @@ proof fn ordinary_tiles_keep_the_rules<Id: Key + Copy + Owned>(
   require equals_never_displace(seated, others, previous, page_size, others.size)
 
   claim have_their_own_seats(tiles)
-  claim every i, one in tiles {
-    every j, other in tiles {
-      if i != j and one.seat is not none and other.seat is not none and one.page == other.page {
-        one.rect.is_clear_of(other.rect, gallery.gap)
-      }
-    }
-  }
-
+  claim are_seated_apart(tiles, gallery.gap)
   claim are_seated_in_reading_order(tiles)
   claim move_only_by_trades(tiles, members, previous, others.size)
   claim equals_never_displace(tiles, members, previous, page_size, others.size)

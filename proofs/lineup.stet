@@ -51,3 +51,18 @@ spec fn Lineup.gives<Id: Key + Copy + Owned>(
     and rank < @size <= front.grid.capacity()
     and tile.rect == front.rect(rank, @size)
 }
+
+// Just the members with places in the lineup are featured, and each has that place in the frame.
+spec fn Lineup.features<Id: Key + Copy + Owned>(self, tiles: [Tile<Id>], plan: Plan) -> Bool {
+  tiles.size == @ranks.size and every at, tile in tiles {
+    if @ranks[at] is some(rank) {
+      tile.page == 0
+        and tile.seat is none
+        and plan.featured_frame is some(front)
+        and rank < @size <= front.grid.capacity()
+        and tile.rect == front.rect(rank, @size)
+    } else {
+      tile.seat is not none
+    }
+  }
+}
