@@ -157,11 +157,26 @@ pub fn arrange_featuring<Id: Key + Copy + Owned>(
   featured: [Id],
   shape: Ratio? = none,
 ) -> Layout<Id> fails Problem {
+  // Failures, in the order that they're reported. `:no_room_for_strip` is the one that's left.
+  spec ids_differ = members.all_distinct(member => member.id)
+  spec fits_one = members.size == 0 or has_room_for_a_tile(window, rules)
+  claim terminates
+  claim fails == not can_be_arranged(window, rules, members, featured, shape)
+  claim (fails :duplicate_id(_)) == not ids_differ
+  claim if fails :duplicate_id(at) { is_first_repeat(members, at) }
+  claim (fails :window_too_small) == (ids_differ and not fits_one)
+  claim (fails :no_room_for_featured)
+    == (ids_differ
+      and fits_one
+      and not has_room_to_feature(window, rules, count_named(members, featured), shape))
+  claim (fails :cap_too_low)
+    == (can_be_arranged_but_for_the_cap(window, rules, members, featured, shape)
+      and not cap_is_enough(rules, members.size, count_named(members, featured)))
+
+  // Pages and the cap.
   claim if succeeds { result.has_one_place_each(members, featured) }
-  claim if succeeds { result.has_the_largest_equal_tiles(window, rules) }
-  claim if succeeds { result.fits(window, rules, shape) }
-  claim if succeeds { result.shows_the_most_important_first(members) }
   claim if succeeds { result.follows_from_its_seats(rules) }
+  claim if succeeds { are_seated_in_reading_order(result.tiles) }
   claim if succeeds { result.fills_its_pages(rules) } by { no_page_is_empty(result, rules) }
   claim if succeeds {
     result.in_view(0) == result.featured_count() + result.page_size(rules)
@@ -173,7 +188,12 @@ pub fn arrange_featuring<Id: Key + Copy + Owned>(
     no_page_is_too_full(result, rules)
   }
 
-  claim if succeeds { are_seated_in_reading_order(result.tiles) }
+  // Sizes.
+  claim if succeeds { result.fits(window, rules, shape) }
+  claim if succeeds { result.has_the_largest_equal_tiles(window, rules) }
+  claim if succeeds { result.breaks_ties_by(previous, rules) }
+
+  // Featured tiles, and the strip beside them.
   claim if succeeds { result.features_in_order(members, featured) }
   claim if succeeds { result.fills_its_featured_frame() }
   claim if succeeds { are_featured_alike_and_in_order(result.tiles, featured) }
@@ -186,37 +206,19 @@ pub fn arrange_featuring<Id: Key + Copy + Owned>(
     result.has_the_best_side(window, rules, shape)
   }
 
-  claim if succeeds { result.breaks_ties_by(previous, rules) }
+  // Who sits where.
+  claim if succeeds { result.shows_the_most_important_first(members) }
   claim if succeeds { result.moves_few(members, previous, rules) }
   claim if succeeds { result.moves_the_fewest(members, previous, featured, rules) } by {
     no_seating_moves_fewer(result, members, previous, featured, rules)
   }
 
-  // The rules reach the ordinary tiles only through the frames and the page size.
+  // This repeats the body for the law `add_a_cap`, which needs two calls with the same frames and
+  // page size to return the same tiles. The claims above leave ties between seatings open.
   claim if succeeds {
-    result.tiles == all_tiles(
-      members,
-      line_up(members, featured),
-      result.plan(),
-      result.page_size(rules),
-      previous,
-    )
+    named = line_up(members, featured)
+    result.tiles == all_tiles(members, named, result.plan(), result.page_size(rules), previous)
   }
-
-  spec ids_differ = members.all_distinct(member => member.id)
-  spec fits_one = members.size == 0 or has_room_for_a_tile(window, rules)
-  claim fails == not can_be_arranged(window, rules, members, featured, shape)
-  claim (fails :duplicate_id(_)) == not ids_differ
-  claim if fails :duplicate_id(at) { is_first_repeat(members, at) }
-  claim (fails :window_too_small) == (ids_differ and not fits_one)
-  claim (fails :no_room_for_featured)
-    == (ids_differ
-      and fits_one
-      and not has_room_to_feature(window, rules, count_named(members, featured), shape))
-  claim (fails :cap_too_low)
-    == (can_be_arranged_but_for_the_cap(window, rules, members, featured, shape)
-      and not cap_is_enough(rules, members.size, count_named(members, featured)))
-  claim terminates
 
   lineup = line_up(members, featured)
   if members.is_empty() { return Layout.new() }
