@@ -188,11 +188,6 @@ pub fn arrange_featuring<Id: Key + Copy + Owned>(
     no_page_is_too_full(result, rules)
   }
 
-  // Sizes.
-  claim if succeeds { result.fits(window, rules, shape) }
-  claim if succeeds { result.has_the_largest_equal_tiles(window, rules) }
-  claim if succeeds { result.breaks_ties_by(previous, rules) }
-
   // Featured tiles, and the strip beside them.
   claim if succeeds { result.features_in_order(members, featured) }
   claim if succeeds { result.fills_its_featured_frame() }
@@ -205,6 +200,14 @@ pub fn arrange_featuring<Id: Key + Copy + Owned>(
   claim if succeeds and previous.strip_side is none {
     result.has_the_best_side(window, rules, shape)
   }
+
+  // Sizes.
+  claim if succeeds { result.fits(window, rules, shape) } by {
+    the_strip_is_clear_of_the_featured_tiles(result, members, featured, window, rules, shape)
+  }
+
+  claim if succeeds { result.has_the_largest_equal_tiles(window, rules) }
+  claim if succeeds { result.breaks_ties_by(previous, rules) }
 
   // Who sits where.
   claim if succeeds { result.shows_the_most_important_first(members) }

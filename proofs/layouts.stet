@@ -87,6 +87,27 @@ proof fn featured_tiles_keep_the_rules<Id: Key + Copy + Owned>(
   }
 }
 
+// Each tile is inside its own frame's room, and the two rooms are a gap apart.
+proof fn the_strip_is_clear_of_the_featured_tiles<Id: Key + Copy + Owned>(
+  layout: Layout<Id>,
+  members: [Member<Id>],
+  featured: [Id],
+  window: Extent,
+  rules: Rules,
+  shape: Ratio?,
+) {
+  require layout.divides_the_window(window, rules, shape)
+  require layout.follows_from_its_seats(rules), layout.features_in_order(members, featured)
+
+  claim every one in layout.tiles {
+    every other in layout.tiles {
+      if one.seat is none and other.seat is not none {
+        one.rect.is_clear_of(other.rect, rules.gap) and other.rect.is_clear_of(one.rect, rules.gap)
+      }
+    }
+  }
+}
+
 // The ordinary tiles are those that were made for the other members, so what held of those on their
 // own still holds among the featured ones.
 proof fn ordinary_tiles_keep_the_rules<Id: Key + Copy + Owned>(
