@@ -3,9 +3,11 @@
 import ./grid { Grid }
 import ./shape { Extent, Length, Pixels, Ratio, Rect, Rules, StripPercent }
 
+pub const hd = Extent { width: 1280, height: 720 }
 pub const full_hd = Extent { width: 1920, height: 1080 }
 
 pub const wide = Ratio { width: 16, height: 9 }
+pub const phone = Ratio { width: 9, height: 16 }
 pub const square = Ratio { width: 1, height: 1 }
 pub const video = Rules { narrowest: wide, widest: wide, min_width: 160, min_height: 90 }
 pub const readme_rules = Rules { ..video, narrowest: Ratio { width: 4, height: 3 }, gap: 8 }

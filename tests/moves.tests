@@ -1,8 +1,7 @@
 // Counts who changes seats on an unchanged grid, against the counts in README.md.
-import stage {
-  Extent, Grid, Layout, Member, Ratio, Rect, Rules, TileCap, arrange_featuring, no_cap,
-}
-import ../helpers { video }
+import stage { Extent, Layout, Member, TileCap, arrange_featuring, no_cap }
+import ../helpers { grid_of, phone, rect_at }
+import ./example_meeting { Meeting, capped_at, crowd_of }
 
 // The most other members that each change may reseat, with no cap and with one.
 pub table Change  | uncapped: Int | capped: Int {
@@ -57,32 +56,26 @@ pub fn reseated(before: Layout<Int>, after: Layout<Int>) -> List<Int> {
     .map(tile => tile.id)
 }
 
-const readme_rules = Rules { ..video, narrowest: Ratio { width: 4, height: 3 }, gap: 8 }
 const ultrawide = Extent { width: 3440, height: 1440 }
-const phone = Ratio { width: 9, height: 16 }
-
-fn one_to(last: Size) -> List<Member<Int>> { List.filled_by(last, at => Member { id: at + 1 }) }
-
-fn ids_on(layout: Layout<Int>, page: Int) -> List<Int> { layout.page(page).map(tile => tile.id) }
 
 test "a member who's featured on arrival can make two others trade seats under a cap" {
-  rules = Rules { ..readme_rules, tile_cap: 5 }
-  var members = one_to(6)
-  first = arrange_featuring(ultrawide, rules, members, Layout.new(), [1, 7], phone)
-  expect first.tiles[0].rect == Rect { x: 0, y: 0, width: 810, height: 1440 }
-  expect first.frame?.grid == Grid { columns: 2, rows: 2, tile: Extent { width: 810, height: 608 } }
-  expect ids_on(first, 0) == [1, 2, 3, 4, 5]
+  var meeting = Meeting { members: crowd_of(6), window: ultrawide, rules: capped_at(5) }
+  meeting.update([1, 7], phone)
+  before = copy meeting.layout
+  expect meeting.rect(1) == rect_at(0, 0, 810, 1440) and meeting.grid() == grid_of(2, 2, 810, 608)
+  expect meeting.pages()[0] == [1, 2, 3, 4, 5]
 
-  members[4].priority = 1
-  before = arrange_featuring(ultrawide, rules, members, first, [1, 7], phone)
-  expect before == first
+  meeting.members[4].priority = 1
+  meeting.update([1, 7], phone)
+  expect meeting.layout == before
 
-  members.push(Member { id: 7 })
-  after = arrange_featuring(ultrawide, rules, members, before, [1, 7], phone)
-  expect after.tiles[6].rect == Rect { x: 818, y: 0, width: 810, height: 1440 }
-  expect ids_on(after, 0) == [1, 7, 2, 3, 5] and ids_on(after, 1) == [4, 6]
+  meeting.members.push(Member { id: 7 })
+  meeting.update([1, 7], phone)
+  after = meeting.layout
+  expect meeting.rect(7) == rect_at(818, 0, 810, 1440)
+  expect meeting.pages() == [[1, 7, 2, 3, 5], [4, 6]]
   expect change_between(before, after) == :featured_joins and reseated(before, after) == [4, 5]
-  expect reseated(before, after).size <= Change.featured_joins.most_reseated(rules.tile_cap)
+  expect reseated(before, after).size <= Change.featured_joins.most_reseated(meeting.rules.tile_cap)
 }
 
 data Cast { members: List<Member<Int>>, featured: List<Int> }
@@ -112,14 +105,13 @@ fn Cast.neighbors(self) -> List<Cast> {
 }
 
 fn Cast.arranged(self, window: Extent, cap: TileCap, previous: Layout<Int>) -> Layout<Int> {
-  rules = Rules { ..readme_rules, tile_cap: cap }
-  arrange_featuring(window, rules, @members, previous, @featured, phone)
+  arrange_featuring(window, capped_at(cap), @members, previous, @featured, phone)
 }
 
 // Seats nine members, raises each subset of them in turn, and tries every change from there. Keeps
 // the most that each kind of change has reseated.
 fn note_moves(edit most: Map<Change, Int>, window: Extent, cap: TileCap, featured: [Int]) {
-  var cast = Cast { members: one_to(9), featured }
+  var cast = Cast { members: crowd_of(9), featured }
   first = cast.arranged(window, cap, Layout.new())
   for subset in 0..1 << 9 {
     for at in 0..9 { cast.members[at].priority = (subset >> at) & 1 }

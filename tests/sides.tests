@@ -1,16 +1,7 @@
 // Follows the strip's side from one layout to the next, at the sizes of real windows.
-import stage { Extent, Layout, Member, Pixels, Ratio, Rect, Rules, Side, arrange }
-import ../helpers { square, video }
-
-const readme_rules = Rules { ..video, narrowest: Ratio { width: 4, height: 3 }, gap: 8 }
-
-// The members are equals, and their number includes the featured one.
-data Meeting { rules: Rules, members: Size, featured: Int? = 0, layout: Layout<Int> = Layout.new() }
-
-fn Meeting.show(edit self, width: Pixels, height: Pixels) {
-  members = List.filled_by(@members, id => Member<Int> { id })
-  @layout = arrange(Extent { width, height }, @rules, members, @layout, @featured)
-}
+import stage { Extent, Ratio, Rect, Rules, Side }
+import ../helpers { rect_at, square, video }
+import ./example_meeting { Meeting, crowd_of }
 
 fn Meeting.featured_rect(self) -> Rect? {
   @layout.tiles.first_where(tile => tile.is_featured())?.rect
@@ -27,73 +18,69 @@ fn Meeting.strip_tiles(self) -> List<(Int, Int)> {
     .map(tile => (Int(tile.rect.width), Int(tile.rect.height)))
 }
 
-fn rect_at(x: Pixels, y: Pixels, width: Pixels, height: Pixels) -> Rect {
-  Rect { x, y, width, height }
-}
-
 test "a seventh and an eighth member leave the strip below" {
-  var meeting = Meeting { rules: video, members: 6 }
+  var meeting = Meeting { members: crowd_of(6), rules: video }
   for tile in [(256, 144), (213, 120), (182, 103)] {
-    meeting.show(1280, 720)
+    meeting.resize(1280, 720, featured: [1])
     meeting.expect_split(:below, rect_at(160, 0, 960, 540))
     expect meeting.layout.frame?.grid.rows == 1
-    expect meeting.strip_tiles() == List.filled(meeting.members - 1, tile)
-    meeting.members += 1
+    expect meeting.strip_tiles() == List.filled(meeting.members.size - 1, tile)
+    meeting.members = crowd_of(meeting.members.size + 1)
   }
 }
 
 test "dragging a window of the tiles' proportions leaves the strip below" {
-  var meeting = Meeting { rules: video, members: 5 }
+  var meeting = Meeting { members: crowd_of(5), rules: video }
   for width in 1280..=1920 {
-    meeting.show(width, width * 9 / 16)
+    meeting.resize(width, width * 9 / 16, featured: [1])
     expect meeting.layout.strip_side == :below
     if width == 1281 { expect meeting.featured_rect() == rect_at(160, 0, 960, 540) }
   }
 }
 
 test "a slightly larger featured tile isn't worth moving the strip for" {
-  var meeting = Meeting { rules: readme_rules, members: 13 }
+  var meeting = Meeting { members: crowd_of(13) }
   for width in [1165, 1166, 1193] {
-    meeting.show(width, 760)
+    meeting.resize(width, 760, featured: [1])
     expect meeting.layout.strip_side == :below and meeting.layout.page_count == 1
     expect meeting.featured_rect()?.extent() == Extent { width: 1003, height: 564 }
   }
 }
 
 test "the featured tile stays still as a crowd grows to 60 and shrinks to 2" {
-  var meeting = Meeting { rules: video, members: 6 }
+  var meeting = Meeting { members: crowd_of(6), rules: video }
   for step in 6..=118 {
-    meeting.members = if step <= 60 { step } else { 120 - step }
-    meeting.show(1280, 720)
+    meeting.members = crowd_of(if step <= 60 { step } else { 120 - step })
+    meeting.resize(1280, 720, featured: [1])
     meeting.expect_split(:below, rect_at(160, 0, 960, 540))
   }
 }
 
 test "a strip that starts on the right stays there, though its tiles would be larger below" {
-  var meeting = Meeting { rules: video, members: 7 }
+  var meeting = Meeting { members: crowd_of(7), rules: video }
   for tile in [(214, 120), (182, 102)] {
-    meeting.show(1280, 720)
+    meeting.resize(1280, 720, featured: [1])
     meeting.expect_split(:right, rect_at(0, 90, 960, 540))
-    expect meeting.strip_tiles() == List.filled(meeting.members - 1, tile)
-    meeting.members += 1
+    expect meeting.strip_tiles() == List.filled(meeting.members.size - 1, tile)
+    meeting.members = crowd_of(meeting.members.size + 1)
   }
 }
 
 test "a new strip takes the side with the larger featured tile, however small the gain" {
-  var meeting = Meeting { rules: video, members: 5 }
-  meeting.show(1281, 720)
+  var meeting = Meeting { members: crowd_of(5), rules: video }
+  meeting.resize(1281, 720, featured: [1])
   meeting.expect_split(:right, rect_at(0, 89, 961, 541))
 }
 
 test "the strip moves for a gain of over 5%, and moves back only for another" {
-  var meeting = Meeting { rules: readme_rules, members: 13 }
-  for width in [1165, 1166, 1193] { meeting.show(width, 760) }
-  meeting.show(1194, 760)
+  var meeting = Meeting { members: crowd_of(13) }
+  for width in [1165, 1166, 1193] { meeting.resize(width, 760, featured: [1]) }
+  meeting.resize(1194, 760, featured: [1])
   meeting.expect_split(:right, rect_at(0, 46, 890, 668))
   expect meeting.layout.page_count == 2
-  meeting.show(1138, 760)
+  meeting.resize(1138, 760, featured: [1])
   meeting.expect_split(:right, rect_at(0, 62, 848, 636))
-  meeting.show(1137, 760)
+  meeting.resize(1137, 760, featured: [1])
   meeting.expect_split(:below, rect_at(67, 0, 1003, 564))
 }
 
@@ -107,40 +94,37 @@ const square_to_double = Rules {
 // The larger scale gives areas that would overflow if they were multiplied by 105, or even by 21.
 test "a gain of just 5% isn't enough" {
   scale = each(1, 1_000_000)
-  var meeting = Meeting { rules: square_to_double, members: 3 }
-  meeting.show(600 * scale, 800 * scale)
+  var meeting = Meeting { members: crowd_of(3), rules: square_to_double }
+  meeting.resize(600 * scale, 800 * scale, featured: [1])
   expect meeting.layout.strip_side == :below
-  meeting.show(1260 * scale, 800 * scale)
+  meeting.resize(1260 * scale, 800 * scale, featured: [1])
   meeting.expect_split(:below, rect_at(30 * scale, 0, 1200 * scale, 600 * scale))
-  meeting.show(1260 * scale + 1, 800 * scale)
+  meeting.resize(1260 * scale + 1, 800 * scale, featured: [1])
   meeting.expect_split(:right, rect_at(0, 0, 945 * scale + 1, 800 * scale))
-  meeting.show(1260 * scale, 800 * scale)
+  meeting.resize(1260 * scale, 800 * scale, featured: [1])
   meeting.expect_split(:right, rect_at(0, 0, 945 * scale, 800 * scale))
 }
 
 test "the side outlasts a new featured member, but not a layout without a strip" {
-  var meeting = Meeting { rules: readme_rules, members: 13 }
-  meeting.show(1165, 760)
-  meeting.show(1180, 760)
+  var meeting = Meeting { members: crowd_of(13) }
+  meeting.resize(1165, 760, featured: [1])
+  meeting.resize(1180, 760, featured: [1])
   meeting.expect_split(:below, rect_at(88, 0, 1003, 564))
 
-  meeting.featured = 1
-  meeting.show(1180, 760)
-  expect meeting.layout.tiles[1].is_featured()
+  meeting.update([2])
+  expect meeting.tile(2).is_featured()
   meeting.expect_split(:below, rect_at(88, 0, 1003, 564))
 
-  meeting.featured = none
-  meeting.show(1180, 760)
-  meeting.featured = 1
-  meeting.show(1180, 760)
+  meeting.update()
+  meeting.update([2])
   meeting.expect_split(:right, rect_at(0, 50, 879, 660))
 }
 
 test "the strip leaves a side that has no room for it" {
-  var meeting = Meeting { rules: readme_rules, members: 3 }
-  meeting.show(1165, 760)
+  var meeting = Meeting { members: crowd_of(3) }
+  meeting.resize(1165, 760, featured: [1])
   expect meeting.layout.strip_side == :below
-  meeting.show(700, 150)
+  meeting.resize(700, 150, featured: [1])
   meeting.expect_split(:right, rect_at(0, 0, 267, 150))
   expect meeting.strip_tiles() == [(208, 150), (208, 150)]
 }
