@@ -1,10 +1,4 @@
-import ./helpers { SmallRules, SmallSide, allowed_tiles, square, video }
-
-const hd = Extent { width: 1280, height: 720 }
-
-fn grid_of(columns: Length, rows: Length, width: Pixels, height: Pixels) -> Grid {
-  Grid { columns, rows, tile: Extent { width, height } }
-}
+import ./helpers { SmallRules, SmallSide, allowed_tiles, grid_of, hd, square, video }
 
 test "the grid grows with the crowd" {
   expect best_grid(hd, video, 1, none) == grid_of(1, 1, 1280, 720)

@@ -1,14 +1,8 @@
-import ./helpers { SmallRules, SmallShape, SmallSide, featured_tiles, ratio_of, square, video }
-import ./shape { Length, Pixels }
-
-const hd = Extent { width: 1280, height: 720 }
-
-fn grid_of(columns: Length, rows: Length, width: Pixels, height: Pixels) -> Grid {
-  Grid { columns, rows, tile: Extent { width, height } }
+import ./helpers {
+  SmallRules, SmallShape, SmallSide, featured_tiles, grid_of, hd, phone, ratio_of, square, video,
 }
 
 test "a shape takes the place of the ordinary range" {
-  phone = Ratio { width: 9, height: 16 }
   expect Panel { size: 3, shape: none }.best_grid(hd, video) == grid_of(2, 2, 640, 360)
   expect Panel { size: 3, shape: phone }.best_grid(hd, video) == grid_of(3, 1, 405, 720)
 }

@@ -1,6 +1,4 @@
-import ./helpers { video }
-
-const hd = Extent { width: 1280, height: 720 }
+import ./helpers { hd, video }
 
 // A page of this window holds two rows of two.
 const small = Extent { width: 320, height: 180 }
@@ -95,10 +93,10 @@ test "a window that's smaller than a tile is refused" {
 }
 
 // A page of this window's strip holds three.
-const wide = Extent { width: 640, height: 270 }
+const banner = Extent { width: 640, height: 270 }
 
 test "a featured tile has a strip of the others beside it" {
-  layout = arrange(wide, video, crowd("a b c"), Layout.new(), featured: "b")
+  layout = arrange(banner, video, crowd("a b c"), Layout.new(), featured: "b")
   expect layout.strip_side == :right
   expect layout.tiles.map(tile => tile.rect) == [
     Rect { x: 480, y: 45, width: 160, height: 90 },
@@ -109,7 +107,7 @@ test "a featured tile has a strip of the others beside it" {
 
 test "the featured tile is centered along the edge opposite a strip that stays on its side" {
   // Each earlier window has its strip on this side, and `hd` suits both sides equally.
-  (earlier, side, x, y) = each((wide, Side.right, 0, 90), (upright, Side.below, 160, 0))
+  (earlier, side, x, y) = each((banner, Side.right, 0, 90), (upright, Side.below, 160, 0))
   members = crowd("a b c")
   before = arrange(earlier, video, members, Layout.new(), featured: "a")
   after = arrange(hd, video, members, before, featured: "a")
@@ -131,7 +129,7 @@ test "a strip keeps the previous number of columns too" {
 }
 
 test "the featured tile is on the first page, and stays visible on the others" {
-  layout = arrange(wide, video, crowd("a b c d e f"), Layout.new(), featured: "c")
+  layout = arrange(banner, video, crowd("a b c d e f"), Layout.new(), featured: "c")
   expect picture(layout) == "cabd|ef"
   expect layout.visible(0).map(tile => tile.id) == ["c", "a", "b", "d"]
   expect layout.visible(1).map(tile => tile.id) == ["c", "e", "f"]
@@ -139,15 +137,15 @@ test "the featured tile is on the first page, and stays visible on the others" {
 
 test "a newly featured member trades places with the one before" {
   members = crowd("a b c d e f")
-  before = arrange(wide, video, members, Layout.new(), featured: "a")
-  expect picture(arrange(wide, video, members, before, featured: "c")) == "cbad|ef"
-  expect picture(arrange(wide, video, members, before, featured: "e")) == "ebcd|af"
+  before = arrange(banner, video, members, Layout.new(), featured: "a")
+  expect picture(arrange(banner, video, members, before, featured: "c")) == "cbad|ef"
+  expect picture(arrange(banner, video, members, before, featured: "e")) == "ebcd|af"
 }
 
 test "an important member who stops being featured stays on the first page" {
   members = crowd("a9 b c d e f")
-  before = arrange(wide, video, members, Layout.new(), featured: "a")
-  expect picture(arrange(wide, video, members, before, featured: "e")) == "ebca|df"
+  before = arrange(banner, video, members, Layout.new(), featured: "a")
+  expect picture(arrange(banner, video, members, before, featured: "e")) == "ebca|df"
 }
 
 test "a member who stops being featured is seated like a newcomer" {
@@ -160,7 +158,7 @@ test "a member who stops being featured is seated like a newcomer" {
 }
 
 test "a featured member who is alone has the whole window" {
-  layout = arrange(wide, video, crowd("a"), Layout.new(), featured: "a")
+  layout = arrange(banner, video, crowd("a"), Layout.new(), featured: "a")
   rect = Rect { x: 80, y: 0, width: 480, height: 270 }
   expect layout.tiles == [Tile { id: "a", page: 0, rect, seat: none }]
   expect layout.page_count == 1 and layout.frame is none and layout.strip_side is none

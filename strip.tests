@@ -1,4 +1,4 @@
-import ./helpers { square, video }
+import ./helpers { hd, square, video }
 import ./shape { Ratio }
 
 const soloist = Panel { size: 1, shape: none }
@@ -61,8 +61,7 @@ test "with the same featured tile on both sides, the better grid decides" {
 
 test "a complete tie keeps the previous side" {
   side = each(Side.all)
-  expect best_split(Extent { width: 1280, height: 720 }, video, soloist, 4, side, none)?.side
-    == side
+  expect best_split(hd, video, soloist, 4, side, none)?.side == side
 }
 
 test "the strip takes the only side that has room" {

@@ -23,7 +23,8 @@ type Event =
   | resize(SmallSide, SmallSide)
   | set_cap(SmallCap?)
 
-data Meeting {
+// Its window and rules are so small that a check can try every tile, and paint every pixel.
+data SmallMeeting {
   window: Extent,
   rules: Rules,
   members: List<Member<Int>>,
@@ -31,7 +32,7 @@ data Meeting {
   shape: Ratio? = none,
 }
 
-fn Meeting.apply(edit self, event: Event) {
+fn SmallMeeting.apply(edit self, event: Event) {
   match event {
     :join(id, priority) => if not @members.any(member => member.id == id) {
       @members.push(Member { id, priority })
@@ -48,9 +49,9 @@ fn Meeting.apply(edit self, event: Event) {
   }
 }
 
-fn Meeting.is_plain(self) -> Bool { @featured.size <= 1 and @shape is none }
+fn SmallMeeting.is_plain(self) -> Bool { @featured.size <= 1 and @shape is none }
 
-fn Meeting.arranged(self, previous: Layout<Int>) -> Layout<Int> {
+fn SmallMeeting.arranged(self, previous: Layout<Int>) -> Layout<Int> {
   if @is_plain() {
     return arrange(@window, @rules, @members, previous, @featured.first())
   }
@@ -59,12 +60,12 @@ fn Meeting.arranged(self, previous: Layout<Int>) -> Layout<Int> {
 }
 
 // Returns how many tiles of this size fit in the room.
-fn Meeting.capacity(self, room: Extent, tile: Extent) -> Int {
+fn SmallMeeting.capacity(self, room: Extent, tile: Extent) -> Int {
   gap = @rules.gap
   ((room.width + gap) / (tile.width + gap)) * ((room.height + gap) / (tile.height + gap))
 }
 
-fn Meeting.problem(self) -> Problem? {
+fn SmallMeeting.problem(self) -> Problem? {
   if not @is_plain() {
     return model.expected_problem(@window, @rules, @members, @featured, @shape)
   }
@@ -77,7 +78,7 @@ fn Meeting.problem(self) -> Problem? {
   if needs_strip and @rules.tile_cap == 1 { :cap_too_low } else { none }
 }
 
-fn Meeting.check_places(self, layout: Layout<Int>) {
+fn SmallMeeting.check_places(self, layout: Layout<Int>) {
   pages = List.filled_by(layout.page_count, number => layout.page(number))
   expect not pages.any(page => page.is_empty())
   expect pages.flat_map(page => page.map(tile => tile.id)).sorted()
@@ -108,7 +109,7 @@ fn featured_rects(layout: Layout<Int>) -> List<Rect> {
   layout.page(0).filter(tile => tile.is_featured()).map(tile => tile.rect)
 }
 
-fn Meeting.check_sizes(self, layout: Layout<Int>) {
+fn SmallMeeting.check_sizes(self, layout: Layout<Int>) {
   featured = featured_rects(layout)
   expect featured.all(rect => rect.extent() == featured[0].extent())
 
@@ -135,7 +136,7 @@ fn Meeting.check_sizes(self, layout: Layout<Int>) {
   expect best == (ordinary.count(tile => tile.page == 0), size.width * size.height)
 }
 
-fn Meeting.check_priorities(self, layout: Layout<Int>) {
+fn SmallMeeting.check_priorities(self, layout: Layout<Int>) {
   var first = List<Int>(), later = List<Int>()
   for i, tile in layout.tiles {
     if tile.is_featured() { continue }
@@ -145,7 +146,7 @@ fn Meeting.check_priorities(self, layout: Layout<Int>) {
   if later.max() is some(highest) { expect first.all(priority => priority >= highest) }
 }
 
-fn Meeting.check_against_model(self, previous: Layout<Int>, layout: Layout<Int>) {
+fn SmallMeeting.check_against_model(self, previous: Layout<Int>, layout: Layout<Int>) {
   expect List.filled_by(layout.page_count, number => layout.page(number))
     == model.expected_pages(@window, @rules, @members, previous, @featured, @shape)
 }
@@ -155,18 +156,18 @@ fn most_in_view(layout: Layout<Int>) -> Int {
 }
 
 // No page goes over the cap, and a cap that wouldn't be gone over changes nothing.
-fn Meeting.check_cap(self, previous: Layout<Int>, layout: Layout<Int>) {
+fn SmallMeeting.check_cap(self, previous: Layout<Int>, layout: Layout<Int>) {
   cap = @rules.tile_cap
   if cap == no_cap { return }
   expect most_in_view(layout) <= cap
-  uncapped = Meeting { ..self, rules: Rules { ..@rules, tile_cap: no_cap } }.arranged(previous)
+  uncapped = SmallMeeting { ..self, rules: Rules { ..@rules, tile_cap: no_cap } }.arranged(previous)
   expect (layout == uncapped) == (most_in_view(uncapped) <= cap)
 }
 
 // Neither asking again nor listing the members in another order moves anyone.
-fn Meeting.check_is_settled(self, layout: Layout<Int>) {
+fn SmallMeeting.check_is_settled(self, layout: Layout<Int>) {
   expect @arranged(layout) == layout
-  reordered = Meeting { ..self, members: @members.reversed() }
+  reordered = SmallMeeting { ..self, members: @members.reversed() }
   expect reordered.arranged(layout).tiles == layout.tiles.reversed()
 }
 
@@ -200,7 +201,7 @@ fn check_moves(event: Event, cap: TileCap, before: Layout<Int>, after: Layout<In
 }
 
 fn play(small: SmallRules, window: Extent, founders: [Level], events: [Event]) {
-  var meeting = Meeting {
+  var meeting = SmallMeeting {
     window,
     rules: small.rules(),
     members: List.filled_by(founders.size, id => Member<Int> { id, priority: founders[id] }),
@@ -241,7 +242,7 @@ test "every layout of a meeting keeps the rules, and each event moves few" (
   play(small, Extent { width, height }, founders, opening + events)
 }
 
-test "so does a meeting that opens with a panel and a shape" (
+test "a meeting that opens with a panel and a shape keeps the rules, and each event moves few" (
   small: SmallRules,
   width: SmallSide,
   height: SmallSide,
@@ -254,7 +255,7 @@ test "so does a meeting that opens with a panel and a shape" (
   play(small, Extent { width, height }, founders, opening + events)
 }
 
-test "and one that opens with a cap" (
+test "a meeting that opens with a cap keeps the rules, and each event moves few" (
   small: SmallRules,
   width: SmallSide,
   height: SmallSide,
@@ -271,7 +272,7 @@ test "and one that opens with a cap" (
 fn drag(members: Size, featured: [Int], shape: Ratio?, tile_cap: TileCap = no_cap) {
   (narrowest, widest) = each(((1, 1), (1, 1)), ((1, 2), (2, 1)), ((1, 3), (3, 2)))
   (min_width, min_height, gap) = each((1, 1, 0), (2, 1, 1), (2, 3, 0))
-  var meeting = Meeting {
+  var meeting = SmallMeeting {
     window: Extent { width: 0, height: 0 },
     rules: Rules {
       narrowest: Ratio { width: narrowest.0, height: narrowest.1 },
@@ -308,13 +309,13 @@ test "a window that's dragged through every small size always has the model's la
   drag(each(1, 3, 5, 8), if each(false, true) { [0] } else { [] }, none)
 }
 
-test "so does one with a panel or a shape" {
+test "a dragged window with a panel or a shape always has the model's layout" {
   shape: Ratio? = each(none, Ratio { width: 1, height: 2 }, Ratio { width: 3, height: 1 })
   featured: List<Int> = each([0], [2, 0], [1, 2, 1, 0], [4, 0, 3, 1, 2])
   drag(each(3, 8), featured, shape)
 }
 
-test "and one with a cap" {
+test "a dragged window with a cap always has the model's layout" {
   featured: List<Int> = each([], [0], [2, 0])
   drag(8, featured, none, tile_cap: each(2, 3, 5, 7))
 }
