@@ -8,7 +8,7 @@ pub data Frame { grid: Grid, room: Rect, gap: Pixels }
     and grid.rows * (grid.tile.height + gap) - gap <= room.height
 
 // The grid keeps to the rules and the limit, and no other that does so in the room is better for
-// this many members.
+// this many members on a page. As in the terms of grid.stet, `members` is the allowance.
 pub spec fn Frame.is_best(self, rules: Rules, members: Int, limit: Extent) -> Bool {
   @gap == rules.gap
     and @grid.fits_in(@room.extent(), rules, limit)
@@ -31,15 +31,18 @@ pub spec fn Frame.wins_every_tie(
 internal fn Frame.best(
   room: Rect,
   rules: Rules,
-  members: Size,
+  allowance: Size,
   previous_columns: Int?,
   limit: Extent = no_limit,
 ) -> Frame? {
-  require members > 0
+  require allowance > 0
 
-  claim if result is some(frame) { frame.room == room and frame.is_best(rules, members, limit) }
   claim if result is some(frame) {
-    frame.wins_every_tie(rules, members, previous_columns, limit)
+    frame.room == room and frame.is_best(rules, allowance, limit)
+  }
+
+  claim if result is some(frame) {
+    frame.wins_every_tie(rules, allowance, previous_columns, limit)
   }
 
   claim every tile: Extent {
@@ -48,34 +51,34 @@ internal fn Frame.best(
     }
   }
 
-  grid = try best_grid(room.extent(), rules, members, previous_columns, limit)
+  grid = try best_grid(room.extent(), rules, allowance, previous_columns, limit)
   Frame { grid, room, gap: rules.gap }
 }
 
 // Pages are numbered from 0.
 internal data Place { page: Size, rect: Rect }
 
-internal fn count_pages(members: Size, page_size: Int) -> Size {
+internal fn count_pages(seats: Size, page_size: Int) -> Size {
   require page_size > 0
 
-  claim (result - 1) * page_size < members <= result * page_size
+  claim (result - 1) * page_size < seats <= result * page_size
 
-  members.ceil_div(page_size)
+  seats.ceil_div(page_size)
 }
 
 // Each page is filled before the next is begun. A full page needn't fill the grid.
-internal fn Frame.place(self, seat: Size, members: Size, page_size: Int) -> Place {
-  require seat < members, 0 < page_size <= @grid.capacity()
+internal fn Frame.place(self, seat: Size, seats: Size, page_size: Int) -> Place {
+  require seat < seats, 0 < page_size <= @grid.capacity()
 
-  claim result.page < count_pages(members, page_size) and (result.page == 0) == (seat < page_size)
+  claim result.page < count_pages(seats, page_size) and (result.page == 0) == (seat < page_size)
   claim result.page == seat / page_size
   claim result.rect.extent() == @grid.tile and result.rect.is_inside(@room)
 
   // Featured tiles call `rect` directly, and this lets the lemmas below cover them too.
-  claim if members <= page_size { result.rect == @rect(seat, members) }
+  claim if seats <= page_size { result.rect == @rect(seat, seats) }
 
   page = seat / page_size
-  Place { page, rect: @rect(seat % page_size, min(page_size, members - page * page_size)) }
+  Place { page, rect: @rect(seat % page_size, min(page_size, seats - page * page_size)) }
 }
 
 // Returns the rectangle of a seat, counted in reading order, on a page that has this many filled.
@@ -111,13 +114,13 @@ internal proof fn places_are_apart_and_in_order(
   frame: Frame,
   one: Size,
   other: Size,
-  members: Size,
+  seats: Size,
   page_size: Int,
 ) {
-  require one < members, other < members, one != other, 0 < page_size <= frame.grid.capacity()
+  require one < seats, other < seats, one != other, 0 < page_size <= frame.grid.capacity()
 
-  spec a = frame.place(one, members, page_size)
-  spec b = frame.place(other, members, page_size)
+  spec a = frame.place(one, seats, page_size)
+  spec b = frame.place(other, seats, page_size)
   claim a.page != b.page or a.rect.is_clear_of(b.rect, frame.gap)
   claim if one < other {
     a.page < b.page or (a.page == b.page and a.rect.is_read_before(b.rect))
@@ -128,7 +131,7 @@ internal proof fn places_are_apart_and_in_order(
       frame,
       min(one % page_size, other % page_size),
       max(one % page_size, other % page_size),
-      min(page_size, members - a.page * page_size),
+      min(page_size, seats - a.page * page_size),
     )
   }
 }
@@ -153,20 +156,14 @@ internal proof fn seats_are_apart_and_in_order(
 }
 
 // Every row, short or not, leaves the same space at both ends, to within a pixel. A row ends where
-// the columns, the page or the members do.
-pub proof fn rows_are_centered(
-  frame: Frame,
-  first: Size,
-  last: Size,
-  members: Size,
-  page_size: Int,
-) {
+// the columns, the page or the seats do.
+pub proof fn rows_are_centered(frame: Frame, first: Size, last: Size, seats: Size, page_size: Int) {
   require 0 < page_size <= frame.grid.capacity()
-  require first < members, first % page_size % frame.grid.columns == 0
-  require last == min(first + min(frame.grid.columns, page_size - first % page_size), members) - 1
+  require first < seats, first % page_size % frame.grid.columns == 0
+  require last == min(first + min(frame.grid.columns, page_size - first % page_size), seats) - 1
 
-  spec start = frame.place(first, members, page_size)
-  spec end = frame.place(last, members, page_size)
+  spec start = frame.place(first, seats, page_size)
+  spec end = frame.place(last, seats, page_size)
   spec left = start.rect.x - frame.room.x
   spec right = frame.room.x + frame.room.width - (end.rect.x + end.rect.width)
   claim start.page == end.page and start.rect.y == end.rect.y and left <= right <= left + 1
@@ -179,14 +176,14 @@ pub proof fn rows_are_centered(
 
 // Neighbors are exactly the gap apart. Every page's rows start where those of a full grid do when
 // it's centered down the room.
-pub proof fn tiles_are_evenly_spaced(frame: Frame, seat: Size, members: Size, page_size: Int) {
-  require seat < members, 0 < page_size <= frame.grid.capacity()
+pub proof fn tiles_are_evenly_spaced(frame: Frame, seat: Size, seats: Size, page_size: Int) {
+  require seat < seats, 0 < page_size <= frame.grid.capacity()
 
   spec columns = frame.grid.columns
   spec rows = frame.grid.rows
   spec tile = frame.grid.tile
-  spec top = frame.place(0, members, page_size).rect.y
-  spec here = frame.place(seat, members, page_size)
+  spec top = frame.place(0, seats, page_size).rect.y
+  spec here = frame.place(seat, seats, page_size)
   spec on_page = seat % page_size
   claim is_centered(
     top - frame.room.y,
@@ -195,7 +192,7 @@ pub proof fn tiles_are_evenly_spaced(frame: Frame, seat: Size, members: Size, pa
   )
   claim here.rect.y == top + on_page / columns * (tile.height + frame.gap)
   claim if on_page % columns > 0 {
-    frame.place(seat - 1, members, page_size).rect.x + tile.width + frame.gap == here.rect.x
+    frame.place(seat - 1, seats, page_size).rect.x + tile.width + frame.gap == here.rect.x
   }
 
   // The seat before is in the same row of the same page.

@@ -18,7 +18,8 @@ pub spec fn Grid.fits_in(self, room: Extent, rules: Rules, limit: Extent) -> Boo
     and @rows * (@tile.height + rules.gap) - rules.gap <= room.height
 }
 
-// No row or column of the first page is empty.
+// No row or column of the first page is empty. In this term and those below, `members` is the
+// allowance of `best_grid`. It keeps that name because a caller's claim can pass it by its label.
 pub spec fn Grid.is_snug(self, members: Int) -> Bool {
   @columns <= members and (@rows - 1) * @columns < members
 }
@@ -67,30 +68,31 @@ spec fn Grid.wins_a_tie_with(self, other: Grid, previous_columns: Int?) -> Bool 
     and (@rows < other.rows or (@rows == other.rows and @columns < other.columns))
 }
 
-// No tile is wider or taller than the limit. Returns none if not even one tile fits.
+// Returns the best grid for a page that may hold as many tiles as the allowance, none of them wider
+// or taller than the limit. Returns none if not even one tile fits.
 pub fn best_grid(
   room: Extent,
   rules: Rules,
-  members: Size,
+  allowance: Size,
   previous_columns: Int?,
   limit: Extent = no_limit,
 ) -> Grid? {
-  require members > 0
+  require allowance > 0
 
-  claim if result is some(grid) { grid.fits_in(room, rules, limit) and grid.is_snug(members) }
+  claim if result is some(grid) { grid.fits_in(room, rules, limit) and grid.is_snug(allowance) }
   claim if result is some(grid) { grid.fills(room, rules, limit) }
   claim every other: Grid {
     if other.fits_in(room, rules, limit) {
-      result is some(grid) and grid.is_as_good_as(other, members)
+      result is some(grid) and grid.is_as_good_as(other, allowance)
     }
   }
 
   claim if result is some(grid) {
-    grid.wins_every_tie(room, rules, members, previous_columns, limit)
+    grid.wins_every_tie(room, rules, allowance, previous_columns, limit)
   }
 
   densest = try densest_grid(room, rules, limit)
-  shown = min(members, densest.capacity())
+  shown = min(allowance, densest.capacity())
 
   var best: Grid? = none
   for columns in 1..min(shown, densest.columns) + 1 {
@@ -98,7 +100,7 @@ pub fn best_grid(
       grid.fits_in(room, rules, limit) and grid.capacity() >= shown
     }
 
-    invariant if best is some(grid) { grid.is_snug(members) and grid.columns < columns }
+    invariant if best is some(grid) { grid.is_snug(allowance) and grid.columns < columns }
     invariant every other: Grid {
       if other.fits_in(room, rules, limit)
           and other.capacity() >= shown
@@ -109,7 +111,7 @@ pub fn best_grid(
 
     invariant every other: Grid {
       if other.fits_in(room, rules, limit)
-          and other.is_snug(members)
+          and other.is_snug(allowance)
           and other.capacity() >= shown
           and other.columns < columns {
         best is some(grid)
@@ -120,13 +122,15 @@ pub fn best_grid(
 
     rows = shown.ceil_div(columns)
 
-    // No grid with these columns shows as many members in fewer rows.
+    // No grid with these columns shows as many tiles in fewer rows.
     prove every other: Grid {
       if other.capacity() >= shown and min(other.columns, shown) == columns { other.rows >= rows }
     }
 
     prove every other: Grid {
-      if other.fits_in(room, rules, limit) and other.is_snug(members) and other.columns == columns {
+      if other.fits_in(room, rules, limit)
+          and other.is_snug(allowance)
+          and other.columns == columns {
         other.rows <= rows
       }
     }

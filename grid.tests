@@ -41,13 +41,13 @@ test "grids are compared with the limit applied" {
   expect best_grid(hd, video, 3, none, Extent { width: 159, height: 90 }) is none
 }
 
-type Crowd = Int where 1 <= it <= 40
+type Allowance = Int where 1 <= it <= 40
 
 test "no tile of any size shows more members, or shows as many larger" (
   small: SmallRules,
   width: SmallSide,
   height: SmallSide,
-  members: Crowd,
+  allowance: Allowance,
   previous_columns: SmallSide?,
   largest: (SmallSide, SmallSide)?,
 ) {
@@ -59,9 +59,9 @@ test "no tile of any size shows more members, or shows as many larger" (
   scores = tiles.map(tile => {
     across = (width + rules.gap) / (tile.width + rules.gap)
     down = (height + rules.gap) / (tile.height + rules.gap)
-    (min(members, across * down), tile.width * tile.height)
+    (min(allowance, across * down), tile.width * tile.height)
   })
 
-  found = best_grid(room, rules, members, previous_columns, limit)
-  expect found.map(grid => (min(members, grid.capacity()), grid.tile.area())) == scores.max()
+  found = best_grid(room, rules, allowance, previous_columns, limit)
+  expect found.map(grid => (min(allowance, grid.capacity()), grid.tile.area())) == scores.max()
 }

@@ -25,7 +25,7 @@ fn Crowd.check(self, window: Extent, rules: Rules) fails Problem {
 }
 
 // Returns how many of the ordinary members the cap lets a page hold, beside the featured ones.
-fn Crowd.most_on_a_page(self, rules: Rules) -> Int { min(@ordinary, rules.tile_cap - @featured) }
+fn Crowd.allowance(self, rules: Rules) -> Int { min(@ordinary, rules.tile_cap - @featured) }
 
 // Returns the best frames. Past the check, they're sure to exist.
 fn Crowd.plan(
@@ -38,9 +38,9 @@ fn Crowd.plan(
   @check(window, rules)
 
   room = window.at_origin()
-  most = @most_on_a_page(rules)
+  allowance = @allowance(rules)
   panel = @panel() else {
-    ordinary_frame = Frame.best(room, rules, most, previous_columns) else panic("a tile fits")
+    ordinary_frame = Frame.best(room, rules, allowance, previous_columns) else panic("a tile fits")
     return Plan { featured_frame: none, ordinary_frame, strip_side: none }
   }
 
@@ -50,7 +50,7 @@ fn Crowd.plan(
     return Plan { featured_frame, ordinary_frame: none, strip_side: none }
   }
 
-  split = strip.best_split(window, rules, panel, most, previous_side, previous_columns)
+  split = strip.best_split(window, rules, panel, allowance, previous_side, previous_columns)
     else panic("a strip fits")
   Plan { featured_frame: split.featured, ordinary_frame: split.strip, strip_side: split.side }
 }

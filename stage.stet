@@ -228,7 +228,7 @@ pub fn arrange_featuring<Id: Key + Copy + Owned>(
 
   crowd = Crowd { featured: lineup.size, ordinary: members.size - lineup.size, shape }
   plan = crowd.plan(window, rules, previous.strip_side, previous.frame?.grid.columns)
-  page_size = min(crowd.most_on_a_page(rules), plan.ordinary_frame?.grid.capacity() else 0)
+  page_size = min(crowd.allowance(rules), plan.ordinary_frame?.grid.capacity() else 0)
   tiles = all_tiles(members, lineup, plan, page_size, previous)
   proof featured_tiles_keep_the_rules(tiles, lineup, members, featured, plan)
   Layout {

@@ -11,10 +11,16 @@ pub data Split { side: Side, featured: Frame, strip: Frame }
 
 // The featured tiles are in their place. The strip has all that they leave, and the best grid for
 // that room whose tiles are no wider or taller than theirs.
-pub spec fn Split.is_sound(self, window: Extent, rules: Rules, panel: Panel, members: Int) -> Bool {
+pub spec fn Split.is_sound(
+  self,
+  window: Extent,
+  rules: Rules,
+  panel: Panel,
+  allowance: Int,
+) -> Bool {
   is_featured_place(@featured, @side, window, rules, panel)
     and is_all_beyond(@strip.room, @featured.room, @side, window, rules.gap)
-    and @strip.is_best(rules, members, @featured.grid.tile)
+    and @strip.is_best(rules, allowance, @featured.grid.tile)
 }
 
 // The room starts a gap past the featured tiles, and reaches the window's other three edges.
@@ -136,21 +142,22 @@ pub spec fn Split.is_on_the_best_side(
   window: Extent,
   rules: Rules,
   panel: Panel,
-  members: Int,
+  allowance: Int,
 ) -> Bool {
   every other: Split {
-    if other.is_sound(window, rules, panel, members) {
-      @is_as_good_as(other, members)
-        and (other.side == @side or not other.is_as_good_as(self, members) or @side == :below)
+    if other.is_sound(window, rules, panel, allowance) {
+      @is_as_good_as(other, allowance)
+        and (other.side == @side or not other.is_as_good_as(self, allowance) or @side == :below)
     }
   }
 }
 
 // A larger featured tile comes first, and then a better grid in the strip.
-spec fn Split.is_as_good_as(self, other: Split, members: Int) -> Bool {
+spec fn Split.is_as_good_as(self, other: Split, allowance: Int) -> Bool {
   area = @featured.grid.tile.width * @featured.grid.tile.height
   other_area = other.featured.grid.tile.width * other.featured.grid.tile.height
-  area > other_area or (area == other_area and @strip.grid.is_as_good_as(other.strip.grid, members))
+  area > other_area
+    or (area == other_area and @strip.grid.is_as_good_as(other.strip.grid, allowance))
 }
 
 // Two of this tile fit in the window, side by side or one above the other.
@@ -184,8 +191,8 @@ pub proof fn one_tile_leaves_a_strip(window: Extent, rules: Rules) {
 }
 
 // Beside one featured tile of the ordinary kind, the strip has no room for a wider or taller one.
-pub proof fn one_tile_limits_nothing(split: Split, window: Extent, rules: Rules, members: Int) {
-  require split.is_sound(window, rules, Panel { size: 1, shape: none }, members)
+pub proof fn one_tile_limits_nothing(split: Split, window: Extent, rules: Rules, allowance: Int) {
+  require split.is_sound(window, rules, Panel { size: 1, shape: none }, allowance)
 
   spec room = split.strip.room.extent()
   claim every other: Extent {
@@ -216,7 +223,7 @@ pub proof fn room_ignores_the_cap(
   rules: Rules,
   capped: Rules,
   panel: Panel,
-  members: Int,
+  allowance: Int,
 ) {
   require rules == Rules { ..capped, tile_cap: rules.tile_cap }
 
@@ -228,23 +235,25 @@ pub proof fn room_ignores_the_cap(
   }
 
   claim every split: Split {
-    split.is_sound(window, rules, panel, members) == split.is_sound(window, capped, panel, members)
+    split.is_sound(window, rules, panel, allowance)
+      == split.is_sound(window, capped, panel, allowance)
   }
 }
 
-// If a new strip shows no more than a smaller crowd, that crowd's strip takes the same side.
+// If a new strip shows no more than a lower allowance, it takes the same side under that one.
 pub proof fn fewer_take_the_same_side(
   split: Split,
   other: Split,
   window: Extent,
   rules: Rules,
   panel: Panel,
-  members: Size,
+  allowance: Size,
   fewer: Size,
 ) {
-  require split.strip.grid.capacity() <= fewer <= members
-  require split.is_sound(window, rules, panel, members), other.is_sound(window, rules, panel, fewer)
-  require split.is_on_the_best_side(window, rules, panel, members)
+  require split.strip.grid.capacity() <= fewer <= allowance
+  require split.is_sound(window, rules, panel, allowance),
+    other.is_sound(window, rules, panel, fewer)
+  require split.is_on_the_best_side(window, rules, panel, allowance)
   require other.is_on_the_best_side(window, rules, panel, fewer)
 
   claim split.side == other.side
@@ -252,14 +261,14 @@ pub proof fn fewer_take_the_same_side(
   // Each side is a rival that the other call considered.
   prove split.is_sound(window, rules, panel, fewer)
 
-  spec strip = Frame.best(other.strip.room, rules, members, none, other.featured.grid.tile)
+  spec strip = Frame.best(other.strip.room, rules, allowance, none, other.featured.grid.tile)
   prove strip is not none
   if strip is some(fullest) {
     spec rival = Split { ..other, strip: fullest }
-    prove rival.is_sound(window, rules, panel, members)
-    prove fullest.grid.is_as_good_as(other.strip.grid, members)
-    prove split.is_as_good_as(rival, members) and other.is_as_good_as(split, fewer)
-    prove rival.is_as_good_as(split, members) and split.is_as_good_as(other, fewer)
+    prove rival.is_sound(window, rules, panel, allowance)
+    prove fullest.grid.is_as_good_as(other.strip.grid, allowance)
+    prove split.is_as_good_as(rival, allowance) and other.is_as_good_as(split, fewer)
+    prove rival.is_as_good_as(split, allowance) and split.is_as_good_as(other, fewer)
   }
 }
 
@@ -283,13 +292,13 @@ pub fn best_split(
   window: Extent,
   rules: Rules,
   panel: Panel,
-  members: Size,
+  allowance: Size,
   previous_side: Side?,
   previous_columns: Int?,
 ) -> Split? {
-  require members > 0
+  require allowance > 0
 
-  claim if result is some(split) { split.is_sound(window, rules, panel, members) }
+  claim if result is some(split) { split.is_sound(window, rules, panel, allowance) }
   claim (result is not none) == has_room_for_a_strip(window, rules, panel)
 
   claim if result is some(split) {
@@ -299,22 +308,22 @@ pub fn best_split(
   claim if result is some(split) { split.has_no_much_larger_rival(window, rules, panel) }
   claim if result is some(split) and previous_side is none {
     split.has_no_larger_rival(window, rules, panel)
-      and split.is_on_the_best_side(window, rules, panel, members)
+      and split.is_on_the_best_side(window, rules, panel, allowance)
   }
 
   claim if result is some(split) {
-    split.strip.wins_every_tie(rules, members, previous_columns, split.featured.grid.tile)
+    split.strip.wins_every_tie(rules, allowance, previous_columns, split.featured.grid.tile)
   }
 
-  below = split_on(:below, window, rules, panel, members, previous_columns)
-  right = split_on(:right, window, rules, panel, members, previous_columns)
+  below = split_on(:below, window, rules, panel, allowance, previous_columns)
+  right = split_on(:right, window, rules, panel, allowance, previous_columns)
 
   // The side fixes how the window is divided, so any sound split is as good as one of these two.
   prove every other: Split {
-    if other.is_sound(window, rules, panel, members) {
+    if other.is_sound(window, rules, panel, allowance) {
       (if other.side is :below { below } else { right }) is some(split)
-        and split.is_as_good_as(other, members)
-        and other.is_as_good_as(split, members)
+        and split.is_as_good_as(other, allowance)
+        and other.is_as_good_as(split, allowance)
     }
   }
 
@@ -323,7 +332,7 @@ pub fn best_split(
   match previous_side {
     some(:below) => if is_worth_moving(under, beside) { right } else { below }
     some(:right) => if is_worth_moving(beside, under) { below } else { right }
-    none => if under.merit(members) >= beside.merit(members) { below } else { right }
+    none => if under.merit(allowance) >= beside.merit(allowance) { below } else { right }
   }
 }
 
@@ -334,8 +343,8 @@ fn is_worth_moving(from: Split, to: Split) -> Bool {
   to.featured.grid.tile.area() - area > area / 20
 }
 
-fn Split.merit(self, members: Size) -> (Int, Int, Int) {
-  (@featured.grid.tile.area(), min(members, @strip.grid.capacity()), @strip.grid.tile.area())
+fn Split.merit(self, allowance: Size) -> (Int, Int, Int) {
+  (@featured.grid.tile.area(), min(allowance, @strip.grid.capacity()), @strip.grid.tile.area())
 }
 
 fn split_on(
@@ -343,15 +352,15 @@ fn split_on(
   window: Extent,
   rules: Rules,
   panel: Panel,
-  members: Size,
+  allowance: Size,
   previous_columns: Int?,
 ) -> Split? {
-  require members > 0
+  require allowance > 0
 
   claim if result is some(split) {
     split.side == side
-      and split.is_sound(window, rules, panel, members)
-      and split.strip.wins_every_tie(rules, members, previous_columns, split.featured.grid.tile)
+      and split.is_sound(window, rules, panel, allowance)
+      and split.strip.wins_every_tie(rules, allowance, previous_columns, split.featured.grid.tile)
   }
 
   claim every other: Grid {
@@ -369,7 +378,7 @@ fn split_on(
     :right => Rect { x: start, y: 0, width: window.width - start, height: window.height }
   }
 
-  strip = Frame.best(room, rules, members, previous_columns, limit: featured.grid.tile)
+  strip = Frame.best(room, rules, allowance, previous_columns, limit: featured.grid.tile)
     else panic("room was left for a tile")
   Split { side, featured, strip }
 }

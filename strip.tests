@@ -6,11 +6,12 @@ const soloist = Panel { size: 1, shape: none }
 fn split_of(
   width: Pixels,
   height: Pixels,
-  members: Size,
+  allowance: Size,
   rules: Rules = video,
   panel: Panel = soloist,
 ) -> Split {
-  best_split(Extent { width, height }, rules, panel, members, none, none) else panic("there's room")
+  best_split(Extent { width, height }, rules, panel, allowance, none, none)
+    else panic("there's room")
 }
 
 fn Split.featured_rects(self, count: Size = 1) -> List<Rect> {
