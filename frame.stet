@@ -58,27 +58,28 @@ internal fn Frame.best(
 // Pages are numbered from 0.
 internal data Place { page: Size, rect: Rect }
 
-internal fn count_pages(seats: Size, page_size: Int) -> Size {
+internal fn count_pages(seat_count: Size, page_size: Int) -> Size {
   require page_size > 0
 
-  claim (result - 1) * page_size < seats <= result * page_size
+  claim (result - 1) * page_size < seat_count <= result * page_size
 
-  seats.ceil_div(page_size)
+  seat_count.ceil_div(page_size)
 }
 
 // Each page is filled before the next is begun. A full page needn't fill the grid.
-internal fn Frame.place(self, seat: Size, seats: Size, page_size: Int) -> Place {
-  require seat < seats, 0 < page_size <= @grid.capacity()
+internal fn Frame.place(self, seat: Size, seat_count: Size, page_size: Int) -> Place {
+  require seat < seat_count, 0 < page_size <= @grid.capacity()
 
-  claim result.page < count_pages(seats, page_size) and (result.page == 0) == (seat < page_size)
+  claim result.page < count_pages(seat_count, page_size)
+    and (result.page == 0) == (seat < page_size)
   claim result.page == seat / page_size
   claim result.rect.extent() == @grid.tile and result.rect.is_inside(@room)
 
   // Featured tiles call `rect` directly, and this lets the lemmas below cover them too.
-  claim if seats <= page_size { result.rect == @rect(seat, seats) }
+  claim if seat_count <= page_size { result.rect == @rect(seat, seat_count) }
 
   page = seat / page_size
-  Place { page, rect: @rect(seat % page_size, min(page_size, seats - page * page_size)) }
+  Place { page, rect: @rect(seat % page_size, min(page_size, seat_count - page * page_size)) }
 }
 
 // Returns the rectangle of a seat, counted in reading order, on a page that has this many filled.
@@ -114,13 +115,13 @@ internal proof fn places_are_apart_and_in_order(
   frame: Frame,
   one: Size,
   other: Size,
-  seats: Size,
+  seat_count: Size,
   page_size: Int,
 ) {
-  require one < seats, other < seats, one != other, 0 < page_size <= frame.grid.capacity()
+  require one < seat_count, other < seat_count, one != other, 0 < page_size <= frame.grid.capacity()
 
-  spec a = frame.place(one, seats, page_size)
-  spec b = frame.place(other, seats, page_size)
+  spec a = frame.place(one, seat_count, page_size)
+  spec b = frame.place(other, seat_count, page_size)
   claim a.page != b.page or a.rect.is_clear_of(b.rect, frame.gap)
   claim if one < other {
     a.page < b.page or (a.page == b.page and a.rect.is_read_before(b.rect))
@@ -131,7 +132,7 @@ internal proof fn places_are_apart_and_in_order(
       frame,
       min(one % page_size, other % page_size),
       max(one % page_size, other % page_size),
-      min(page_size, seats - a.page * page_size),
+      min(page_size, seat_count - a.page * page_size),
     )
   }
 }
@@ -157,13 +158,20 @@ internal proof fn seats_are_apart_and_in_order(
 
 // Every row, short or not, leaves the same space at both ends, to within a pixel. A row ends where
 // the columns, the page or the seats do.
-pub proof fn rows_are_centered(frame: Frame, first: Size, last: Size, seats: Size, page_size: Int) {
+pub proof fn rows_are_centered(
+  frame: Frame,
+  first: Size,
+  last: Size,
+  seat_count: Size,
+  page_size: Int,
+) {
   require 0 < page_size <= frame.grid.capacity()
-  require first < seats, first % page_size % frame.grid.columns == 0
-  require last == min(first + min(frame.grid.columns, page_size - first % page_size), seats) - 1
+  require first < seat_count, first % page_size % frame.grid.columns == 0
+  require last
+    == min(first + min(frame.grid.columns, page_size - first % page_size), seat_count) - 1
 
-  spec start = frame.place(first, seats, page_size)
-  spec end = frame.place(last, seats, page_size)
+  spec start = frame.place(first, seat_count, page_size)
+  spec end = frame.place(last, seat_count, page_size)
   spec left = start.rect.x - frame.room.x
   spec right = frame.room.x + frame.room.width - (end.rect.x + end.rect.width)
   claim start.page == end.page and start.rect.y == end.rect.y and left <= right <= left + 1
@@ -176,14 +184,14 @@ pub proof fn rows_are_centered(frame: Frame, first: Size, last: Size, seats: Siz
 
 // Neighbors are exactly the gap apart. Every page's rows start where those of a full grid do when
 // it's centered down the room.
-pub proof fn tiles_are_evenly_spaced(frame: Frame, seat: Size, seats: Size, page_size: Int) {
-  require seat < seats, 0 < page_size <= frame.grid.capacity()
+pub proof fn tiles_are_evenly_spaced(frame: Frame, seat: Size, seat_count: Size, page_size: Int) {
+  require seat < seat_count, 0 < page_size <= frame.grid.capacity()
 
   spec columns = frame.grid.columns
   spec rows = frame.grid.rows
   spec tile = frame.grid.tile
-  spec top = frame.place(0, seats, page_size).rect.y
-  spec here = frame.place(seat, seats, page_size)
+  spec top = frame.place(0, seat_count, page_size).rect.y
+  spec here = frame.place(seat, seat_count, page_size)
   spec on_page = seat % page_size
   claim is_centered(
     top - frame.room.y,
@@ -192,7 +200,7 @@ pub proof fn tiles_are_evenly_spaced(frame: Frame, seat: Size, seats: Size, page
   )
   claim here.rect.y == top + on_page / columns * (tile.height + frame.gap)
   claim if on_page % columns > 0 {
-    frame.place(seat - 1, seats, page_size).rect.x + tile.width + frame.gap == here.rect.x
+    frame.place(seat - 1, seat_count, page_size).rect.x + tile.width + frame.gap == here.rect.x
   }
 
   // The seat before is in the same row of the same page.

@@ -26,14 +26,14 @@ test "a short last row is centered" {
 test "a short page starts on the top row" { expect corners(2) == [(95, 10), (205, 10)] }
 
 test "seats run on through the pages, and only the last is short" {
-  expect [0, 1, 6, 7, 12, 13].map(seats => count_pages(seats, 6)) == [0, 1, 1, 2, 2, 3]
+  expect [0, 1, 6, 7, 12, 13].map(seat_count => count_pages(seat_count, 6)) == [0, 1, 1, 2, 2, 3]
   expect frame.place(5, 13, 6) == Place { page: 0, rect: frame.rect(5, 6) }
   expect frame.place(6, 13, 6) == Place { page: 1, rect: frame.rect(0, 6) }
   expect frame.place(12, 13, 6) == Place { page: 2, rect: frame.rect(0, 1) }
 }
 
 test "a page that doesn't fill the grid has a short last row each time" {
-  expect [4, 5, 8, 9].map(seats => count_pages(seats, 4)) == [1, 2, 2, 3]
+  expect [4, 5, 8, 9].map(seat_count => count_pages(seat_count, 4)) == [1, 2, 2, 3]
   expect frame.place(3, 10, 4) == Place { page: 0, rect: frame.rect(3, 4) }
   expect frame.place(4, 10, 4) == Place { page: 1, rect: frame.rect(0, 4) }
   expect frame.place(7, 10, 4) == Place { page: 1, rect: frame.rect(3, 4) }

@@ -105,15 +105,15 @@ fn Lineup.others<Id: Key + Copy + Owned>(self, members: [Member<Id>]) -> List<Me
 fn Lineup.tiles<Id: Key + Copy + Owned>(
   self,
   members: [Member<Id>],
-  front: Frame,
+  featured_frame: Frame,
   seated: [Tile<Id>],
 ) -> List<Tile<Id>> {
   proved require @ranks.size == members.size, seated.size == members.size - @size
-  proved require front.grid.has_places_for(@size)
+  proved require featured_frame.grid.has_places_for(@size)
   proved require every tile in seated { tile.seat is not none }
 
   claim result.size == members.size and result.count(tile => tile.seat is none) == @size
-  claim every at, tile in result { @gives(at, tile, members, front, seated) }
+  claim every at, tile in result { @gives(at, tile, members, featured_frame, seated) }
 
   var tiles = List<Tile<Id>>(), next = 0
   tiles.reserve(members.size)
@@ -122,7 +122,12 @@ fn Lineup.tiles<Id: Key + Copy + Owned>(
     invariant tiles.count(tile => tile.seat is none) == at - next
 
     if @ranks[at] is some(rank) {
-      tiles.push(Tile { id: member.id, page: 0, rect: front.rect(rank, @size), seat: none })
+      tiles.push(Tile {
+        id: member.id,
+        page: 0,
+        rect: featured_frame.rect(rank, @size),
+        seat: none,
+      })
     } else {
       tiles.push(seated[next])
       next += 1

@@ -52,5 +52,9 @@ fn Crowd.plan(
 
   split = strip.best_split(window, rules, panel, allowance, previous_side, previous_columns)
     else panic("a strip fits")
-  Plan { featured_frame: split.featured, ordinary_frame: split.strip, strip_side: split.side }
+  Plan {
+    featured_frame: split.featured_frame,
+    ordinary_frame: split.ordinary_frame,
+    strip_side: split.side,
+  }
 }

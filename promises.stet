@@ -28,22 +28,22 @@ pub spec fn Layout.allowance(self, rules: Rules) -> Int {
 
 // The number of ordinary tiles on a full page.
 pub spec fn Layout.page_size(self, rules: Rules) -> Int {
-  gallery = @frame else return 0
-  min(@allowance(rules), gallery.grid.columns * gallery.grid.rows)
+  ordinary_frame = @frame else return 0
+  min(@allowance(rules), ordinary_frame.grid.columns * ordinary_frame.grid.rows)
 }
 
 // Every ordinary tile has the size of the best grid for as many as the cap allows. Its room is the
 // whole window unless a tile is featured. None is wider or taller than a featured tile.
 pub spec fn Layout.has_the_largest_equal_tiles(self, window: Extent, rules: Rules) -> Bool {
-  gallery = @frame else return @tiles.all(tile => tile.seat is none)
+  ordinary_frame = @frame else return @tiles.all(tile => tile.seat is none)
   has_featured = @tiles.any(tile => tile.seat is none)
-  gallery.is_best(rules, @allowance(rules), @limit())
-    and (has_featured or gallery.room == window.at_origin())
+  ordinary_frame.is_best(rules, @allowance(rules), @limit())
+    and (has_featured or ordinary_frame.room == window.at_origin())
     and every tile in @tiles {
       if tile.seat is none {
-        gallery.grid.tile.fits_in(tile.rect.extent())
+        ordinary_frame.grid.tile.fits_in(tile.rect.extent())
       } else {
-        tile.rect.extent() == gallery.grid.tile
+        tile.rect.extent() == ordinary_frame.grid.tile
       }
     }
 }
@@ -70,8 +70,8 @@ pub spec fn Layout.shows_the_most_important_first(self, members: [Member<Id>]) -
 // A tile's page and rectangle depend only on its seat, the frame and the page size, so whoever
 // keeps all three stays still.
 pub spec fn Layout.follows_from_its_seats(self, rules: Rules) -> Bool {
-  gallery = @frame else return @tiles.all(tile => tile.seat is none)
-  are_in_their_seats(@tiles, gallery, @seat_count(), @page_size(rules))
+  ordinary_frame = @frame else return @tiles.all(tile => tile.seat is none)
+  are_in_their_seats(@tiles, ordinary_frame, @seat_count(), @page_size(rules))
 }
 
 // Every seat is taken, each page is full before the next begins, and no page is empty.
@@ -96,19 +96,21 @@ pub spec fn Layout.features_in_order(self, members: [Member<Id>], featured: [Id]
       rank = rank_in(featured, members, tile.id)
       tile.page == 0
         and rank < count
-        and @featured_frame is some(front)
-        and count <= front.grid.capacity()
-        and tile.rect == front.rect(rank, count)
+        and @featured_frame is some(featured_frame)
+        and count <= featured_frame.grid.capacity()
+        and tile.rect == featured_frame.rect(rank, count)
     }
   }
 }
 
 // Every place in the featured tiles' frame is taken, up to their number.
 pub spec fn Layout.fills_its_featured_frame(self) -> Bool {
-  front = @featured_frame else return true
+  featured_frame = @featured_frame else return true
   count = @featured_count()
-  count <= front.grid.capacity() and every rank in 0..count {
-    any tile in @tiles { tile.seat is none and tile.rect == front.rect(rank, count) }
+  count <= featured_frame.grid.capacity() and every rank in 0..count {
+    any tile in @tiles {
+      tile.seat is none and tile.rect == featured_frame.rect(rank, count)
+    }
   }
 }
 
@@ -148,10 +150,10 @@ pub spec fn Layout.divides_the_window(self, window: Extent, rules: Rules, shape:
   }
 
   @strip_side is none
-    and @featured_frame is some(front)
-    and front.room == window.at_origin()
-    and front.gap == rules.gap
-    and panel.is_best_shown_by(front.grid, window, rules)
+    and @featured_frame is some(featured_frame)
+    and featured_frame.room == window.at_origin()
+    and featured_frame.gap == rules.gap
+    and panel.is_best_shown_by(featured_frame.grid, window, rules)
 }
 
 // A strip must stay on the previous side while that has room and the other wouldn't give a featured
@@ -183,7 +185,7 @@ spec fn Layout.plan(self) -> Plan {
 }
 
 internal spec fn Layout.split(self) -> Split? {
-  Split { side: try @strip_side, featured: try @featured_frame, strip: try @frame }
+  Split { side: try @strip_side, featured_frame: try @featured_frame, ordinary_frame: try @frame }
 }
 
 internal spec fn Layout.panel(self, shape: Ratio?) -> Panel? {
@@ -195,15 +197,20 @@ spec fn Layout.limit(self) -> Extent { @featured_frame?.grid.tile else no_limit 
 
 // Of equally good grids, it has the previous layout's.
 pub spec fn Layout.breaks_ties_by(self, previous: Layout<Id>, rules: Rules) -> Bool {
-  gallery = @frame else return true
-  gallery.wins_every_tie(rules, @allowance(rules), previous.frame?.grid.columns, @limit())
+  ordinary_frame = @frame else return true
+  ordinary_frame.wins_every_tie(rules, @allowance(rules), previous.frame?.grid.columns, @limit())
 }
 
 // The ordinary tiles would have the same grid if they could be larger than a featured tile.
 pub spec fn Layout.is_not_held_back(self, previous: Layout<Id>, rules: Rules) -> Bool {
-  gallery = @frame else return true
-  gallery.is_best(rules, @allowance(rules), no_limit)
-    and gallery.wins_every_tie(rules, @allowance(rules), previous.frame?.grid.columns, no_limit)
+  ordinary_frame = @frame else return true
+  ordinary_frame.is_best(rules, @allowance(rules), no_limit)
+    and ordinary_frame.wins_every_tie(
+      rules,
+      @allowance(rules),
+      previous.frame?.grid.columns,
+      no_limit,
+    )
 }
 
 pub spec fn Layout.moves_few(
@@ -368,18 +375,18 @@ spec fn are_by_importance<Id: Key + Copy + Owned>(
 
 spec fn are_in_their_seats<Id: Key + Copy + Owned>(
   tiles: [Tile<Id>],
-  gallery: Frame,
-  seats: Int,
+  ordinary_frame: Frame,
+  seat_count: Int,
   page_size: Int,
 ) -> Bool {
-  0 < page_size <= gallery.grid.capacity()
-    and seats <= tiles.size
+  0 < page_size <= ordinary_frame.grid.capacity()
+    and seat_count <= tiles.size
     and tiles.size <= 1 << 56
     and every tile in tiles {
       if tile.seat is some(seat) {
-        seat < seats
-          and tile.page == gallery.place(seat, seats, page_size).page
-          and tile.rect == gallery.place(seat, seats, page_size).rect
+        seat < seat_count
+          and tile.page == ordinary_frame.place(seat, seat_count, page_size).page
+          and tile.rect == ordinary_frame.place(seat, seat_count, page_size).rect
       }
     }
 }
@@ -415,10 +422,12 @@ spec fn move_only_when_needed<Id: Key + Copy + Owned>(
   tiles: [Tile<Id>],
   previous: Layout<Id>,
   page_size: Int,
-  seats: Int,
+  seat_count: Int,
 ) -> Bool {
   every tile in tiles {
-    if tile.seat is some(now) and previous.seat_of(tile.id) is some(before) and before < seats {
+    if tile.seat is some(now)
+        and previous.seat_of(tile.id) is some(before)
+        and before < seat_count {
       now == before or (now < page_size) != (before < page_size)
     }
   }
@@ -429,10 +438,10 @@ spec fn move_only_by_trades<Id: Key + Copy + Owned>(
   tiles: [Tile<Id>],
   members: [Member<Id>],
   previous: Layout<Id>,
-  seats: Int,
+  seat_count: Int,
 ) -> Bool {
   can_all_stay = every tile in tiles {
-    tile.seat is none or (previous.seat_of(tile.id) is some(seat) and seat < seats)
+    tile.seat is none or (previous.seat_of(tile.id) is some(seat) and seat < seat_count)
   }
 
   tiles.size == members.size
@@ -452,17 +461,17 @@ spec fn equals_never_displace<Id: Key + Copy + Owned>(
   members: [Member<Id>],
   previous: Layout<Id>,
   page_size: Int,
-  seats: Int,
+  seat_count: Int,
 ) -> Bool {
   tiles.size == members.size and every i, first in tiles {
     every j, later in tiles {
       if is_in(first.seat, 0, page_size)
-          and is_in(later.seat, page_size, seats)
+          and is_in(later.seat, page_size, seat_count)
           and members[i].priority == members[j].priority {
         first_was = previous.seat_of(first.id)
         later_was = previous.seat_of(later.id)
         (first.seat == first_was or not is_in(later_was, 0, page_size))
-          and (later.seat == later_was or not is_in(first_was, page_size, seats))
+          and (later.seat == later_was or not is_in(first_was, page_size, seat_count))
       }
     }
   }

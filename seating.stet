@@ -66,41 +66,42 @@ pub fn assign(requests: [Request], page_size: Int) -> List<Size> {
   }
 
   seats = fill(requests)
-  ranks = List.filled_by(seats.size, member => rank(requests[member], seats[member], page_size))
-  promote(seats, ranks, page_size)
+  precedence =
+    List.filled_by(seats.size, member => precedence_of(requests[member], seats[member], page_size))
+  promote(seats, precedence, page_size)
 }
 
 // Who has the better right to the first page. Priority comes first. Among equals, it goes to
 // whoever is already there, and then to whoever has to move anyway, so that the fewest move.
-type Rank = (Int, Int)
+type Precedence = (Int, Int)
 
-fn rank(request: Request, seat: Size, page_size: Int) -> Rank {
+fn precedence_of(request: Request, seat: Size, page_size: Int) -> Precedence {
   tenure = if request.previous_seat != seat { 1 } else if seat < page_size { 2 } else { 0 }
   (request.priority, tenure)
 }
 
-// Trades the highest rank on the later pages for the lowest on the first, until no trade would
-// help.
-fn promote(seats: [Size], ranks: [Rank], page_size: Int) -> List<Size> {
-  proved require is_seating(seats, ranks.size)
+// Trades the member of the highest precedence on the later pages for the lowest on the first, until
+// no trade would help.
+fn promote(seats: [Size], precedence: [Precedence], page_size: Int) -> List<Size> {
+  proved require is_seating(seats, precedence.size)
 
-  claim is_seating(result, ranks.size)
-  claim every i in 0..ranks.size {
-    every j in 0..ranks.size {
-      if result[i] < page_size <= result[j] { ranks[i] >= ranks[j] }
+  claim is_seating(result, precedence.size)
+  claim every i in 0..precedence.size {
+    every j in 0..precedence.size {
+      if result[i] < page_size <= result[j] { precedence[i] >= precedence[j] }
     }
   }
 
-  claim every i in 0..ranks.size {
-    result[i] == seats[i] or any j in 0..ranks.size {
+  claim every i in 0..precedence.size {
+    result[i] == seats[i] or any j in 0..precedence.size {
       result[i] == seats[j]
         and result[j] == seats[i]
-        and is_worth_trading(seats, ranks, page_size, i, j)
+        and is_worth_trading(seats, precedence, page_size, i, j)
     }
   }
 
-  first = ranked(seats, ranks, 0, page_size)
-  later = ranked(seats, ranks, page_size, max(page_size, seats.size))
+  first = by_precedence(seats, precedence, 0, page_size)
+  later = by_precedence(seats, precedence, page_size, max(page_size, seats.size))
   var traded = copy seats
   var trades = 0
   while trades < min(first.size, later.size) {
@@ -118,11 +119,13 @@ fn promote(seats: [Size], ranks: [Rank], page_size: Int) -> List<Size> {
         }
     }
 
-    invariant every at in 0..trades { ranks[first[at]] < ranks[later[later.size - 1 - at]] }
+    invariant every at in 0..trades {
+      precedence[first[at]] < precedence[later[later.size - 1 - at]]
+    }
 
     lowest = first[trades]
     highest = later[later.size - 1 - trades]
-    if ranks[highest] <= ranks[lowest] { break }
+    if precedence[highest] <= precedence[lowest] { break }
     traded.swap(lowest, highest)
     trades += 1
   }
@@ -130,15 +133,21 @@ fn promote(seats: [Size], ranks: [Rank], page_size: Int) -> List<Size> {
   traded
 }
 
-spec fn is_worth_trading(seats: [Size], ranks: [Rank], page_size: Int, i: Int, j: Int) -> Bool {
-  (seats[i] < page_size <= seats[j] and ranks[i] < ranks[j])
-    or (seats[j] < page_size <= seats[i] and ranks[j] < ranks[i])
+spec fn is_worth_trading(
+  seats: [Size],
+  precedence: [Precedence],
+  page_size: Int,
+  i: Int,
+  j: Int,
+) -> Bool {
+  (seats[i] < page_size <= seats[j] and precedence[i] < precedence[j])
+    or (seats[j] < page_size <= seats[i] and precedence[j] < precedence[i])
 }
 
-// Returns the members in a range of seats, from the lowest rank up. Among equals, the later seat
-// counts as the lower.
-fn ranked(seats: [Size], ranks: [Rank], from: Int, to: Int) -> List<Size> {
-  require seats.size == ranks.size
+// Returns the members in a range of seats, from the lowest precedence up. Among equals, the later
+// seat counts as the lower.
+fn by_precedence(seats: [Size], precedence: [Precedence], from: Int, to: Int) -> List<Size> {
+  require seats.size == precedence.size
 
   claim every member in result { member < seats.size and from <= seats[member] < to }
   claim every member, seat in seats {
@@ -147,7 +156,7 @@ fn ranked(seats: [Size], ranks: [Rank], from: Int, to: Int) -> List<Size> {
 
   claim result.all_distinct(member => member)
   claim every i in 0..result.size {
-    every j in 0..i { ranks[result[j]] <= ranks[result[i]] }
+    every j in 0..i { precedence[result[j]] <= precedence[result[i]] }
   }
 
   var members = List<Size>()
@@ -155,7 +164,7 @@ fn ranked(seats: [Size], ranks: [Rank], from: Int, to: Int) -> List<Size> {
     if from <= seat < to { members.push(member) }
   }
 
-  members.sort_by(member => (ranks[member], -seats[member]))
+  members.sort_by(member => (precedence[member], -seats[member]))
   members
 }
 

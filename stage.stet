@@ -138,7 +138,7 @@ pub fn arrange<Id: Key + Copy + Owned>(
   claim never (fails :no_room_for_featured)
   claim terminates
 
-  proof one_needs_the_room_that_it_did(window, rules, members, featured)
+  proof featuring_one_needs_room_for_two(window, rules, members, featured)
   arrange_featuring(window, rules, members, previous, as_list(featured))
 }
 

@@ -7,7 +7,7 @@ import ./shape { Extent, Pixels, Rect, Rules }
 // Where the strip is, as seen from the featured tiles.
 pub type Side = below | right
 
-pub data Split { side: Side, featured: Frame, strip: Frame }
+pub data Split { side: Side, featured_frame: Frame, ordinary_frame: Frame }
 
 // The featured tiles are in their place. The strip has all that they leave, and the best grid for
 // that room whose tiles are no wider or taller than theirs.
@@ -18,29 +18,29 @@ pub spec fn Split.is_sound(
   panel: Panel,
   allowance: Int,
 ) -> Bool {
-  is_featured_place(@featured, @side, window, rules, panel)
-    and is_all_beyond(@strip.room, @featured.room, @side, window, rules.gap)
-    and @strip.is_best(rules, allowance, @featured.grid.tile)
+  is_featured_place(@featured_frame, @side, window, rules, panel)
+    and is_all_beyond(@ordinary_frame.room, @featured_frame.room, @side, window, rules.gap)
+    and @ordinary_frame.is_best(rules, allowance, @featured_frame.grid.tile)
 }
 
-// The room starts a gap past the featured tiles, and reaches the window's other three edges.
-spec fn is_all_beyond(room: Rect, featured: Rect, side: Side, window: Extent, gap: Int) -> Bool {
+// The room starts a gap past the other room, and reaches the window's other three edges.
+spec fn is_all_beyond(room: Rect, other: Rect, side: Side, window: Extent, gap: Int) -> Bool {
   room.x + room.width == window.width and room.y + room.height == window.height and match side {
-    :below => room.x == 0 and room.y == featured.y + featured.height + gap
-    :right => room.y == 0 and room.x == featured.x + featured.width + gap
+    :below => room.x == 0 and room.y == other.y + other.height + gap
+    :right => room.y == 0 and room.x == other.x + other.width + gap
   }
 }
 
 // It's the best grid that leaves a strip on this side. Its room runs along the opposite edge and is
 // just as deep as the grid, which therefore touches that edge and is centered along it.
 spec fn is_featured_place(
-  featured: Frame,
+  featured_frame: Frame,
   side: Side,
   window: Extent,
   rules: Rules,
   panel: Panel,
 ) -> Bool {
-  Frame { grid, room, gap } = featured
+  Frame { grid, room, gap } = featured_frame
   is_on_the_edge = room.x == 0 and room.y == 0 and match side {
     :below => room.width == window.width and room.height == depth_of(grid, side, gap)
     :right => room.height == window.height and room.width == depth_of(grid, side, gap)
@@ -89,7 +89,7 @@ pub spec fn has_room_for_a_strip(window: Extent, rules: Rules, panel: Panel) -> 
 
 // Neither side for the strip would leave a larger featured tile.
 pub spec fn Split.has_no_larger_rival(self, window: Extent, rules: Rules, panel: Panel) -> Bool {
-  tile = @featured.grid.tile
+  tile = @featured_frame.grid.tile
   every side: Side {
     every other: Grid {
       if leaves_a_strip(other, side, window, rules, panel) {
@@ -111,7 +111,7 @@ pub spec fn Split.moves_only_for_a_real_gain(
   was = previous_side else return true
   @side == was or every other: Grid {
     if leaves_a_strip(other, was, window, rules, panel) {
-      is_much_larger(@featured.grid.tile, other.tile)
+      is_much_larger(@featured_frame.grid.tile, other.tile)
     }
   }
 }
@@ -126,7 +126,7 @@ pub spec fn Split.has_no_much_larger_rival(
   every side: Side {
     every other: Grid {
       if leaves_a_strip(other, side, window, rules, panel) {
-        not is_much_larger(other.tile, @featured.grid.tile)
+        not is_much_larger(other.tile, @featured_frame.grid.tile)
       }
     }
   }
@@ -154,10 +154,11 @@ pub spec fn Split.is_on_the_best_side(
 
 // A larger featured tile comes first, and then a better grid in the strip.
 spec fn Split.is_as_good_as(self, other: Split, allowance: Int) -> Bool {
-  area = @featured.grid.tile.width * @featured.grid.tile.height
-  other_area = other.featured.grid.tile.width * other.featured.grid.tile.height
+  area = @featured_frame.grid.tile.width * @featured_frame.grid.tile.height
+  other_area = other.featured_frame.grid.tile.width * other.featured_frame.grid.tile.height
   area > other_area
-    or (area == other_area and @strip.grid.is_as_good_as(other.strip.grid, allowance))
+    or (area == other_area
+      and @ordinary_frame.grid.is_as_good_as(other.ordinary_frame.grid, allowance))
 }
 
 // Two of this tile fit in the window, side by side or one above the other.
@@ -194,22 +195,22 @@ pub proof fn one_tile_leaves_a_strip(window: Extent, rules: Rules) {
 pub proof fn one_tile_limits_nothing(split: Split, window: Extent, rules: Rules, allowance: Int) {
   require split.is_sound(window, rules, Panel { size: 1, shape: none }, allowance)
 
-  spec room = split.strip.room.extent()
+  spec room = split.ordinary_frame.room.extent()
   claim every other: Extent {
-    if rules.allows(other) and other.fits_in(room) { other.fits_in(split.featured.grid.tile) }
+    if rules.allows(other) and other.fits_in(room) { other.fits_in(split.featured_frame.grid.tile) }
   }
 
   spec panel = Panel { size: 1, shape: none }
   spec side = split.side
-  prove split.featured.grid.columns == 1 and split.featured.grid.rows == 1
+  prove split.featured_frame.grid.columns == 1 and split.featured_frame.grid.rows == 1
   if rules.smallest_tile() is some(smallest) {
     spec to_share = side.depth(window) - rules.gap
     spec reserved = max(side.depth(smallest), to_share * rules.strip_percent / 100)
     spec allotted = side.with_depth(window, to_share - reserved)
-    prove split.featured.grid.tile.fits_in(allotted)
+    prove split.featured_frame.grid.tile.fits_in(allotted)
     if rules.largest_tile(allotted) is some(tile) {
       prove leaves_a_strip(Grid { columns: 1, rows: 1, tile }, side, window, rules, panel)
-      prove tile == split.featured.grid.tile
+      prove tile == split.featured_frame.grid.tile
 
       // Either the window's other length limits the tile, or the strip is the shallower part.
       prove side.depth(tile) < side.depth(allotted) or reserved <= side.depth(tile)
@@ -250,7 +251,7 @@ pub proof fn fewer_take_the_same_side(
   allowance: Size,
   fewer: Size,
 ) {
-  require split.strip.grid.capacity() <= fewer <= allowance
+  require split.ordinary_frame.grid.capacity() <= fewer <= allowance
   require split.is_sound(window, rules, panel, allowance),
     other.is_sound(window, rules, panel, fewer)
   require split.is_on_the_best_side(window, rules, panel, allowance)
@@ -261,12 +262,13 @@ pub proof fn fewer_take_the_same_side(
   // Each side is a rival that the other call considered.
   prove split.is_sound(window, rules, panel, fewer)
 
-  spec strip = Frame.best(other.strip.room, rules, allowance, none, other.featured.grid.tile)
-  prove strip is not none
-  if strip is some(fullest) {
-    spec rival = Split { ..other, strip: fullest }
+  spec best =
+    Frame.best(other.ordinary_frame.room, rules, allowance, none, other.featured_frame.grid.tile)
+  prove best is not none
+  if best is some(fullest) {
+    spec rival = Split { ..other, ordinary_frame: fullest }
     prove rival.is_sound(window, rules, panel, allowance)
-    prove fullest.grid.is_as_good_as(other.strip.grid, allowance)
+    prove fullest.grid.is_as_good_as(other.ordinary_frame.grid, allowance)
     prove split.is_as_good_as(rival, allowance) and other.is_as_good_as(split, fewer)
     prove rival.is_as_good_as(split, allowance) and split.is_as_good_as(other, fewer)
   }
@@ -312,7 +314,9 @@ pub fn best_split(
   }
 
   claim if result is some(split) {
-    split.strip.wins_every_tie(rules, allowance, previous_columns, split.featured.grid.tile)
+    split.ordinary_frame.wins_every_tie(
+      rules, allowance, previous_columns, split.featured_frame.grid.tile,
+    )
   }
 
   below = split_on(:below, window, rules, panel, allowance, previous_columns)
@@ -339,12 +343,16 @@ pub fn best_split(
 // Everyone is watching the featured tiles, so they only move to gain over a twentieth of their
 // area. Dividing is exact for this test, and multiplying the areas could overflow.
 fn is_worth_moving(from: Split, to: Split) -> Bool {
-  area = from.featured.grid.tile.area()
-  to.featured.grid.tile.area() - area > area / 20
+  area = from.featured_frame.grid.tile.area()
+  to.featured_frame.grid.tile.area() - area > area / 20
 }
 
 fn Split.merit(self, allowance: Size) -> (Int, Int, Int) {
-  (@featured.grid.tile.area(), min(allowance, @strip.grid.capacity()), @strip.grid.tile.area())
+  (
+    @featured_frame.grid.tile.area(),
+    min(allowance, @ordinary_frame.grid.capacity()),
+    @ordinary_frame.grid.tile.area(),
+  )
 }
 
 fn split_on(
@@ -360,42 +368,52 @@ fn split_on(
   claim if result is some(split) {
     split.side == side
       and split.is_sound(window, rules, panel, allowance)
-      and split.strip.wins_every_tie(rules, allowance, previous_columns, split.featured.grid.tile)
+      and split.ordinary_frame.wins_every_tie(
+        rules, allowance, previous_columns, split.featured_frame.grid.tile,
+      )
   }
 
   claim every other: Grid {
     if leaves_a_strip(other, side, window, rules, panel) {
       result is some(split)
         and other.tile.width * other.tile.height
-          <= split.featured.grid.tile.width * split.featured.grid.tile.height
+          <= split.featured_frame.grid.tile.width * split.featured_frame.grid.tile.height
     }
   }
 
-  featured = try featured_frame(side, window, rules, panel)
-  start = side.depth(featured.room.extent()) + rules.gap
+  featured_frame = try best_featured_frame(side, window, rules, panel)
+  start = side.depth(featured_frame.room.extent()) + rules.gap
   room = match side {
     :below => Rect { x: 0, y: start, width: window.width, height: window.height - start }
     :right => Rect { x: start, y: 0, width: window.width - start, height: window.height }
   }
 
-  strip = Frame.best(room, rules, allowance, previous_columns, limit: featured.grid.tile)
-    else panic("room was left for a tile")
-  Split { side, featured, strip }
+  ordinary_frame = Frame.best(
+    room,
+    rules,
+    allowance,
+    previous_columns,
+    limit: featured_frame.grid.tile,
+  ) else panic("room was left for a tile")
+  Split { side, featured_frame, ordinary_frame }
 }
 
 // Returns the featured tiles' frame for a strip on this side, or none if there's no room for both.
 // It doesn't depend on the members or on what came before, so it stays still as they come and go.
-fn featured_frame(side: Side, window: Extent, rules: Rules, panel: Panel) -> Frame? {
-  claim if result is some(featured) { is_featured_place(featured, side, window, rules, panel) }
+fn best_featured_frame(side: Side, window: Extent, rules: Rules, panel: Panel) -> Frame? {
+  claim if result is some(featured_frame) {
+    is_featured_place(featured_frame, side, window, rules, panel)
+  }
+
   claim every other: Grid {
     if leaves_a_strip(other, side, window, rules, panel) { result is not none }
   }
 
-  claim if result is some(featured) {
+  claim if result is some(featured_frame) {
     rules.smallest_tile() is some(smallest)
-      and smallest.fits_in(featured.grid.tile)
+      and smallest.fits_in(featured_frame.grid.tile)
       and smallest.fits_in(window)
-      and side.depth(featured.room.extent()) + rules.gap + side.depth(smallest)
+      and side.depth(featured_frame.room.extent()) + rules.gap + side.depth(smallest)
         <= side.depth(window)
   }
 

@@ -15,21 +15,21 @@ fn split_of(
 }
 
 fn Split.featured_rects(self, count: Size = 1) -> List<Rect> {
-  List.filled_by(count, rank => @featured.rect(rank, count))
+  List.filled_by(count, rank => @featured_frame.rect(rank, count))
 }
 
 test "a wide window has the strip on the right, and gives it what the featured tile can't use" {
   split = split_of(2000, 720, each(1, 5, 500))
   expect split.side == :right
   expect split.featured_rects() == [Rect { x: 0, y: 0, width: 1280, height: 720 }]
-  expect split.strip.room == Rect { x: 1280, y: 0, width: 720, height: 720 }
+  expect split.ordinary_frame.room == Rect { x: 1280, y: 0, width: 720, height: 720 }
 }
 
 test "a tall window has the strip below" {
   split = split_of(720, 1280, each(1, 5, 500), Rules { ..video, gap: 5 })
   expect split.side == :below
   expect split.featured_rects() == [Rect { x: 0, y: 0, width: 720, height: 405 }]
-  expect split.strip.room == Rect { x: 0, y: 410, width: 720, height: 870 }
+  expect split.ordinary_frame.room == Rect { x: 0, y: 410, width: 720, height: 870 }
 }
 
 test "the tiles' proportions count as well as the window's" {
@@ -39,8 +39,10 @@ test "the tiles' proportions count as well as the window's" {
 
 test "the strip has its share, or the depth of the smallest tile if that's more" {
   expect split_of(1280, 720, 3).featured_rects() == [Rect { x: 160, y: 0, width: 960, height: 540 }]
-  expect split_of(1280, 720, 3, Rules { ..video, strip_percent: each(0, 10) }).strip.room.height
-    == 90
+  expect split_of(1280, 720, 3, Rules {
+    ..video,
+    strip_percent: each(0, 10),
+  }).ordinary_frame.room.height == 90
 }
 
 test "with the same featured tile on both sides, the better grid decides" {
@@ -80,18 +82,18 @@ test "a panel's rows are centered across the window above a strip" {
   split = split_of(401, 300, 1, panel: Panel { size: 3, shape: none })
   expect split.side == :below
   expect split.featured_rects(3).map(rect => (rect.x, rect.y)) == [(13, 0), (200, 0), (107, 105)]
-  expect split.strip.room == Rect { x: 0, y: 210, width: 401, height: 90 }
+  expect split.ordinary_frame.room == Rect { x: 0, y: 210, width: 401, height: 90 }
 }
 
 test "a panel touches the left edge beside a strip, and is centered down the window" {
   split = split_of(1000, 425, 1, panel: Panel { size: 3, shape: none })
   expect split.side == :right
   expect split.featured_rects(3).map(rect => (rect.x, rect.y)) == [(0, 1), (375, 1), (187, 212)]
-  expect split.strip.room == Rect { x: 750, y: 0, width: 250, height: 425 }
+  expect split.ordinary_frame.room == Rect { x: 750, y: 0, width: 250, height: 425 }
 }
 
 test "the tiles in a deep strip are no wider or taller than the featured one" {
   split = split_of(2000, 720, 1, panel: Panel { size: 1, shape: Ratio { width: 4, height: 9 } })
-  expect split.featured.grid.tile == Extent { width: 320, height: 720 }
-  expect split.strip.grid.tile == Extent { width: 320, height: 180 }
+  expect split.featured_frame.grid.tile == Extent { width: 320, height: 720 }
+  expect split.ordinary_frame.grid.tile == Extent { width: 320, height: 180 }
 }

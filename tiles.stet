@@ -9,10 +9,10 @@ fn all_tiles<Id: Key + Copy + Owned>(
   page_size: Int,
   previous: Layout<Id>,
 ) -> List<Tile<Id>> {
-  spec seats = members.size - lineup.size
+  spec seat_count = members.size - lineup.size
   proved require lineup.ranks.size == members.size, members.all_distinct(member => member.id)
   proved require (plan.featured_frame is none) == (lineup.size == 0)
-  proved require (plan.ordinary_frame is none) == (seats == 0)
+  proved require (plan.ordinary_frame is none) == (seat_count == 0)
   proved require if plan.featured_frame is some(featured_frame) {
     featured_frame.grid.has_places_for(lineup.size)
   }
@@ -27,11 +27,11 @@ fn all_tiles<Id: Key + Copy + Owned>(
   claim have_their_own_seats(result) and are_seated_in_reading_order(result)
   claim are_by_importance(result, members)
   claim if plan.ordinary_frame is some(ordinary_frame) {
-    are_in_their_seats(result, ordinary_frame, seats, page_size)
+    are_in_their_seats(result, ordinary_frame, seat_count, page_size)
       and are_seated_apart(result, ordinary_frame.gap)
-      and move_only_when_needed(result, previous, page_size, seats)
-      and move_only_by_trades(result, members, previous, seats)
-      and equals_never_displace(result, members, previous, page_size, seats)
+      and move_only_when_needed(result, previous, page_size, seat_count)
+      and move_only_by_trades(result, members, previous, seat_count)
+      and equals_never_displace(result, members, previous, page_size, seat_count)
   }
 
   match (plan.featured_frame, plan.ordinary_frame) {
@@ -52,27 +52,27 @@ fn all_tiles<Id: Key + Copy + Owned>(
 
 fn ordinary_tiles<Id: Key + Copy + Owned>(
   members: [Member<Id>],
-  gallery: Frame,
+  ordinary_frame: Frame,
   page_size: Int,
   previous: Layout<Id>,
 ) -> List<Tile<Id>> {
   proved require members.all_distinct(member => member.id)
-  proved require page_size > 0, gallery.grid.has_places_for(page_size)
+  proved require page_size > 0, ordinary_frame.grid.has_places_for(page_size)
 
   claim result.size == members.size and result.all_distinct(tile => tile.seat)
   claim every i, tile in result {
     tile.id == members[i].id
       and tile.seat is not none
       and tile.page < frame.count_pages(members.size, page_size)
-      and tile.rect.extent() == gallery.grid.tile
-      and tile.rect.is_inside(gallery.room)
+      and tile.rect.extent() == ordinary_frame.grid.tile
+      and tile.rect.is_inside(ordinary_frame.room)
   }
 
-  claim are_apart(result, gallery.gap)
+  claim are_apart(result, ordinary_frame.gap)
   claim are_by_importance(result, members)
-  claim are_in_their_seats(result, gallery, members.size, page_size)
+  claim are_in_their_seats(result, ordinary_frame, members.size, page_size)
   claim are_seated_in_reading_order(result) by {
-    seats_are_in_reading_order(result, gallery, members.size, page_size)
+    seats_are_in_reading_order(result, ordinary_frame, members.size, page_size)
   }
 
   claim move_only_when_needed(result, previous, page_size, members.size)
@@ -81,7 +81,7 @@ fn ordinary_tiles<Id: Key + Copy + Owned>(
 
   seats = seating.assign(seat_requests(members, previous), page_size)
   tiles = List.filled_by(members.size, i => {
-    place = gallery.place(seats[i], members.size, page_size)
+    place = ordinary_frame.place(seats[i], members.size, page_size)
     Tile { id: members[i].id, page: place.page, rect: place.rect, seat: seats[i] }
   })
 
@@ -89,11 +89,17 @@ fn ordinary_tiles<Id: Key + Copy + Owned>(
     every j in 0..tiles.size {
       i == j
         or tiles[i].page != tiles[j].page
-        or tiles[i].rect.is_clear_of(tiles[j].rect, gallery.gap)
+        or tiles[i].rect.is_clear_of(tiles[j].rect, ordinary_frame.gap)
     }
   } by {
     if i != j {
-      frame.places_are_apart_and_in_order(gallery, seats[i], seats[j], members.size, page_size)
+      frame.places_are_apart_and_in_order(
+        ordinary_frame,
+        seats[i],
+        seats[j],
+        members.size,
+        page_size,
+      )
     }
   }
 

@@ -1,7 +1,7 @@
 // The lemmas behind the claims of `arrange_featuring`.
 part of stage
 
-proof fn one_needs_the_room_that_it_did<Id: Key + Copy + Owned>(
+proof fn featuring_one_needs_room_for_two<Id: Key + Copy + Owned>(
   window: Extent,
   rules: Rules,
   members: [Member<Id>],
@@ -42,7 +42,7 @@ proof fn one_holds_nobody_back<Id: Key + Copy + Owned>(
 
   if layout.split() is some(split) {
     strip.one_tile_limits_nothing(split, window, rules, layout.allowance(rules))
-    spec room = split.strip.room.extent()
+    spec room = split.ordinary_frame.room.extent()
     prove every other: Grid {
       if other.fits_in(room, rules, no_limit) { other.fits_in(room, rules, layout.limit()) }
     }
@@ -63,7 +63,8 @@ proof fn featured_tiles_keep_the_rules<Id: Key + Copy + Owned>(
   claim every i, one in tiles {
     every j, other in tiles {
       if i != j and one.seat is none and other.seat is none {
-        plan.featured_frame is some(front) and one.rect.is_clear_of(other.rect, front.gap)
+        plan.featured_frame is some(featured_frame)
+          and one.rect.is_clear_of(other.rect, featured_frame.gap)
       }
     }
   }
@@ -71,18 +72,23 @@ proof fn featured_tiles_keep_the_rules<Id: Key + Copy + Owned>(
   prove every i in 0..tiles.size {
     every j in 0..tiles.size {
       if i != j and lineup.ranks[i] is some(one) and lineup.ranks[j] is some(other) {
-        plan.featured_frame is some(front)
-          and tiles[i].rect.is_clear_of(tiles[j].rect, front.gap)
+        plan.featured_frame is some(featured_frame)
+          and tiles[i].rect.is_clear_of(tiles[j].rect, featured_frame.gap)
           and (one > other or tiles[i].rect.is_read_before(tiles[j].rect))
           and (one < other
             or (featured.find(tiles[i].id) else 0) >= (featured.find(tiles[j].id) else 0))
       }
     }
   } by {
-    if plan.featured_frame is some(front)
+    if plan.featured_frame is some(featured_frame)
         and lineup.ranks[i] is some(one)
         and lineup.ranks[j] is some(other) {
-      frame.seats_are_apart_and_in_order(front, min(one, other), max(one, other), lineup.size)
+      frame.seats_are_apart_and_in_order(
+        featured_frame,
+        min(one, other),
+        max(one, other),
+        lineup.size,
+      )
     }
   }
 }
@@ -117,7 +123,7 @@ proof fn ordinary_tiles_keep_the_rules<Id: Key + Copy + Owned>(
   seated: [Tile<Id>],
   others: [Member<Id>],
   previous: Layout<Id>,
-  gallery: Frame,
+  ordinary_frame: Frame,
   page_size: Int,
 ) {
   require tiles.size == members.size, tiles.size == lineup.ranks.size, seated.size == others.size
@@ -137,13 +143,13 @@ proof fn ordinary_tiles_keep_the_rules<Id: Key + Copy + Owned>(
     any at in 0..members.size { lineup.ranks[at] is none and lineup.slot(at) == slot }
   }
 
-  require are_apart(seated, gallery.gap), are_by_importance(seated, others)
+  require are_apart(seated, ordinary_frame.gap), are_by_importance(seated, others)
   require are_seated_in_reading_order(seated)
   require move_only_by_trades(seated, others, previous, others.size)
   require equals_never_displace(seated, others, previous, page_size, others.size)
 
   claim have_their_own_seats(tiles)
-  claim are_seated_apart(tiles, gallery.gap)
+  claim are_seated_apart(tiles, ordinary_frame.gap)
   claim are_seated_in_reading_order(tiles)
   claim move_only_by_trades(tiles, members, previous, others.size)
   claim equals_never_displace(tiles, members, previous, page_size, others.size)
@@ -151,11 +157,11 @@ proof fn ordinary_tiles_keep_the_rules<Id: Key + Copy + Owned>(
 
 proof fn seats_are_in_reading_order<Id: Key + Copy + Owned>(
   tiles: [Tile<Id>],
-  gallery: Frame,
-  seats: Size,
+  ordinary_frame: Frame,
+  seat_count: Size,
   page_size: Int,
 ) {
-  require are_in_their_seats(tiles, gallery, seats, page_size)
+  require are_in_their_seats(tiles, ordinary_frame, seat_count, page_size)
 
   claim are_seated_in_reading_order(tiles)
 
@@ -166,7 +172,13 @@ proof fn seats_are_in_reading_order<Id: Key + Copy + Owned>(
       }
     }
   } by {
-    frame.places_are_apart_and_in_order(gallery, position(one), position(other), seats, page_size)
+    frame.places_are_apart_and_in_order(
+      ordinary_frame,
+      position(one),
+      position(other),
+      seat_count,
+      page_size,
+    )
   }
 }
 
@@ -215,12 +227,12 @@ proof fn no_page_is_empty<Id: Key + Copy + Owned>(layout: Layout<Id>, rules: Rul
   claim layout.fills_its_pages(rules)
 
   if layout.frame is not none {
-    spec seats = layout.seat_count()
+    spec seat_count = layout.seat_count()
     spec page_size = layout.page_size(rules)
     spec seated = layout.tiles.filter(tile => tile.seat is not none)
-    prove seated.size == seats
-    pigeonhole_in_range(seated, tile => position(tile), 0, seats)
-    prove every seat in 0..seats {
+    prove seated.size == seat_count
+    pigeonhole_in_range(seated, tile => position(tile), 0, seat_count)
+    prove every seat in 0..seat_count {
       any tile in layout.tiles { position(tile) == seat }
     }
 
@@ -278,7 +290,7 @@ proof fn no_rival_moves_fewer<Id: Key + Copy + Owned>(
 
   if ours.frame is not none {
     spec page_size = ours.page_size(rules)
-    spec seats = ours.seat_count()
+    spec seat_count = ours.seat_count()
     the_first_page_is_full(ours, page_size)
     the_first_page_is_full(rival, page_size)
 
@@ -297,7 +309,7 @@ proof fn no_rival_moves_fewer<Id: Key + Copy + Owned>(
     spec only_we_promote = any i, tile in ours.tiles {
       is_first(tile, page_size)
         and not is_first(rival.tiles[i], page_size)
-        and is_in(previous.seat_of(tile.id), page_size, seats)
+        and is_in(previous.seat_of(tile.id), page_size, seat_count)
     }
 
     spec only_we_demote = any i, tile in ours.tiles {
@@ -355,12 +367,13 @@ proof fn costs_add_up<Id: Key + Copy + Owned>(
 proof fn the_first_page_is_full<Id: Key + Copy + Owned>(layout: Layout<Id>, page_size: Int) {
   require page_size > 0, every tile in layout.tiles { position(tile) < layout.seat_count() }
 
-  spec seats = layout.seat_count()
-  spec edge = min(page_size, seats)
-  claim layout.tiles.count(tile => is_first(tile, page_size)) == layout.tiles.size - seats + edge
+  spec seat_count = layout.seat_count()
+  spec edge = min(page_size, seat_count)
+  claim layout.tiles.count(tile => is_first(tile, page_size))
+    == layout.tiles.size - seat_count + edge
 
   spec first = layout.tiles.filter(tile => 0 <= position(tile) < page_size)
   spec later = layout.tiles.filter(tile => not is_first(tile, page_size))
   pigeonhole_in_range(first, tile => position(tile), 0, edge)
-  pigeonhole_in_range(later, tile => position(tile), edge, seats)
+  pigeonhole_in_range(later, tile => position(tile), edge, seat_count)
 }

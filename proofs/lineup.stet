@@ -40,7 +40,7 @@ spec fn Lineup.gives<Id: Key + Copy + Owned>(
   at: Int,
   tile: Tile<Id>,
   members: [Member<Id>],
-  front: Frame,
+  featured_frame: Frame,
   seated: [Tile<Id>],
 ) -> Bool {
   if not (0 <= at < min(@ranks.size, members.size)) { return false }
@@ -48,8 +48,8 @@ spec fn Lineup.gives<Id: Key + Copy + Owned>(
   tile.id == members[at].id
     and tile.page == 0
     and tile.seat is none
-    and rank < @size <= front.grid.capacity()
-    and tile.rect == front.rect(rank, @size)
+    and rank < @size <= featured_frame.grid.capacity()
+    and tile.rect == featured_frame.rect(rank, @size)
 }
 
 // Just the members with places in the lineup are featured, and each has that place in the frame.
@@ -58,9 +58,9 @@ spec fn Lineup.features<Id: Key + Copy + Owned>(self, tiles: [Tile<Id>], plan: P
     if @ranks[at] is some(rank) {
       tile.page == 0
         and tile.seat is none
-        and plan.featured_frame is some(front)
-        and rank < @size <= front.grid.capacity()
-        and tile.rect == front.rect(rank, @size)
+        and plan.featured_frame is some(featured_frame)
+        and rank < @size <= featured_frame.grid.capacity()
+        and tile.rect == featured_frame.rect(rank, @size)
     } else {
       tile.seat is not none
     }

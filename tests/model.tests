@@ -164,12 +164,12 @@ fn seating(members: [Member<Int>], previous: Layout<Int>, page_size: Int) -> Lis
   }
 
   seats = List<Size>.filled_by(members.size, seat => seat)
-  ranks = seats.map(seat => standing(sitters, seat, page_size))
+  standings = seats.map(seat => standing(sitters, seat, page_size))
   var first = seats.filter(seat => seat < page_size)
   var later = seats.filter(seat => seat >= page_size)
-  while first.min_by(seat => ranks[seat]) is some(low)
-      and later.max_by(seat => ranks[seat]) is some(high)
-      and ranks[low] < ranks[high] {
+  while first.min_by(seat => standings[seat]) is some(low)
+      and later.max_by(seat => standings[seat]) is some(high)
+      and standings[low] < standings[high] {
     sitters.swap(low, high)
     first.retain(seat => seat != low)
     later.retain(seat => seat != high)
