@@ -3,7 +3,18 @@
 
 pub module
 
-part lineup, plan, tiles, promises, proofs/layouts, proofs/lineup
+part lineup, plan, tiles
+
+// The spec functions that the claims below are written in. None of them is compiled.
+part terms/cap
+part terms/failures
+part terms/featured
+part terms/lineup
+part terms/pages
+part terms/seating
+part terms/sizes
+
+part proofs/layouts
 
 // A layout is worked out on every resize, so no window or crowd may crash the caller.
 must not panic

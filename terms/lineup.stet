@@ -1,4 +1,4 @@
-// The terms that the claims in lineup.stet are made in.
+// Terms for the claims in lineup.stet and tiles.stet.
 part of stage
 
 // Each number below the size is one member's rank, and there are no other ranks.
