@@ -14,7 +14,8 @@ part terms/pages
 part terms/seating
 part terms/sizes
 
-part proofs/layouts
+// The lemmas that their proofs use.
+part lemmas/arrange, lemmas/pages, lemmas/seating, lemmas/tiles
 
 // A layout is worked out on every resize, so no window or crowd may crash the caller.
 must not panic
