@@ -60,7 +60,7 @@ pub spec fn is_centered(start: Int, length: Int, room: Int) -> Bool {
 // A proportion, such as 16 by 9.
 pub data Ratio { width: Length, height: Length }
 
-// Past a half, the tiles in the strip could be larger than the featured one.
+// The featured tiles are the main thing in view, so the strip can't ask for more than half.
 pub type StripPercent = Int where 0 <= it <= 50
 
 pub type TileCap = Int where it >= 1
@@ -76,8 +76,8 @@ pub data Rules {
   min_height: Length,
   // The space between neighboring tiles. None is added at the window's edges.
   gap: Pixels = 0,
-  // How much of the window a featured tile has to leave for the strip beside it. The strip gets
-  // more if a tile of the minimum size needs it, or if the featured tile can't use the rest.
+  // How much of the window the featured tiles have to leave for the strip beside them. The strip
+  // gets more if a tile of the minimum size needs it, or if the featured tiles can't use the rest.
   strip_percent: StripPercent = 25,
   // The most tiles that may be in view at once, featured ones included. It isn't optional, since
   // the none that `TileCap.of` gives for a number below 1 would then lift the cap.
@@ -85,7 +85,7 @@ pub data Rules {
 } where narrowest.width * widest.height <= widest.width * narrowest.height
 
 // A tile is in proportion if taking less than a pixel off one side would put it in the range.
-// Without that allowance, a tile of exactly 16 by 9 could only grow in steps of 16 pixels.
+// Without that leeway, a tile of exactly 16 by 9 could only grow in steps of 16 pixels.
 pub spec fn Rules.allows(self, tile: Extent) -> Bool {
   tile.width >= @min_width
     and tile.height >= @min_height

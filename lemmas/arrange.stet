@@ -8,8 +8,6 @@ proof fn featuring_one_needs_room_for_two<Id: Key + Copy + Owned>(
   members: [Member<Id>],
   featured: Id?,
 ) {
-  require members.size <= 1 << 48
-
   spec list = as_list(featured)
   claim can_be_arranged(window, rules, members, list, none)
     == can_feature_one(window, rules, members, featured)

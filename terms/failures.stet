@@ -1,6 +1,10 @@
 // Terms for when a call fails. `cap_is_enough` is with the cap's terms.
 part of stage
 
+// A list in a proof can be of any length, so a term has to compare a count with this before it can
+// pass that count to code as a Size. No real list comes near it.
+const largest_size = Size.largest()
+
 pub spec fn can_be_arranged<Id: Key + Copy + Owned>(
   window: Extent,
   rules: Rules,
@@ -28,7 +32,8 @@ pub spec fn can_be_arranged_but_for_the_cap<Id: Key + Copy + Owned>(
     and has_room_to_feature(window, rules, size, shape)
     and (size == 0
       or size == members.size
-      or (size <= 1 << 56 and strip.has_room_for_a_strip(window, rules, Panel { size, shape })))
+      or (size <= largest_size
+        and strip.has_room_for_a_strip(window, rules, Panel { size, shape })))
 }
 
 pub spec fn is_first_repeat<Id: Key + Copy + Owned>(members: [Member<Id>], at: Int) -> Bool {
@@ -43,7 +48,7 @@ pub spec fn has_room_for_a_tile(window: Extent, rules: Rules) -> Bool {
 
 pub spec fn has_room_to_feature(window: Extent, rules: Rules, size: Int, shape: Ratio?) -> Bool {
   size <= 0
-    or (size <= 1 << 56
+    or (size <= largest_size
       and any grid: Grid { Panel { size, shape }.is_shown_by(grid, window, rules) })
 }
 

@@ -37,7 +37,7 @@ spec fn are_in_their_seats<Id: Key + Copy + Owned>(
 ) -> Bool {
   0 < page_size <= ordinary_frame.grid.capacity()
     and seat_count <= tiles.size
-    and tiles.size <= 1 << 56
+    and tiles.size <= largest_size
     and every tile in tiles {
       if tile.seat is some(seat) {
         seat < seat_count
