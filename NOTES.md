@@ -22,7 +22,7 @@ Grids and pages:
 
 Featured tiles and the strip:
 - A featured tile is always large enough to contain some allowed ordinary tile, which can be more than the minimum size.
-- With the strip below, the featured tiles' first row touches the top, and their room is as wide as the window. With it on the right, their full rows touch the left edge, and their room is as tall as the window. If everyone is featured, their room is the whole window.
+- With the strip below, the featured tiles' first row touches the top, and their room is as wide as the window. With it on the right, their full rows touch the left edge, and their room is as wide as those rows and as tall as the window. If everyone is featured, their room is the whole window.
 - The strip's share is of the window less the gap, rounded down. It's at least as deep as a tile of the minimum size, and gets everything that's a gap beyond the featured tiles. A side has room if all of those fit in what that least depth leaves.
 - A new strip goes where it leaves the featured tiles larger. If both sides leave them as large, it goes where its own grid is better by rule 2, and then below.
 - To decide whether a strip changes sides, the areas of one featured tile on each side are compared exactly, for the window, rules, list and shape of this call. The strip's tiles play no part in that, nor does who is featured.

@@ -1,9 +1,46 @@
 # stage
 
-A Stet package that sizes a gallery of equal tiles to fill a window, for a video meeting or a wall of live charts. It chooses the rows and columns, puts a strip beside a featured speaker, panel or shared screen, and spreads the members who don't fit, or who would go over a cap on the tiles in view, over more pages. As members come and go, it moves as few as it can.
+This Stet package sizes a gallery of equal tiles to fill a window, for a video meeting or a wall of live charts. You give it the window and the members, and it gives each member a page and a rectangle to draw in. It chooses the rows and columns that make the tiles largest, and starts another page when no more fit. As members come and go, it moves as few of them as it can.
 
-## Using it
-Add it to your project with `stet add DIR ui/stage`, where DIR is this folder. That and your first `stet release` each take up to a minute or so, since they prove the package's claims again. Call `arrange` whenever anything changes, and pass it the last layout. To feature several members, or give them a shape, call `arrange_featuring` in its place.
+## Arranging a gallery
+Add the package to your project with `stet add DIR ui/stage`, where DIR is this folder. That and your first `stet release` can each take a minute or so, since they prove the package's claims again.
+
+Call `arrange` whenever anything changes, and pass it the last layout, so that members can keep their seats.
+
+```stet
+import ui/stage { Extent, Layout, Member, Ratio, Rules, arrange }
+
+const rules = Rules {
+  narrowest: Ratio { width: 4, height: 3 },
+  widest: Ratio { width: 16, height: 9 },
+  min_width: 160,
+  min_height: 90,
+  gap: 8,
+}
+
+fn main() {
+  window = Extent { width: 1280, height: 720 }
+  members = ["Ada", "Ben", "Cy"].map(name => Member<Text> { id: name })
+  var layout = Layout<Text>.new()  // A program starts with an empty layout.
+  layout = arrange(window, rules, members, layout)
+  for tile in layout.visible(0) {
+    rect = tile.rect
+    Console.print("{tile.id}: {rect.width}x{rect.height} at {rect.x},{rect.y}")
+  }
+}
+```
+```text
+Ada: 633x356 at 3,0
+Ben: 633x356 at 644,0
+Cy: 633x356 at 323,364
+```
+
+The rules allow tiles from 4:3 to 16:9 that are at least 160 by 90, with 8 pixels between them. `visible(0)` returns the tiles to draw on the first page. If there's more than one page, the members with the highest `priority` get the first. A member who becomes more important than someone there trades places with the least important one.
+
+To see a longer meeting, run `stet run demo/main.stet > meeting.svg` in this folder.
+
+## Featuring a speaker, a panel or a shared screen
+A featured member has a large tile that's in view on every page, and the others go in a strip below it or to its right. `arrange` can feature one member. `arrange_featuring` can feature several, and can give their tiles a shape.
 
 ```stet
 import ui/stage { Extent, Layout, Member, Ratio, Rules, arrange, arrange_featuring }
@@ -16,72 +53,89 @@ const rules = Rules {
   gap: 8,
 }
 
-fn draw(layout: Layout<Text>, page: Int) {
-  Console.print("page {page + 1} of {layout.page_count}")
-  for tile in layout.visible(page) {
+fn draw(caption: Str, layout: Layout<Text>) {
+  Console.print(caption)
+  for tile in layout.visible(0) {
     rect = tile.rect
     Console.print("  {tile.id}: {rect.width}x{rect.height} at {rect.x},{rect.y}")
   }
 }
 
 fn main() {
-  window = Extent { width: 700, height: 300 }
-  var members = ["Ada", "Ben", "Cy", "Dee", "Eli"].map(name => Member<Text> { id: name })
-  var layout = Layout<Text>.new()
-  layout = arrange(window, rules, members, layout, featured: "Ada")
-  draw(layout, 0)
+  window = Extent { width: 1280, height: 720 }
+  members = ["Ada", "Ben", "Cy"].map(name => Member<Text> { id: name })
+  var layout = arrange(window, rules, members, Layout.new(), featured: "Ada")
+  draw("Ada speaks", layout)
 
-  // Eli speaks, and trades places with Dee.
-  members[4].priority = 1
-  layout = arrange(window, rules, members, layout, featured: "Ada")
-  draw(layout, 0)
-
-  // Ben interviews Ada.
   layout = arrange_featuring(window, rules, members, layout, ["Ben", "Ada"])
-  draw(layout, 0)
+  draw("Ben interviews Ada", layout)
 
-  // Cy shares a phone's screen.
   phone = Ratio { width: 9, height: 16 }
   layout = arrange_featuring(window, rules, members, layout, ["Cy"], shape: phone)
-  draw(layout, 0)
-
-  // The connection slows down, so at most three tiles may be in view.
-  slow = Rules { ..rules, tile_cap: 3 }
-  layout = arrange_featuring(window, slow, members, layout, ["Cy"], shape: phone)
-  draw(layout, 0)
+  draw("Cy shares a phone's screen", layout)
 }
 ```
 ```text
-page 1 of 2
-  Ada: 519x300 at 0,0
-  Ben: 168x94 at 529,1
-  Cy: 168x94 at 529,103
-  Dee: 168x94 at 529,205
-page 1 of 2
-  Ada: 519x300 at 0,0
-  Ben: 168x94 at 529,1
-  Cy: 168x94 at 529,103
-  Eli: 168x94 at 529,205
-page 1 of 1
-  Ben: 346x202 at 0,0
-  Ada: 346x202 at 354,0
-  Dee: 160x90 at 102,210
-  Cy: 160x90 at 270,210
-  Eli: 160x90 at 438,210
-page 1 of 1
-  Cy: 169x300 at 0,0
-  Dee: 169x127 at 177,19
-  Ada: 169x127 at 354,19
-  Eli: 169x127 at 531,19
-  Ben: 169x127 at 354,154
-page 1 of 2
-  Cy: 169x300 at 0,0
-  Dee: 169x127 at 265,86
-  Eli: 169x127 at 442,86
+Ada speaks
+  Ada: 954x716 at 0,2
+  Ben: 318x239 at 962,117
+  Cy: 318x239 at 962,364
+Ben interviews Ada
+  Ben: 636x477 at 0,0
+  Ada: 636x477 at 644,0
+  Cy: 418x235 at 431,485
+Cy shares a phone's screen
+  Cy: 405x720 at 0,0
+  Ada: 405x304 at 644,52
+  Ben: 405x304 at 644,364
 ```
 
-demo/main.stet draws a longer meeting: `stet run demo/main.stet > meeting.svg`.
+Featured tiles are all the same size. No ordinary tile is wider or taller than they are, so a narrow shape or a large panel can leave part of the strip empty. If everyone is featured, there's no strip.
 
+A strip stays on its side until it has no room there, or the other side would give a featured tile more than 5% more area. The 5% is fixed. A layout without a strip, as when nobody or everybody is featured, has no side to pass on, so the next strip chooses afresh.
+
+A member who stops being featured is seated like a newcomer, which can put it on the last page. A higher priority than the others' keeps it on the first.
+
+## Capping the tiles in view
+If a device can only play so many videos, give the rules a `tile_cap`. It counts the featured tiles too. Check a budget from outside with `TileCap.of`, which gives none for a number below 1. Your program doesn't build until it deals with that, so a budget of no tiles never turns into no cap.
+
+```stet
+import ui/stage { Extent, Layout, Member, Ratio, Rules, TileCap, arrange }
+
+const rules = Rules {
+  narrowest: Ratio { width: 4, height: 3 },
+  widest: Ratio { width: 16, height: 9 },
+  min_width: 160,
+  min_height: 90,
+  gap: 8,
+}
+
+fn show(budget: Int) {
+  cap = TileCap.of(budget) else return Console.print("no video")
+  window = Extent { width: 1280, height: 720 }
+  members = ["Ada", "Ben", "Cy", "Dee", "Eli"].map(name => Member<Text> { id: name })
+  layout = arrange(window, Rules { ..rules, tile_cap: cap }, members, Layout.new(), featured: "Ada")
+  for page in 0..layout.page_count {
+    Console.print("page {page}: {layout.visible(page).map(tile => tile.id).join(", ")}")
+  }
+}
+
+fn main() {
+  show(budget: 3)
+  show(budget: 0)
+}
+```
+```text
+page 0: Ada, Ben, Cy
+page 1: Ada, Dee, Eli
+no video
+```
+
+With a cap, a page holds as many ordinary tiles as the cap leaves, or as many as fit, if that's fewer. They get the grid that just that many members would, so fewer tiles are also larger ones. The cap needn't fill that grid: with a cap of 7 on three columns, every full page has centered rows of 3, 3 and 1, though the grid's `capacity()` is 9. To learn how many a page holds, count the first page's tiles.
+
+You can change the cap from one call to the next, or lift it by importing `no_cap` and writing `Rules { ..rules, tile_cap: no_cap }`.
+
+## Inputs, results and failures
 | You give | |
 |-|-|
 | `window` | Its width and height, in whole pixels from 0 to 2^31 - 1. |
@@ -107,13 +161,8 @@ A call fails with the first of these that applies. After any of the last three, 
 4. `:no_room_for_strip`, if some members aren't featured, and the featured tiles don't fit beside a strip on either side.
 5. `:cap_too_low`, if more members are featured than the cap, or just as many while others aren't featured. So a cap of 1 has no place for a strip.
 
-With a cap, a page holds as many ordinary tiles as the cap leaves, or as many as fit, if that's fewer. They get the grid that just that many members would, so fewer tiles are also larger ones. The cap needn't fill that grid: with a cap of 7 on three columns, every full page has centered rows of 3, 3 and 1, though the grid's `capacity()` is 9. To learn how many a page holds, count the first page's tiles. You can change the cap from one call to the next, or lift it by importing `no_cap` and writing `Rules { ..slow, tile_cap: no_cap }`. When the cap or the grid changes, seats keep their numbers, except for the trades that keep the most important members on the first page. Changing back doesn't undo those.
-
-Featured tiles are all the same size, and are never paged. No ordinary tile is wider or taller than they are, so a narrow shape or a large panel can leave part of the strip empty. If everyone is featured, there's no strip.
-
-A strip stays on its side until it has no room there, or the other side would give a featured tile more than 5% more area. The 5% is fixed. A layout without a strip, as when nobody or everybody is featured, has no side to pass on, so the next strip chooses afresh.
-
-A member who stops being featured is seated like a newcomer, which can put it on the last page. A higher priority than the others' keeps it on the first.
+## Who moves
+Each ordinary member has a seat, and seats are numbered in reading order, on through the pages. When the cap or the grid changes, seats keep their numbers, except for the trades that keep the most important members on the first page. Changing back doesn't undo those.
 
 If the ordinary tiles' grid stays the same, and nothing else changes in that call, each of these changes reseats at most this many other members:
 
@@ -129,59 +178,35 @@ If the ordinary tiles' grid stays the same, and nothing else changes in that cal
 
 Under a cap, one more or one fewer featured tile can change how many a page holds, and two members may then have to trade to keep the most important on the first. The table counts seats and not pixels. A member who keeps its seat can still shift or change pages when a page's size changes, and featured tiles have no seats.
 
-A layout can't be saved: it has no JSON or binary form, and you can't build one from its tiles. A program that restarts has to begin from `Layout.new()`, and loses its seats and the strip's side.
+NOTES.md has the finer rules, such as how ties are broken.
 
-Rectangles are whole pixels, so a tile may be out of proportion by less than a pixel: 200 by 113 counts as 16 by 9. A call takes O(n log n) time, which is about half a second for a million members, however many are featured. `visible` and `page` look through all the tiles, so to go through every page of a huge crowd, use `tiles`. NOTES.md has the finer rules, such as how ties are broken.
+## Limits
+- Building a `Rules`, `Ratio` or `Extent` from a number that's out of range panics, as does a `narrowest` that's wider than `widest`. Check a number from outside with `Pixels.of(n)`, `Length.of(n)` or `TileCap.of(n)`, which give none if it's out of range.
+- Rectangles are whole pixels, so a tile may be out of proportion by less than a pixel: 200 by 113 counts as 16 by 9.
+- A layout can't be saved: it has no JSON or binary form, and you can't build one from its tiles. A program that restarts has to begin from `Layout.new()`, and loses its seats and the strip's side.
+- A call takes O(n log n) time, which is about half a second for a million members, however many are featured. `visible` and `page` look through all the tiles, so to go through every page of a huge crowd, use `tiles`.
 
 ## What's proved
-The proofs are checked for ids that are Ints or Texts, and rely on what Stet's standard library claims. promises.stet has their terms, and proved.stet has those about two calls in a row. They're about `arrange_featuring`. Any layout that `arrange` returns is proved to be the one that `arrange_featuring` would, for a list of at most one id and no shape.
+These hold for every window, set of rules, crowd and previous layout. They're proved for ids that are Ints or Texts, and rely on what Stet's standard library claims.
+- Each member has one tile on one page, and no page is empty. `page` and `visible` return just the tiles that they should, in reading order.
+- Every tile is at least the minimum size, is inside the window, and is at least the gap away from the others in view. Tiles are in proportion and rows are centered, each to within a pixel.
+- Ordinary tiles are all the same size. Within the cap and the featured tiles' size, no other grid in their part of the window would show more of them, or as many larger.
+- Just the members that you name are featured, in that order, in equal tiles that are as large as the strip's side allows. A strip changes sides exactly as described above. From one layout with a strip to the next, with the same window, rules, shape and number featured, the side and the featured rectangles stay the same, whoever comes or goes.
+- No more tiles are in view than the cap, and a cap that wouldn't be gone over changes nothing.
+- Nobody on a later page is more important than an ordinary member on the first, and as few members change seats as that allows on the chosen grid. A change to one member's priority moves at most that member and one other.
+- A call always ends, and never panics. `arrange_featuring` fails exactly as listed above. `arrange` fails in the same cases, and otherwise returns the same layout.
 
-The cap:
-- Whichever page is open, no more tiles are in view than the cap.
-- A full page has as many ordinary tiles as the cap leaves, or as fit, if that's fewer. The grid, and a new strip's side, are chosen as if there were no more ordinary members than the cap leaves.
-- If no page of the layout without a cap would go over it, the call with the cap returns just that layout.
-
-Sizes and places:
-- Each member has one tile, on a page that exists, and there are no other tiles. No seat or page is empty, and each page is full before the next begins.
-- Ordinary tiles are all the same size. They have the whole window, or else the strip, which is all of it that's a gap beyond the featured tiles.
-- No ordinary tile is wider or taller than a featured tile. With `arrange`, that limit never makes a difference.
-- Within that limit and the cap, no other grid in the ordinary tiles' part of the window shows more members at once, or shows as many in tiles of a larger area.
-- Just the members that the list names are featured. Their tiles are all the same size, are on page 0, and run in reading order in the order that they're first named.
-- Featured tiles are as large as any grid could make them with the strip on that side, while leaving the strip its share and room for a tile. Their grid is against the edge opposite the strip, and centered along it. If everyone is featured, they're as large as the whole window allows, and are centered in it.
-- Putting the strip on the other side would never give a featured tile more than 5% more area. A strip leaves its previous side exactly when that has no room for it, or the other would give more than 5% more. If there was no strip before, the other side wouldn't give a larger featured tile at all.
-- From one layout with a strip to the next, with the same window, rules, shape and number of featured members, the strip keeps its side and the featured rectangles stay the same, whoever joins, leaves, changes priority or is featured.
-- Ties between grids, and between sides for a new strip, are broken as NOTES.md says. So the ordinary tiles keep the previous columns while those are as good as any, and the featured tiles' grid owes nothing to the previous one.
-- Every tile is at least the minimum size, inside the window, and at least the gap away from any that's visible with it.
-- Every tile is in proportion, to within a pixel. For a featured tile with a shape, that means the shape's proportions, and it's large enough to contain an allowed ordinary tile.
-- Neighbors in either grid are exactly the gap apart. Every row is centered across its part of the window, and the first page is centered down it, to within a pixel. Later pages start on the same top row.
-- Seats run in reading order. `page` and `visible` return just the tiles that they should, in that order, with any featured tiles first. `visible` has all of those on every page.
-
-Who sits where:
-- Nobody on a later page has a higher priority than an ordinary tile on the first.
-- As few members leave their previous seats as that rule allows, for this grid and page size, whoever has come or gone. A member whose seat still exists leaves it only to go onto the first page or off it, or to be featured. This counts seats and not pixels: a tile that keeps its seat still shifts when the grid changes, or when its row is centered anew.
-- Raising or lowering one member's priority keeps the grid and the side. It changes nobody else's tile, except for one who trades places with that member. Promoting a member who's on the first page moves nobody, and nor does asking again.
-
-Failures:
-- A call always ends, and never panics. It fails exactly when ids repeat, there's no room or the cap is too low, and with the first of the problems above that applies. `:duplicate_id` names the first repeat.
-- `arrange` fails exactly when ids repeat, no tile fits, or it needs a strip and the window or the cap doesn't allow two tiles. Whether it reports that last case as `:no_room_for_strip` or `:cap_too_low` is only tested.
+The claims have the detail, and say more. Start with those of `arrange_featuring` in stage.stet, and the laws about two calls in laws.stet. `stet prove --list-claims` prints them.
 
 ## What's only tested
-Generated meetings, and a window that's dragged through every size up to 12 by 12, are compared tile for tile with a slow model of the rules here and in NOTES.md (tests/model.tests). They have at most 12 members, and windows of at most 24 by 24. Those and the examples are all that check:
-- Which of several seatings with equally few moves is chosen: which empty seat a newcomer takes, which of two equals gives way, and who trades with whom when several do.
+Examples, and small generated meetings that are compared tile for tile with a slow model (tests/model.tests), are all that check these:
+- Which of several seatings with equally few moves is chosen, such as which empty seat a newcomer takes.
 - That listing the members in another order moves nobody.
 - That changing the cap keeps a strip's side and the featured rectangles.
-- The table of how many others a change reseats. tests/moves.tests also tries each kind of change on nine members, and reaches every count.
+- The table of how many others a change reseats. tests/moves.tests reaches every count in it.
+- Which of `:no_room_for_strip` and `:cap_too_low` `arrange` fails with, when it can't have a strip.
+- The problems' messages, and the demo.
 
-The problems' messages and the demo have examples. test/large_crowd.stet arranges a million members, with none, one, half and all of them featured, and under a cap, and prints the time, which nothing limits.
+test/tile_budget.sh checks that a budget below 1 is refused. test/large_crowd.stet arranges a million members and prints the times, which nothing limits.
 
-test/tile_budget.sh checks that a budget below 1 is refused, when a program is built or when it runs.
-
-That a caller can be released is only tested, by two scripts that take minutes, so `stet test` doesn't run them. The package's own release doesn't show it, so run both from this folder after changing any code or claim. slow/release_example.sh releases the example above from a project of its own, and checks what it prints. slow/release_callers.sh releases programs with eight types of id, and a library for JavaScript.
-
-## What's checked at run time
-Building a `Rules`, `Ratio` or `Extent` from a number that's out of range panics, as does a `narrowest` that's wider than `widest`. Check a number from outside with `Pixels.of(n)`, `Length.of(n)` or `TileCap.of(n)`. Each gives none for a number that's out of range, and your program doesn't build until it deals with that. So a budget of no tiles never turns into no cap, and what to do about one is up to you:
-
-```
-cap = TileCap.of(budget) else return show_no_video()
-capped = Rules { ..rules, tile_cap: cap }
-```
+Two scripts check that a caller can be released. They take minutes, so `stet test` doesn't run them: run both from this folder after changing any code or claim. slow/release_example.sh releases each example above, and checks what it prints. slow/release_callers.sh releases programs with eight types of id, and a library for JavaScript.
