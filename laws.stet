@@ -135,8 +135,9 @@ internal fn add_a_cap<Id: Key + Copy + Owned>(
   free = arrange_featuring(window, rules, members, previous, featured, shape)
   capped_rules = Rules { ..rules, tile_cap: cap }
   capped = arrange_featuring(window, capped_rules, members, previous, featured, shape) catch _ {
-    // Only the cap can have failed this call, so the first page without it is over the cap.
     proof the_cap_takes_no_room(window, rules, members, featured, shape, cap)
+
+    // Only the cap can have failed this call, so the first page without it is over the cap.
     prove free.in_view(0) > cap
     return (free, none)
   }
@@ -145,10 +146,6 @@ internal fn add_a_cap<Id: Key + Copy + Owned>(
 
   // The frames and the page size settle the rest.
   prove if free.keeps_within(cap) { free == capped } by {
-    prove free.in_view(0) <= cap
-    prove free.frame == capped.frame
-      and free.featured_frame == capped.featured_frame
-      and free.strip_side == capped.strip_side
     prove free.page_size(rules) == capped.page_size(capped_rules)
     prove free.tiles == capped.tiles
     prove free.page_count == capped.page_count

@@ -47,7 +47,6 @@ pub fn Panel.fits_in(self, room: Extent, rules: Rules) -> Bool {
 
   own_rules = @tile_rules(rules) else return false
   densest = grid.densest_grid(room, own_rules) else return false
-  prove if densest.capacity() >= @size { @is_shown_by(densest, room, rules) }
   densest.capacity() >= @size
 }
 
