@@ -200,6 +200,14 @@ pub fn arrange_featuring<Id: Key + Copy + Owned>(
     no_page_is_too_full(result, rules)
   }
 
+  // This repeats the body for the law `add_a_cap`, which needs two calls with the same frames and
+  // page size to return the same tiles. The other claims leave ties between seatings open. Keep it
+  // above those below, or a caller whose ids are arrays can't be released.
+  claim if succeeds {
+    named = line_up(members, featured)
+    result.tiles == all_tiles(members, named, result.plan(), result.page_size(rules), previous)
+  }
+
   // Featured tiles, and the strip beside them.
   claim if succeeds { result.features_in_order(members, featured) }
   claim if succeeds { result.fills_its_featured_frame() }
@@ -226,13 +234,6 @@ pub fn arrange_featuring<Id: Key + Copy + Owned>(
   claim if succeeds { result.moves_few(members, previous, rules) }
   claim if succeeds { result.moves_the_fewest(members, previous, featured, rules) } by {
     no_seating_moves_fewer(result, members, previous, featured, rules)
-  }
-
-  // This repeats the body for the law `add_a_cap`, which needs two calls with the same frames and
-  // page size to return the same tiles. The claims above leave ties between seatings open.
-  claim if succeeds {
-    named = line_up(members, featured)
-    result.tiles == all_tiles(members, named, result.plan(), result.page_size(rules), previous)
   }
 
   lineup = line_up(members, featured)
